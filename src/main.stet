@@ -9,10 +9,12 @@ import server/http
 import server/saved_state
 import ./access
 import ./model_routes
+import ./room_routes
 import ./state { database }
 
 fn add_routes(edit router: http.Router<Text>) {
   model_routes.add_routes(edit router)
+  room_routes.add_routes(edit router)
   router.health("/healthz", () => true)
 }
 

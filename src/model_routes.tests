@@ -9,7 +9,11 @@ test "a technician saves a model, and it outlasts a crash" {
     expect technician().put("/models/fine", fine_camera).status() == 201
     kill()
     start([])
-    expect technician().put("/models/fine", fine_camera).status() == 200
+    expect technician().get("/models").body == `{"items":["fine"]}`
+    saved = technician().get("/models/fine")
+    expect saved.text_at("controls.white_balance.options.auto") == "AWB"
+    expect technician().put("/models/fine", saved.body).status() == 200
+    expect technician().get("/models/other").status() == 404
   })
 }
 

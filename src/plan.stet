@@ -1,0 +1,41 @@
+// A room's plan: its positions, how they're wired and paired, and their intended settings.
+import json { Json }
+import ./catalog { Kind }
+import ./names { Label, Name }
+import ./translation { Intents }
+
+pub type Names = List<Name> where it.size <= 64, "must have at most 64 names"
+pub type Ports = List<Label> where it.size <= 64, "must have at most 64 ports"
+
+// `neighbors` are the positions that it's cabled to, and `pairs_with` are its companions. Both
+// links go both ways, so either end may list one. Positions in a chain share a wall port.
+pub data Position {
+  kind: Kind,
+  wall_port: Label,
+  neighbors: Names = [],
+  pairs_with: Names = [],
+  settings: Intents = Map(),
+}
+
+pub type Positions = Map<Name, Position> where it.size <= 64, "must have at most 64 positions"
+
+// `spare_ports` are the room's wall ports that no position uses.
+pub data Plan { positions: Positions, spare_ports: Ports = [] }
+pub Plan is Json
+
+pub fn Plan.wall_ports(self) -> Set<Text> {
+  var ports = Set<Text>()
+  for _, position in @positions { ports.add(position.wall_port) }
+  for spare in @spare_ports { ports.add(spare) }
+  ports
+}
+
+// Returns the name of a position that's linked to itself, or to one that isn't in the plan.
+pub fn Plan.find_bad_link(self) -> Name? {
+  for name, position in @positions {
+    links = position.neighbors + position.pairs_with
+    if links.any(other => other == name or not @positions.has(other)) { return name }
+  }
+
+  none
+}

@@ -1,0 +1,44 @@
+// The routes for rooms and their plans.
+import error
+import server/http { Request, Response }
+import server/verbs { Verbs }
+import ./access { Technician }
+import ./names { Name }
+import ./paging { Listing, Wanted }
+import ./plan { Plan }
+import ./state { database }
+
+pub fn add_routes(edit router: http.Router<Text>) {
+  router.read("GET /rooms", list)
+  router.read("GET /rooms/:room", show)
+
+  // allow(mass-assignment): a technician writes the whole of a plan.
+  router.write("PUT /rooms/:room", save)
+}
+
+fn list(_: Technician, request: Request, wanted: Wanted) -> Listing<Text> {
+  database.read(request, state => {
+    paging.listing(state.rooms.all().page(wanted.from, wanted.limit, (room, _) => some(copy room)))
+  })
+}
+
+fn show(_: Technician, request: Request, room: Name) -> Plan {
+  error.found(database.read(request, state => state.rooms.get(room)))
+}
+
+fn save(technician: Technician, request: Request, room: Name, plan: Plan) -> Response {
+  if plan.find_bad_link() is some(position) {
+    bad_link = error.bad_request("can only be linked to this plan's other positions", "bad_link")
+    fail error.with_field(bad_link, "positions.{position}")
+  }
+
+  database.write(request, technician, (state, _) => {
+    if state.rooms.has_conflict(room, plan) {
+      fail error.conflict("another room has one of these wall ports", "port_taken")
+    }
+
+    status: u16 = if state.rooms.has(room) { 200 } else { 201 }
+    state.rooms.put(room, plan)
+    http.json_of(status, plan)
+  })
+}
