@@ -1,0 +1,77 @@
+// Decides which position, if any, a newcomer has filled.
+import json { Json }
+import ./device { Health }
+import ./names { Name }
+
+// How well a device fits a position. The wall port counts first, and then the number of its
+// neighbors that are where the plan expects them.
+pub data Fit { on_wall_port: Bool, neighbors: Size }
+
+// A position in the newcomer's room that takes its kind of device. `occupant` is none if it's
+// empty.
+pub data Candidate { position: Name, fit: Fit, occupant: Health? }
+
+pub type Reason =
+  | ambiguous    // It fits several vacancies equally.
+  | occupied     // Each position that it fits best has a healthy occupant.
+  | settling     // It's too soon to tell whether an occupant has gone.
+  | no_position  // Its room has no position for its kind.
+  | unknown_port
+  | unknown_model
+  | faulty
+
+// `positions` are the ones that it fits best.
+pub data Waiting { reason: Reason, positions: List<Name> = [] }
+pub Waiting is Json
+
+pub type Verdict = place(Name) | wait(Waiting)
+
+// Occupied positions compete too. A spare that's on a healthy device's wall port is there to
+// replace that one, and mustn't be taken for the replacement of another.
+pub fn choose(candidates: [Candidate], is_steady: Bool) -> Verdict {
+  // A newcomer only takes a vacancy, and only if it fits that better than every other vacancy.
+  claim if result is :place(position) {
+    any chosen in candidates {
+      chosen.position == position and is_vacancy(chosen) and every other in candidates {
+        if other != chosen and is_vacancy(other) { fits_better(chosen, other) }
+      }
+    }
+  }
+
+  // It does take an empty position that it fits better than all the others.
+  claim every at, chosen in candidates {
+    if chosen.occupant is none
+        and every other_at, other in candidates { other_at == at or fits_better(chosen, other) } {
+      result == :place(chosen.position)
+    }
+  }
+
+  best = candidates.filter(it => not candidates.any(other => other.fit.beats(it.fit)))
+  if best.is_empty() { return wait(:no_position, best) }
+
+  vacancies = best.filter(it => not (it.occupant?.is_healthy else false))
+  if vacancies.size > 1 { return wait(:ambiguous, vacancies) }
+
+  // Two devices that are unplugged together don't go silent in the same instant.
+  if best.any(it => it.occupant == :late) { return wait(:settling, best) }
+  [vacancy] = vacancies else return wait(:occupied, best)
+  if vacancy.occupant == :silent and not is_steady { return wait(:settling, vacancies) }
+  :place(vacancy.position)
+}
+
+fn Fit.beats(self, other: Fit) -> Bool {
+  (@on_wall_port, @neighbors) > (other.on_wall_port, other.neighbors)
+}
+
+fn wait(reason: Reason, fitting: [Candidate]) -> Verdict {
+  :wait(Waiting { reason, positions: fitting.map(it => it.position) })
+}
+
+spec fn is_vacancy(candidate: Candidate) -> Bool {
+  candidate.occupant is none | some(:silent) | some(:faulty)
+}
+
+spec fn fits_better(one: Candidate, other: Candidate) -> Bool {
+  if one.fit.on_wall_port != other.fit.on_wall_port { return one.fit.on_wall_port }
+  one.fit.neighbors > other.fit.neighbors
+}

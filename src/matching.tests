@@ -1,0 +1,39 @@
+fn candidate(position: Name, on_wall_port: Bool, neighbors: Size, occupant: Health?) -> Candidate {
+  Candidate { position, fit: Fit { on_wall_port, neighbors }, occupant }
+}
+
+// The verdict on two positions that fit equally.
+fn tie(left: Health?, right: Health?, is_steady: Bool) -> Verdict {
+  choose([candidate("left", true, 1, left), candidate("right", true, 1, right)], is_steady)
+}
+
+fn waits(reason: Reason, positions: List<Name>) -> Verdict { :wait(Waiting { reason, positions }) }
+
+expect choose([], true) == waits(:no_position, [])
+expect tie(:ok, :ok, true) == waits(:occupied, ["left", "right"])
+expect tie(:ok, each(none, :faulty, :silent), true) == :place("right")
+
+test "two equal vacancies are ambiguous, however they came to be vacant" {
+  verdict = tie(each(none, :faulty, :silent), each(none, :faulty, :silent), each(true, false))
+  expect verdict == waits(:ambiguous, ["left", "right"])
+}
+
+test "a newcomer waits to see whether an equal position's late occupant has gone too" {
+  expect tie(:late, :silent, true) == waits(:settling, ["left", "right"])
+}
+
+test "only a steady newcomer trusts an occupant's silence" {
+  expect tie(:ok, :silent, false) == waits(:settling, ["right"])
+  expect tie(:ok, each(none, :faulty), false) == :place("right")
+}
+
+test "the wall port counts first, and then the neighbors" {
+  (left, right) = (candidate("left", true, 0, none), candidate("right", false, 2, none))
+  expect choose([left, right], true) == :place("left")
+  expect choose([left, right, candidate("back", true, 1, none)], true) == :place("back")
+}
+
+test "a spare for a healthy device doesn't take a vacancy that it fits worse" {
+  candidates = [candidate("left", false, 0, none), candidate("right", true, 0, :ok)]
+  expect choose(candidates, true) == waits(:occupied, ["right"])
+}
