@@ -1,9 +1,19 @@
 // What the scenes share: the real server on a simulated machine, its callers and a small campus.
-import server/scenarios { TestClient, as_user }
+import json
+import server/scenarios { Reply, TestClient, as_user, wait }
 import ./main
 
 pub fn with_server(scene: fn()) {
-  scenarios.run(main.main, settings: ["TECHNICIAN_TOKENS=tess:[REDACTED]"], scene)
+  tokens = [
+    "TECHNICIAN_TOKENS=tess:[REDACTED]",
+    "DEVICE_TOKENS=fleet:[REDACTED]",
+  ]
+
+  scenarios.run(main.main, settings: tokens, scene)
+}
+
+pub fn fleet() -> TestClient {
+  as_user("fleet").with_header("authorization", "Bearer [REDACTED]")
 }
 
 pub fn technician() -> TestClient {
@@ -25,3 +35,57 @@ pub const oak: Str = `
     "near": {"kind": "microphone", "wall_port": "oak/3", "neighbors": ["door", "far"]},
     "far": {"kind": "microphone", "wall_port": "oak/3"}}}
   `
+
+// Adds the models and two rooms, oak and elm, with no devices.
+pub fn with_campus(scene: fn()) {
+  with_server(() => {
+    for (path, body) in [
+      ("/models/fine", fine_camera),
+      ("/models/panel", `{"kind": "panel", "controls": {}}`),
+      ("/models/mic", `{"kind": "microphone", "controls": {}}`),
+      ("/rooms/oak", oak),
+      ("/rooms/elm", oak.replace("oak", "elm")),
+    ] {
+      expect technician().put(path, body).status() == 201
+    }
+
+    scene()
+  })
+}
+
+pub data Unit {
+  serial: Text,
+  model: Text,
+  wall_port: Text,
+  neighbors: List<Text> = [],
+  faulty: Bool = false,
+}
+
+pub fn unit(serial: Str, model: Str, wall_port: Str) -> Unit { Unit { serial, model, wall_port } }
+
+pub fn Unit.check_in(self) -> Reply {
+  report = json.object()
+    .put("model", @model)
+    .put("wall_port", @wall_port)
+    .put("neighbors", @neighbors)
+    .put("faulty", @faulty)
+  fleet().post("/devices/{@serial}/check-in", report.finish())
+}
+
+// Checks in, and returns its position or why it waits.
+pub fn Unit.outcome(self) -> Text {
+  reply = @check_in()
+  reply.text_at(if reply.contains(`"waiting"`) { "waiting.reason" } else { "position" })
+}
+
+pub fn Unit.fail_now(self) {
+  expect Unit { ..self, faulty: true }.check_in().status() == 200
+}
+
+// Lets time pass while these devices keep checking in.
+pub fn run_for(seconds: Int, units: [Unit]) {
+  for _ in 0..seconds / 20 {
+    wait(20s)
+    for each_unit in units { expect each_unit.check_in().status() == 200 }
+  }
+}

@@ -8,6 +8,7 @@ import server/config
 import server/http
 import server/saved_state
 import ./access
+import ./device_routes
 import ./model_routes
 import ./room_routes
 import ./state { database }
@@ -15,6 +16,7 @@ import ./state { database }
 fn add_routes(edit router: http.Router<Text>) {
   model_routes.add_routes(edit router)
   room_routes.add_routes(edit router)
+  device_routes.add_routes(edit router)
   router.health("/healthz", () => true)
 }
 

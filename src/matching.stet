@@ -67,7 +67,7 @@ fn wait(reason: Reason, fitting: [Candidate]) -> Verdict {
   :wait(Waiting { reason, positions: fitting.map(it => it.position) })
 }
 
-spec fn is_vacancy(candidate: Candidate) -> Bool {
+pub spec fn is_vacancy(candidate: Candidate) -> Bool {
   candidate.occupant is none | some(:silent) | some(:faulty)
 }
 

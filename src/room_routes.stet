@@ -16,7 +16,7 @@ pub fn add_routes(edit router: http.Router<Text>) {
   router.write("PUT /rooms/:room", save)
 }
 
-fn list(_: Technician, request: Request, wanted: Wanted) -> Listing<Text> {
+fn list(_: Technician, request: Request, wanted: Wanted) -> Listing<Name> {
   database.read(request, state => {
     paging.listing(state.rooms.all().page(wanted.from, wanted.limit, (room, _) => some(copy room)))
   })

@@ -3,11 +3,20 @@ import server/saved_state { Tx }
 import server/store
 import ./access
 import ./catalog { Model }
+import ./device { Device }
+import ./names { Name }
 import ./plan { Plan }
 
+// A device's hold on a position. `replaced` is the serial of the device that it took over from.
+pub data Seat { serial: Name, replaced: Name?, placed_at: Moment }
+
 pub type State {
-  pub models: store.Table<Text, Model> = store.Table(),
-  pub rooms: store.Table<Text, Plan, store.InMemory, RoomIndexes> = store.Table(),
+  pub models: store.Table<Name, Model> = store.Table(),
+  pub rooms: store.Table<Name, Plan, store.InMemory, RoomIndexes> = store.Table(),
+  pub devices: store.Table<Name, Device> = store.Table(),  // by serial
+
+  // The key is a room and a position, so a position holds at most one device.
+  pub seats: store.Table<(Name, Name), Seat, store.InMemory, SeatIndexes> = store.Table(),
 }
 
 pub State is store.Tables
@@ -16,21 +25,42 @@ pub const database = saved_state.Database<State>.new()
 
 pub data RoomIndexes { pub wall_port: store.Index<Text> }
 
-RoomIndexes is store.Indexes<Text, Plan> {
-  fn add_keys(edit self, _room: Text, plan: Plan) {
+RoomIndexes is store.Indexes<Name, Plan> {
+  fn add_keys(edit self, _room: Name, plan: Plan) {
     for wall_port in plan.wall_ports() { @wall_port.add_unique(wall_port) }
   }
+}
+
+pub data SeatIndexes { pub serial: store.Index<Name> }
+
+SeatIndexes is store.Indexes<(Name, Name), Seat> {
+  // A device holds at most one position.
+  fn add_keys(edit self, _place: (Name, Name), seat: Seat) { @serial.add_unique(seat.serial) }
 }
 
 pub State is saved_state.Stored {
   fn rules(before: State, after: State, edit tx: Tx) {
     // A new table won't compile until it's listed here.
-    State { models, rooms } = after
+    State { models, rooms, devices, seats } = after
     by_technician = tx.role >= access.technician_role
 
     same_intent = rooms.all_changes(before.rooms, (_, _, _) => by_technician)
       and models.all_changes(before.models, (_, _, _) => by_technician)
     kept_intent = tx.keeps_rule("only a technician changes a plan or a model", same_intent)
     proved require kept_intent
+
+    none_displaced = seats.all_changes(before.seats, (_, old_seat, new_seat) => {
+      held = old_seat else return true
+      occupant = before.devices.get(held.serial) else return true
+      by_technician
+        or new_seat?.serial == held.serial
+        or not occupant.health(tx.now).is_healthy
+        or devices.get(held.serial) is some(moved)
+          and moved.report.wall_port != occupant.report.wall_port
+    })
+
+    kept_occupants =
+      tx.keeps_rule("a healthy occupant is never displaced automatically", none_displaced)
+    proved require kept_occupants
   }
 }

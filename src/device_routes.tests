@@ -1,0 +1,101 @@
+import tasks
+import server/scenarios { kill, start, wait }
+import ./campus { Unit, fleet, run_for, technician, unit, with_campus }
+
+with scenarios
+
+test "a spare replaces a faulty device at once, and an unplugged one after two minutes" {
+  with_campus(() => {
+    (first, second, third) =
+      (unit("c1", "fine", "oak/1"), unit("c2", "fine", "oak/1"), unit("c3", "fine", "oak/1"))
+    expect first.outcome() == "front" and second.outcome() == "occupied"
+    first.fail_now()
+    expect second.outcome() == "front"
+
+    expect third.outcome() == "occupied"
+    run_for(80, [third])
+    expect third.outcome() == "settling"
+    run_for(40, [third])
+    expect third.outcome() == "front"
+
+    // Those that were replaced don't get the position back by recovering.
+    expect first.outcome() == "occupied" and second.outcome() == "occupied"
+  })
+}
+
+test "an outage doesn't let a waiting spare displace a healthy occupant" {
+  with_campus(() => {
+    (occupant, spare) = (unit("c1", "fine", "oak/1"), unit("c2", "fine", "oak/4"))
+    run_for(200, [occupant, spare])
+    kill()
+    wait(each(30s, 59s, 2m, 5h))
+    start([])
+    _ = spare.check_in()
+    run_for(40, [spare])
+    expect occupant.outcome() == "front" and spare.outcome() == "occupied"
+  })
+}
+
+test "neighbors tell apart the positions on one wall port" {
+  with_campus(() => {
+    near = Unit { ..unit("m1", "mic", "oak/3"), neighbors: ["p1", "m2"] }
+    far = Unit { ..unit("m2", "mic", "oak/3"), neighbors: ["m1"] }
+
+    // The panel is in another room at first, so it says nothing about this one.
+    expect unit("p1", "panel", "elm/2").outcome() == "door"
+    expect near.check_in().json_at("waiting") == `{"reason":"ambiguous","positions":["near","far"]}`
+    expect unit("p1", "panel", "oak/2").outcome() == "door"
+    expect near.outcome() == "near" and far.outcome() == "far"
+
+    near.fail_now()
+    far.fail_now()
+    expect unit("m3", "mic", "oak/3").outcome() == "ambiguous"
+    expect Unit { ..far, serial: "m3" }.outcome() == "far"
+  })
+}
+
+test "an occupant keeps its position on a spare port, and gives it up by moving" {
+  with_campus(() => {
+    two_cameras = campus.oak.replace(`"panel"`, `"camera"`)
+    expect technician().put("/rooms/oak", two_cameras).status() == 200
+    expect unit("c1", "fine", "oak/1").outcome() == "front"
+    expect unit("c1", "fine", "oak/4").outcome() == "front"
+
+    (wall_port, outcome) = each(("oak/2", "door"), ("elm/1", "front"), ("bench", "unknown_port"))
+    expect unit("c1", "fine", wall_port).outcome() == outcome
+    expect unit("c2", "fine", "oak/1").outcome() == "front"
+  })
+}
+
+test "a device that can't be placed is told why" {
+  with_campus(() => {
+    expect unit("c1", "novel", "oak/1").outcome() == "unknown_model"
+    expect Unit { ..unit("c1", "fine", "oak/1"), faulty: true }.outcome() == "faulty"
+    _ = technician().put("/rooms/ash", `{"positions": {}, "spare_ports": ["ash/1"]}`)
+    expect unit("c1", "fine", "ash/1").outcome() == "no_position"
+  })
+}
+
+test "another model can't check in under an occupant's serial" {
+  with_campus(() => {
+    expect unit("1", "fine", "oak/1").outcome() == "front"
+    expect unit("1", "mic", "elm/3").check_in().text_at("error") == "serial_taken"
+    expect unit("2", "fine", "oak/1").outcome() == "occupied"
+  })
+}
+
+test "devices check in, and technicians do the rest" {
+  with_campus(() => {
+    report = `{"model": "fine", "wall_port": "oak/1"}`
+    expect technician().post("/devices/c1/check-in", report).status() == 403
+    expect fleet().put("/rooms/oak", campus.oak).status() == 403
+  })
+}
+
+test "when several spares check in at once, one gets the vacancy" {
+  with_campus(() => {
+    outcomes =
+      simulate(only: [], () => tasks.map_index(3, i => unit("c{i}", "fine", "oak/1").outcome()))
+    expect outcomes.sorted() == ["front", "occupied", "occupied"]
+  })
+}

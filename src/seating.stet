@@ -1,0 +1,120 @@
+// Which device holds which position, and how that changes.
+import error
+import ./device { Device, Health, Report }
+import ./matching { Candidate, Fit, Verdict, Waiting }
+import ./names { Name }
+import ./state { Seat, State }
+
+const max_devices = 100_000
+
+pub data Place { room: Name, position: Name }
+
+pub fn place_of(state: State, serial: Name) -> Place? {
+  claim if result is some(place) {
+    state.seats.row((place.room, place.position))?.serial == serial
+  }
+
+  ((room, position), _) = try state.seats.find(it => it.serial, serial)
+  Place { room, position }
+}
+
+pub fn occupant_of(state: State, seat: Seat) -> Device {
+  state.devices.get(seat.serial) else panic("a seat's device is known")
+}
+
+// Records a device's check-in, and gives it a position if it has none and plainly fills one.
+// Returns why it waits, or none if it holds a position.
+pub fn check_in(edit state: State, serial: Name, report: Report, now: Moment) -> Waiting? {
+  previous = state.devices.get(serial)
+  if previous is none and state.devices.size() >= max_devices {
+    fail error.conflict("a technician has to remove some devices first", "too_many_devices")
+  }
+
+  device = device.after_check_in(previous, report, now)
+  state.devices.put(serial, device)
+
+  if place_of(state, serial) is some(held) {
+    was = previous else panic("a seat's device is known")
+    if was.report.model != report.model {
+      fail error.conflict(
+        "a device of another model holds a position under this serial",
+        "serial_taken",
+      )
+    }
+
+    if was.report.wall_port == report.wall_port or not has_left(state, held, report.wall_port) {
+      return none
+    }
+
+    state.seats.remove((held.room, held.position))
+  }
+
+  room = room_at(state, report.wall_port) else return Waiting { reason: :unknown_port }
+  match judge(state, room, device, now) {
+    :wait(waiting) => waiting
+    :place(position) => {
+      replaced = state.seats.get((room, position))?.serial
+      state.seats.put((room, position), Seat { serial, replaced, placed_at: now })
+      none
+    }
+  }
+}
+
+// Whether an occupant that's now on this wall port has left its position. One that only avoids a
+// dead port hasn't.
+fn has_left(state: State, held: Place, wall_port: Str) -> Bool {
+  (room, plan) = state.rooms.find(it => it.wall_port, wall_port) else return true
+  if room != held.room { return true }
+
+  own = plan.positions[held.position]
+  own.wall_port != wall_port
+    and plan.positions.any((_, other) => other.kind == own.kind and other.wall_port == wall_port)
+}
+
+pub fn room_at(state: State, wall_port: Str) -> Name? {
+  state.rooms.all_with_key(it => it.wall_port, wall_port).keys().first()
+}
+
+// What should happen to a device that's plugged in at `room` and holds no position.
+pub fn judge(state: State, room: Name, newcomer: Device, now: Moment) -> Verdict {
+  claim if result is :place(position) { is_vacant(state, room, position, now) }
+
+  report = newcomer.report
+  if report.faulty { return :wait(Waiting { reason: :faulty }) }
+  kind = state.models.read(report.model, model => model.kind)
+    else return :wait(Waiting { reason: :unknown_model })
+
+  plan = state.rooms.get(room) else panic("the room exists")
+  attached = state.seats.all()
+    .under(room)
+    .to_list()
+    .filter(((_, seat)) => report.neighbors.has(seat.serial))
+    .map((((_, position), _)) => copy position)
+
+  var candidates = List<Candidate>()
+  for name, position in plan.positions {
+    invariant every it in candidates {
+      if matching.is_vacancy(it) { is_vacant(state, room, it.position, now) }
+    }
+
+    if position.kind != kind { continue }
+    fit = Fit {
+      on_wall_port: position.wall_port == report.wall_port,
+      neighbors: attached.count(other => plan.are_neighbors(name, other)),
+    }
+
+    candidates.push(Candidate { position: name, fit, occupant: health_at(state, room, name, now) })
+  }
+
+  matching.choose(candidates, newcomer.is_steady())
+}
+
+// The health of a position's occupant, or none if it's empty.
+fn health_at(state: State, room: Name, position: Name, now: Moment) -> Health? {
+  occupant_of(state, try state.seats.get((room, position))).health(now)
+}
+
+spec fn is_vacant(state: State, room: Name, position: Name, now: Moment) -> Bool {
+  seat = state.seats.row((room, position)) else return true
+  state.devices.row(seat.serial) is some(occupant) and not occupant.health(now).is_healthy
+}
