@@ -26,6 +26,12 @@ pub const fine_camera: Str = `
     "white_balance": {"options": {"auto": "AWB", "daylight": "5600K"}}}}
   `
 
+pub const coarse_camera: Str = `
+  {"kind": "camera", "controls": {
+    "zoom": {"range": {"min": 1, "max": 4, "device_min": 0, "device_max": 3}},
+    "white_balance": {"options": {"auto": "A"}}}}
+  `
+
 // A camera and a panel have wall ports of their own. Two microphones hang off the panel in a chain.
 pub const oak: Str = `
   {"spare_ports": ["oak/4"], "positions": {
@@ -41,6 +47,7 @@ pub fn with_campus(scene: fn()) {
   with_server(() => {
     for (path, body) in [
       ("/models/fine", fine_camera),
+      ("/models/coarse", coarse_camera),
       ("/models/panel", `{"kind": "panel", "controls": {}}`),
       ("/models/mic", `{"kind": "microphone", "controls": {}}`),
       ("/rooms/oak", oak),
@@ -75,7 +82,9 @@ pub fn Unit.check_in(self) -> Reply {
 // Checks in, and returns its position or why it waits.
 pub fn Unit.outcome(self) -> Text {
   reply = @check_in()
-  reply.text_at(if reply.contains(`"waiting"`) { "waiting.reason" } else { "position" })
+  reply.text_at(
+    if reply.contains(`"waiting"`) { "waiting.reason" } else { "configuration.position" }
+  )
 }
 
 pub fn Unit.fail_now(self) {

@@ -10,8 +10,16 @@ pub const check_in_interval = 20s
 const late_after = 1m
 const silent_after = 2m
 
-// What a device says when it checks in. `neighbors` are the serials of the devices attached to it.
-pub data Report { model: Name, wall_port: Label, neighbors: Names = [], faulty: Bool = false }
+// What a device says when it checks in. `neighbors` are the serials of the devices attached to it,
+// and `applied` is the revision of the configuration that it's running.
+pub data Report {
+  model: Name,
+  wall_port: Label,
+  neighbors: Names = [],
+  faulty: Bool = false,
+  applied: Label? = none,
+}
+
 pub Report is Json
 
 // `online_since` is when its unbroken run of check-ins from this wall port began.

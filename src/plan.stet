@@ -34,6 +34,10 @@ pub fn Plan.are_neighbors(self, one: Name, other: Name) -> Bool {
   @positions[one].neighbors.has(other) or @positions[other].neighbors.has(one)
 }
 
+pub fn Plan.are_paired(self, one: Name, other: Name) -> Bool {
+  @positions[one].pairs_with.has(other) or @positions[other].pairs_with.has(one)
+}
+
 // Returns the name of a position that's linked to itself, or to one that isn't in the plan.
 pub fn Plan.find_bad_link(self) -> Name? {
   for name, position in @positions {

@@ -43,6 +43,25 @@ pub fn translate_all(intents: Intents, model: Model) -> List<Translation> {
   })
 }
 
+// The settings to send to a device, which are those that have a value on its model.
+pub fn values_to_send(intents: Intents, model: Model) -> Map<Name, Value> {
+  claim every setting: Name {
+    result.get(setting)
+      == if intents.get(setting) is some(intent) {
+        translate(intent, model.controls.get(setting)).1
+      } else {
+        none
+      }
+  }
+
+  var values = Map<Name, Value>()
+  for setting, intent in intents {
+    if translate(intent, model.controls.get(setting)).1 is some(value) { values[setting] = value }
+  }
+
+  values
+}
+
 fn translate(intent: Intent, control: read Control?) -> (Outcome, Value?) {
   // A device is never sent a value that its model doesn't take.
   claim if result.1 is some(value) { control is some(found) and takes(found, value) }

@@ -1,0 +1,75 @@
+// What an occupant is told to do. It's worked out afresh from the plan each time and never stored,
+// so a swap, a new plan or a corrected model reaches every device at its next check-in.
+import codec
+import json { Json }
+import sha256
+import ./catalog { Model }
+import ./names { Name }
+import ./plan { Plan }
+import ./seating
+import ./state { Seat, State }
+import ./translation { Value }
+
+pub data Companion { position: Name, serial: Name }
+
+pub data Configuration {
+  room: Name,
+  position: Name,
+  settings: Map<Name, Value>,
+  pair_with: List<Companion>,
+}
+
+pub Configuration is Json
+
+// Returns none if the device holds no position.
+pub fn for_device(state: State, serial: Name) -> Configuration? {
+  ((room, position), seat) = try state.seats.find(it => it.serial, serial)
+  state.rooms.read(room, plan => of(state, room, plan, position, seat))
+    else panic("a seat's room exists")
+}
+
+// The configuration for the device that holds `seat`, which is at `position` of `room`.
+pub fn of(state: State, room: Name, plan: Plan, position: Name, seat: Seat) -> Configuration {
+  Configuration {
+    room,
+    position,
+    settings: translation.values_to_send(plan.positions[position].settings, model_in(state, seat)),
+    pair_with: companions(state, room, plan, position),
+  }
+}
+
+pub fn model_in(state: State, seat: Seat) -> Model {
+  state.models.get(seating.occupant_of(state, seat).report.model)
+    else panic("an occupant's model is known")
+}
+
+fn companions(state: State, room: Name, plan: Plan, position: Name) -> List<Companion> {
+  // Each companion is the device that now holds a position that's paired with this one.
+  claim every it in result {
+    is_paired(plan, position, it.position)
+      and state.seats.row((room, it.position))?.serial == it.serial
+  }
+
+  // None is left out.
+  claim every other in plan.positions.keys() {
+    if is_paired(plan, position, other) and state.seats.row((room, other)) is some(seat) {
+      result.has(Companion { position: other, serial: seat.serial })
+    }
+  }
+
+  plan.positions.keys().filter_map(other => {
+    if not plan.are_paired(position, other) { return none }
+    seat = try state.seats.get((room, other))
+    Companion { position: other, serial: seat.serial }
+  })
+}
+
+spec fn is_paired(plan: Plan, one: Name, other: Name) -> Bool {
+  plan.positions.get(one)?.pairs_with.has(other) == true
+    or plan.positions.get(other)?.pairs_with.has(one) == true
+}
+
+// A device applies its configuration when this changes, and then reports it as `applied`.
+pub fn Configuration.revision(self) -> Text { fingerprint(json.encode(self)) }
+
+pub fn fingerprint(text: Str) -> Text { codec.hex(sha256.sha256(text)[..12]) }
