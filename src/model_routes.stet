@@ -6,11 +6,12 @@ import ./access { Technician }
 import ./catalog { Model }
 import ./names { Name }
 import ./paging { Listing, Wanted }
-import ./state { database }
+import ./state { database, State }
 
 pub fn add_routes(edit router: http.Router<Text>) {
   router.read("GET /models", list)
   router.read("GET /models/:name", show)
+  router.write("DELETE /models/:name", remove)
 
   // allow(mass-assignment): a technician writes the whole of a model.
   router.write("PUT /models/:name", save)
@@ -28,8 +29,24 @@ fn show(_: Technician, request: Request, name: Name) -> Model {
 
 fn save(technician: Technician, request: Request, name: Name, model: Model) -> Response {
   database.write(request, technician, (state, _) => {
+    if state.kind_of(name) != model.kind { refuse_if_in_use(state, name) }
     status: u16 = if state.models.has(name) { 200 } else { 201 }
     state.models.put(name, model)
     http.json_of(status, model)
   })
+}
+
+fn remove(technician: Technician, request: Request, name: Name) -> Response {
+  database.write(request, technician, (state, _) => {
+    if not state.models.has(name) { fail error.not_found() }
+    refuse_if_in_use(state, name)
+    state.models.remove(name)
+    http.empty(204)
+  })
+}
+
+fn refuse_if_in_use(state: State, name: Name) {
+  if state.is_in_use(name) {
+    fail error.conflict("a device of this model holds a position", "model_in_use")
+  }
 }

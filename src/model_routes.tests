@@ -1,5 +1,5 @@
 import server/scenarios { anonymous, kill, start }
-import ./campus { fine_camera, technician, with_server }
+import ./campus { fine_camera, technician, unit, with_campus, with_server }
 
 with scenarios
 
@@ -30,5 +30,20 @@ test "a model whose controls make no sense is refused" {
     ] {
       expect technician().put("/models/fine", fine_camera.replace(good, bad)).status() == 400
     }
+  })
+}
+
+test "a model can't be removed or change its kind while one of its devices holds a position" {
+  with_campus(() => {
+    expect unit("c1", "fine", "oak/1").outcome() == "front"
+    expect unit("c2", "coarse", "oak/1").outcome() == "occupied"
+    as_panel = fine_camera.replace("camera", "panel")
+    expect technician().put("/models/fine", as_panel).text_at("error") == "model_in_use"
+    expect technician().delete("/models/fine").text_at("error") == "model_in_use"
+
+    expect technician().put("/models/coarse", as_panel).status() == 200
+    expect technician().delete("/models/coarse").status() == 204
+    expect technician().delete("/models/coarse").status() == 404
+    expect unit("c2", "coarse", "oak/1").outcome() == "unknown_model"
   })
 }

@@ -6,11 +6,13 @@ import ./access { Technician }
 import ./names { Name }
 import ./paging { Listing, Wanted }
 import ./plan { Plan }
+import ./seating
 import ./state { database }
 
 pub fn add_routes(edit router: http.Router<Text>) {
   router.read("GET /rooms", list)
   router.read("GET /rooms/:room", show)
+  router.write("DELETE /rooms/:room", remove)
 
   // allow(mass-assignment): a technician writes the whole of a plan.
   router.write("PUT /rooms/:room", save)
@@ -39,6 +41,16 @@ fn save(technician: Technician, request: Request, room: Name, plan: Plan) -> Res
 
     status: u16 = if state.rooms.has(room) { 200 } else { 201 }
     state.rooms.put(room, plan)
+    seating.release_unsuited(edit state, room)
     http.json_of(status, plan)
+  })
+}
+
+fn remove(technician: Technician, request: Request, room: Name) -> Response {
+  database.write(request, technician, (state, _) => {
+    if not state.rooms.has(room) { fail error.not_found() }
+    state.rooms.remove(room)
+    seating.release_unsuited(edit state, room)
+    http.empty(204)
   })
 }

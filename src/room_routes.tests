@@ -1,5 +1,5 @@
 import server/scenarios
-import ./campus { oak, technician, with_server }
+import ./campus { oak, technician, unit, with_campus, with_server }
 
 with scenarios
 
@@ -29,5 +29,32 @@ test "a position is only linked to the plan's other positions" {
   with_server(() => {
     reply = technician().put("/rooms/oak", oak.replace(`["front"]`, each(`["door"]`, `["back"]`)))
     expect reply.status() == 400 and reply.text_at("field") == "positions.door"
+  })
+}
+
+test "a new plan releases just the occupants that no longer suit their positions" {
+  with_campus(() => {
+    (camera, panel) = (unit("c1", "fine", "oak/1"), unit("p1", "panel", "oak/2"))
+    expect camera.outcome() == "front" and panel.outcome() == "door"
+
+    (was, now, outcome) = each(
+      ("front", "back", "back"),
+      ("camera", "microphone", "no_position"),
+      ("oak/1", "oak/9", "unknown_port"),
+    )
+
+    expect technician().put("/rooms/oak", oak.replace(was, now)).status() == 200
+    expect unit("p2", "panel", "oak/2").outcome() == "occupied"
+    expect panel.check_in().json_at("configuration.pair_with") == "[]"
+    expect camera.outcome() == outcome
+  })
+}
+
+test "a removed room's devices wait" {
+  with_campus(() => {
+    expect unit("c1", "fine", "oak/1").outcome() == "front"
+    expect technician().delete("/rooms/oak").status() == 204
+    expect technician().delete("/rooms/oak").status() == 404
+    expect unit("c1", "fine", "oak/1").outcome() == "unknown_port"
   })
 }

@@ -49,7 +49,7 @@ pub fn check_in(edit state: State, serial: Name, report: Report, now: Moment) ->
     state.seats.remove((held.room, held.position))
   }
 
-  room = room_at(state, report.wall_port) else return Waiting { reason: :unknown_port }
+  room = state.room_at(report.wall_port) else return Waiting { reason: :unknown_port }
   match judge(state, room, device, now) {
     :wait(waiting) => waiting
     :place(position) => {
@@ -71,8 +71,11 @@ fn has_left(state: State, held: Place, wall_port: Str) -> Bool {
     and plan.positions.any((_, other) => other.kind == own.kind and other.wall_port == wall_port)
 }
 
-pub fn room_at(state: State, wall_port: Str) -> Name? {
-  state.rooms.all_with_key(it => it.wall_port, wall_port).keys().first()
+// Empties the positions whose occupants no longer suit them, now that the room's plan has changed.
+pub fn release_unsuited(edit state: State, room: Name) {
+  for (place, seat) in state.seats.all().under(room).to_list() {
+    if not state.is_suited(seat.serial) { state.seats.remove(place) }
+  }
 }
 
 // What should happen to a device that's plugged in at `room` and holds no position.
@@ -81,8 +84,7 @@ pub fn judge(state: State, room: Name, newcomer: Device, now: Moment) -> Verdict
 
   report = newcomer.report
   if report.faulty { return :wait(Waiting { reason: :faulty }) }
-  kind = state.models.read(report.model, model => model.kind)
-    else return :wait(Waiting { reason: :unknown_model })
+  kind = state.kind_of(report.model) else return :wait(Waiting { reason: :unknown_model })
 
   plan = state.rooms.get(room) else panic("the room exists")
   attached = state.seats.all()

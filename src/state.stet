@@ -2,7 +2,7 @@
 import server/saved_state { Tx }
 import server/store
 import ./access
-import ./catalog { Model }
+import ./catalog { Kind, Model }
 import ./device { Device }
 import ./names { Name }
 import ./plan { Plan }
@@ -13,7 +13,8 @@ pub data Seat { serial: Name, replaced: Name?, placed_at: Moment }
 pub type State {
   pub models: store.Table<Name, Model> = store.Table(),
   pub rooms: store.Table<Name, Plan, store.InMemory, RoomIndexes> = store.Table(),
-  pub devices: store.Table<Name, Device> = store.Table(),  // by serial
+  // by serial
+  pub devices: store.Table<Name, Device, store.InMemory, DeviceIndexes> = store.Table(),
 
   // The key is a room and a position, so a position holds at most one device.
   pub seats: store.Table<(Name, Name), Seat, store.InMemory, SeatIndexes> = store.Table(),
@@ -29,6 +30,12 @@ RoomIndexes is store.Indexes<Name, Plan> {
   fn add_keys(edit self, _room: Name, plan: Plan) {
     for wall_port in plan.wall_ports() { @wall_port.add_unique(wall_port) }
   }
+}
+
+pub data DeviceIndexes { pub model: store.Index<Name> }
+
+DeviceIndexes is store.Indexes<Name, Device> {
+  fn add_keys(edit self, _serial: Name, device: Device) { @model.add(device.report.model) }
 }
 
 pub data SeatIndexes { pub serial: store.Index<Name> }
@@ -62,5 +69,41 @@ pub State is saved_state.Stored {
     kept_occupants =
       tx.keeps_rule("a healthy occupant is never displaced automatically", none_displaced)
     proved require kept_occupants
+
+    all_suited = seats.all_changes(before.seats, (_, _, new_seat) => {
+      seat = new_seat else return true
+      after.is_suited(seat.serial)
+    })
+      and devices.all_changes(before.devices, (serial, _, _) => after.is_suited(serial))
+      and rooms.all_changes(before.rooms, (room, _, _) => {
+        seats.all().under(room).values().all(seat => after.is_suited(seat.serial))
+      })
+      and models.all_changes(before.models, (model, was, now) => {
+        was?.kind == now?.kind or not after.is_in_use(model)
+      })
+
+    tx.guard_rule("an occupant is of its position's kind, and plugged in in its room", all_suited)
   }
+}
+
+// False if this device holds a position that isn't in the plan, takes another kind or is in
+// another room.
+pub fn State.is_suited(self, serial: Name) -> Bool {
+  ((room, position), _) = @seats.find(it => it.serial, serial) else return true
+  occupant = @devices.get(serial) else return false
+  kind = @kind_of(occupant.report.model) else return false
+  @room_at(occupant.report.wall_port) == room
+    and @rooms.read(room, plan => plan.positions.get(position)?.kind == kind) == true
+}
+
+pub fn State.kind_of(self, model: Name) -> Kind? { @models.read(model, found => found.kind) }
+
+pub fn State.room_at(self, wall_port: Str) -> Name? {
+  @rooms.all_with_key(it => it.wall_port, wall_port).keys().first()
+}
+
+// Whether a device of this model holds a position.
+pub fn State.is_in_use(self, model: Name) -> Bool {
+  serials = @devices.all_with_key(it => it.model, model).keys()
+  serials.any(serial => @seats.count_by(it => it.serial, serial) > 0)
 }
