@@ -66,6 +66,7 @@ pub data Unit {
   wall_port: Text,
   neighbors: List<Text> = [],
   faulty: Bool = false,
+  applied: Text? = none,
 }
 
 pub fn unit(serial: Str, model: Str, wall_port: Str) -> Unit { Unit { serial, model, wall_port } }
@@ -76,6 +77,7 @@ pub fn Unit.check_in(self) -> Reply {
     .put("wall_port", @wall_port)
     .put("neighbors", @neighbors)
     .put("faulty", @faulty)
+    .put("applied", @applied)
   fleet().post("/devices/{@serial}/check-in", report.finish())
 }
 
@@ -97,4 +99,9 @@ pub fn run_for(seconds: Int, units: [Unit]) {
     wait(20s)
     for each_unit in units { expect each_unit.check_in().status() == 200 }
   }
+}
+
+pub fn assign(position: Str, serial: Str, replaces: Text? = none) -> Reply {
+  assignment = json.object().put("serial", serial).put("replaces", replaces)
+  technician().put("/rooms/oak/positions/{position}/device", assignment.finish())
 }

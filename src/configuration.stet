@@ -8,7 +8,7 @@ import ./names { Name }
 import ./plan { Plan }
 import ./seating
 import ./state { Seat, State }
-import ./translation { Value }
+import ./translation { Translation, Value }
 
 pub data Companion { position: Name, serial: Name }
 
@@ -38,7 +38,12 @@ pub fn of(state: State, room: Name, plan: Plan, position: Name, seat: Seat) -> C
   }
 }
 
-pub fn model_in(state: State, seat: Seat) -> Model {
+// What became of each of the position's intended settings on the model that holds `seat`.
+pub fn translations(state: State, plan: Plan, position: Name, seat: Seat) -> List<Translation> {
+  translation.translate_all(plan.positions[position].settings, model_in(state, seat))
+}
+
+fn model_in(state: State, seat: Seat) -> Model {
   state.models.get(seating.occupant_of(state, seat).report.model)
     else panic("an occupant's model is known")
 }

@@ -10,12 +10,14 @@ import server/saved_state
 import ./access
 import ./device_routes
 import ./model_routes
+import ./position_routes
 import ./room_routes
 import ./state { database }
 
 fn add_routes(edit router: http.Router<Text>) {
   model_routes.add_routes(edit router)
   room_routes.add_routes(edit router)
+  position_routes.add_routes(edit router)
   device_routes.add_routes(edit router)
   router.health("/healthz", () => true)
 }

@@ -1,5 +1,7 @@
 // Which device holds which position, and how that changes.
 import error
+import json { Json }
+import ./catalog { Kind }
 import ./device { Device, Health, Report }
 import ./matching { Candidate, Fit, Verdict, Waiting }
 import ./names { Name }
@@ -69,6 +71,53 @@ fn has_left(state: State, held: Place, wall_port: Str) -> Bool {
   own = plan.positions[held.position]
   own.wall_port != wall_port
     and plan.positions.any((_, other) => other.kind == own.kind and other.wall_port == wall_port)
+}
+
+// `replaces` has to name the occupant if that's healthy, so that a technician who's looking at an
+// old review can't displace a device that has arrived since.
+pub data Assignment is Json { serial: Name, replaces: Name? }
+
+// Puts a device in a position that takes this `kind`, on a technician's word. It leaves any
+// position that it held.
+pub fn assign(
+  edit state: State,
+  place: Place,
+  kind: Kind,
+  assignment: Assignment,
+  technician: Str,
+  now: Moment,
+) {
+  serial = assignment.serial
+  replaced = state.seats.get((place.room, place.position))?.serial
+  if replaced == serial { return }
+
+  newcomer = state.devices.get(serial)
+    else fail error.conflict("no such device has checked in", "unknown_device")
+  if state.room_at(newcomer.report.wall_port) != place.room {
+    fail error.conflict("the device isn't plugged in in this room", "wrong_room")
+  }
+
+  if state.kind_of(newcomer.report.model) != kind {
+    fail error.conflict("the device's model isn't in the catalog as a {kind}", "wrong_kind")
+  }
+
+  if not newcomer.health(now).is_healthy {
+    fail error.conflict("the device is faulty or silent", "unhealthy_device")
+  }
+
+  if health_at(state, place.room, place.position, now)?.is_healthy == true
+      and assignment.replaces != replaced {
+    fail error.conflict("to displace a healthy occupant, give its serial as `replaces`", "occupied")
+  }
+
+  release(edit state, serial)
+  seat = Seat { serial, replaced, placed_at: now, placed_by: technician }
+  state.seats.put((place.room, place.position), seat)
+}
+
+// Empties the position that this device holds, if there is one.
+pub fn release(edit state: State, serial: Name) {
+  if place_of(state, serial) is some(held) { state.seats.remove((held.room, held.position)) }
 }
 
 // Empties the positions whose occupants no longer suit them, now that the room's plan has changed.

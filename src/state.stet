@@ -7,8 +7,9 @@ import ./device { Device }
 import ./names { Name }
 import ./plan { Plan }
 
-// A device's hold on a position. `replaced` is the serial of the device that it took over from.
-pub data Seat { serial: Name, replaced: Name?, placed_at: Moment }
+// A device's hold on a position. `replaced` is the serial of the device that it took over from,
+// and `placed_by` is the technician who put it there, if one did.
+pub data Seat { serial: Name, replaced: Name?, placed_at: Moment, placed_by: Text? = none }
 
 pub type State {
   pub models: store.Table<Name, Model> = store.Table(),

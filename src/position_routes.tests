@@ -1,0 +1,85 @@
+import tasks
+import server/scenarios { wait }
+import ./campus { Unit, assign, run_for, technician, unit, with_campus }
+
+with scenarios
+
+test "a device that fits two vacancies waits until a technician chooses" {
+  with_campus(() => {
+    (first, second) = (unit("m1", "mic", "oak/3"), unit("m2", "mic", "oak/3"))
+    run_for(600, [first, second])
+    expect first.outcome() == "ambiguous" and second.outcome() == "ambiguous"
+    expect assign("far", "m1").text_at("occupant.placed_by") == "tess"
+    expect first.outcome() == "far"
+
+    // Only one vacancy is left for the other.
+    expect second.outcome() == "near"
+  })
+}
+
+test "a technician has to name a healthy occupant to displace it" {
+  with_campus(() => {
+    (occupant, spare) = (unit("c1", "fine", "oak/1"), unit("c2", "fine", "oak/4"))
+    run_for(20, [occupant, spare])
+    expect assign("front", "c2", each(none, "c3")).text_at("error") == "occupied"
+    expect assign("front", "c2", "c1").text_at("occupant.replaced") == "c1"
+    expect assign("front", "c2").text_at("occupant.replaced") == "c1"
+
+    // The choice stands, though the other is on the position's own wall port.
+    run_for(200, [occupant, spare])
+    expect spare.outcome() == "front" and occupant.outcome() == "occupied"
+  })
+}
+
+test "a device that a technician moves leaves its old position" {
+  with_campus(() => {
+    _ = unit("m1", "mic", "oak/3").check_in()
+    expect assign("near", "m1").status() == 200 and assign("far", "m1").status() == 200
+    positions = technician().get("/rooms/oak/positions")
+    expect positions.json_at("items.2") == `{"position":"near"}`
+    expect positions.text_at("items.3.occupant.serial") == "m1"
+  })
+}
+
+test "only a working device of the right kind, in the room, can be assigned" {
+  with_campus(() => {
+    _ = unit("gone", "mic", "oak/3").check_in()
+    wait(2m)
+    run_for(20, [unit("away", "mic", "elm/3"), unit("c1", "fine", "oak/3")])
+    expect assign("near", "gone").text_at("error") == "unhealthy_device"
+    expect assign("near", "away").text_at("error") == "wrong_room"
+    expect assign("near", "c1").text_at("error") == "wrong_kind"
+    expect assign("near", "nobody").text_at("error") == "unknown_device"
+    expect assign("ceiling", "c1").status() == 404
+  })
+}
+
+test "a companion is out of sync from a swap until it applies the new pairing" {
+  with_campus(() => {
+    camera = unit("c1", "fine", "oak/1")
+    var panel = unit("p1", "panel", "oak/2")
+    _ = camera.check_in()
+    panel.applied = panel.check_in().text_at("revision")
+    _ = panel.check_in()
+    expect is_panel_in_sync()
+
+    camera.fail_now()
+    _ = unit("c2", "coarse", "oak/1").check_in()
+    panel.applied = panel.check_in().text_at("revision")
+    expect not is_panel_in_sync()
+    _ = panel.check_in()
+    expect is_panel_in_sync()
+  })
+}
+
+fn is_panel_in_sync() -> Bool {
+  technician().get("/rooms/oak/positions").json_at("items.1.occupant.in_sync") == "true"
+}
+
+test "when two technicians fill one vacancy at once, one is refused" {
+  with_campus(() => {
+    run_for(20, [unit("m0", "mic", "oak/3"), unit("m1", "mic", "oak/3")])
+    statuses = simulate(only: [], () => tasks.map_index(2, i => assign("near", "m{i}").status()))
+    expect statuses.sorted() == [200, 409]
+  })
+}
