@@ -4,15 +4,21 @@ import json { Json }
 import server/http { Request, Response, SignedIn }
 import server/rules
 import server/verbs { Verbs }
-import ./access
+import ./access { Technician }
 import ./configuration { Configuration }
-import ./device { Report }
+import ./device { Device, Health, Report }
 import ./matching { Waiting }
 import ./names { Name }
+import ./paging { Listing, Wanted }
 import ./seating
-import ./state { database }
+import ./state { database, State }
 
 pub fn add_routes(edit router: http.Router<Text>) {
+  router.read("GET /devices", list)
+  router.read("GET /devices/:serial", show)
+  router.write("DELETE /devices/:serial", remove)
+  router.read("GET /reviews/swaps", list_waiting)
+
   router.with(http.Options { max_body: 65_536 }, group => {
     // allow(mass-assignment): a report is just what the device says of itself.
     group.write("POST /devices/:serial/check-in", check_in)
@@ -39,5 +45,69 @@ fn check_in(caller: SignedIn<Text>, request: Request, serial: Name, report: Repo
     current =
       configuration.for_device(state, serial) else panic("a device that isn't waiting has a seat")
     http.json_of(200, CheckedIn { revision: current.revision(), configuration: current })
+  })
+}
+
+// A silent device with no position has been unplugged, so it isn't waiting for one.
+data DeviceView is Json {
+  serial: Name,
+  report: Report,
+  last_seen: Moment,
+  health: Health,
+  room: Name?,
+  position: Name?,
+  waiting: Waiting?,
+}
+
+fn view(state: State, serial: Name, known: Device, now: Moment) -> DeviceView {
+  position = seating.place_of(state, serial)?.position
+  is_waiting = position is none and not known.is_silent(now)
+  DeviceView {
+    serial,
+    report: known.report,
+    last_seen: known.last_seen,
+    health: known.health(now),
+    room: state.room_at(known.report.wall_port),
+    position,
+    waiting: if is_waiting { seating.why_waiting(state, known, now) } else { none },
+  }
+}
+
+fn show(_: Technician, request: Request, serial: Name) -> DeviceView {
+  now = Clock.now()
+  database.read(request, state => view(state, serial, error.found(state.devices.get(serial)), now))
+}
+
+fn list(_: Technician, request: Request, wanted: Wanted) -> Listing<DeviceView> {
+  list_where(request, wanted, _ => true)
+}
+
+fn list_waiting(_: Technician, request: Request, wanted: Wanted) -> Listing<DeviceView> {
+  list_where(request, wanted, it => it.waiting is not none)
+}
+
+fn list_where(
+  request: Request,
+  wanted: Wanted,
+  is_wanted: pure fn(DeviceView) -> Bool,
+) -> Listing<DeviceView> {
+  now = Clock.now()
+  database.read(request, state => {
+    page = state.devices.all().page(wanted.from, wanted.limit, (serial, known) => {
+      item = view(state, serial, known, now)
+      if is_wanted(item) { some(item) } else { none }
+    })
+
+    paging.listing(page)
+  })
+}
+
+// Forgets a device that's been taken away, so that its position is vacant at once.
+fn remove(technician: Technician, request: Request, serial: Name) -> Response {
+  database.write(request, technician, (state, _) => {
+    if not state.devices.has(serial) { fail error.not_found() }
+    seating.release(edit state, serial)
+    state.devices.remove(serial)
+    http.empty(204)
   })
 }

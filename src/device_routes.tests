@@ -99,3 +99,36 @@ test "when several spares check in at once, one gets the vacancy" {
     expect outcomes.sorted() == ["front", "occupied", "occupied"]
   })
 }
+
+test "a waiting device is up for review until it's placed or unplugged" {
+  with_campus(() => {
+    run_for(20, [
+      unit("c1", "fine", "oak/1"),
+      unit("m1", "mic", "oak/3"),
+      unit("m2", "mic", "oak/3"),
+    ])
+    reviews = technician().get("/reviews/swaps")
+    expect reviews.int_at("items.size") == 2 and reviews.text_at("items.0.room") == "oak"
+    expect reviews.json_at("items.0.waiting") == `{"reason":"ambiguous","positions":["near","far"]}`
+
+    _ = campus.assign("near", "m1")
+    remaining = technician().get("/reviews/swaps")
+    expect remaining.int_at("items.size") == 1 and remaining.text_at("items.0.serial") == "m2"
+    expect remaining.json_at("items.0.waiting") == `{"reason":"ready","positions":["far"]}`
+
+    wait(2m)
+    expect technician().get("/reviews/swaps").int_at("items.size") == 0
+    expect technician().get("/devices").int_at("items.size") == 3
+    expect technician().get("/devices/m2").text_at("health") == "silent"
+  })
+}
+
+test "removing a device vacates its position at once" {
+  with_campus(() => {
+    _ = unit("c1", "fine", "oak/1").check_in()
+    expect technician().get("/devices/c1").text_at("position") == "front"
+    expect technician().delete("/devices/c1").status() == 204
+    expect technician().delete("/devices/c1").status() == 404
+    expect unit("c2", "fine", "oak/1").outcome() == "front"
+  })
+}

@@ -127,8 +127,17 @@ pub fn release_unsuited(edit state: State, room: Name) {
   }
 }
 
+// Why a device that holds no position is still waiting, as things stand now.
+pub fn why_waiting(state: State, newcomer: Device, now: Moment) -> Waiting {
+  room = state.room_at(newcomer.report.wall_port) else return Waiting { reason: :unknown_port }
+  match judge(state, room, newcomer, now) {
+    :wait(waiting) => waiting
+    :place(position) => Waiting { reason: :ready, positions: [position] }
+  }
+}
+
 // What should happen to a device that's plugged in at `room` and holds no position.
-pub fn judge(state: State, room: Name, newcomer: Device, now: Moment) -> Verdict {
+fn judge(state: State, room: Name, newcomer: Device, now: Moment) -> Verdict {
   claim if result is :place(position) { is_vacant(state, room, position, now) }
 
   report = newcomer.report
