@@ -43,7 +43,7 @@ pub fn translations(state: State, plan: Plan, position: Name, seat: Seat) -> Lis
   translation.translate_all(plan.positions[position].settings, model_in(state, seat))
 }
 
-fn model_in(state: State, seat: Seat) -> Model {
+pub fn model_in(state: State, seat: Seat) -> Model {
   state.models.get(seating.occupant_of(state, seat).report.model)
     else panic("an occupant's model is known")
 }

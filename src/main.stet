@@ -11,6 +11,7 @@ import ./access
 import ./device_routes
 import ./model_routes
 import ./position_routes
+import ./review_routes
 import ./room_routes
 import ./state { database }
 
@@ -19,6 +20,7 @@ fn add_routes(edit router: http.Router<Text>) {
   room_routes.add_routes(edit router)
   position_routes.add_routes(edit router)
   device_routes.add_routes(edit router)
+  review_routes.add_routes(edit router)
   router.health("/healthz", () => true)
 }
 

@@ -8,8 +8,15 @@ import ./names { Name }
 import ./plan { Plan }
 
 // A device's hold on a position. `replaced` is the serial of the device that it took over from,
-// and `placed_by` is the technician who put it there, if one did.
-pub data Seat { serial: Name, replaced: Name?, placed_at: Moment, placed_by: Text? = none }
+// and `placed_by` is the technician who put it there, if one did. `accepted` is the id of the
+// review of its lost settings that a technician last accepted.
+pub data Seat {
+  serial: Name,
+  replaced: Name?,
+  placed_at: Moment,
+  placed_by: Text? = none,
+  accepted: Text? = none,
+}
 
 pub type State {
   pub models: store.Table<Name, Model> = store.Table(),

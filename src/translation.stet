@@ -43,6 +43,19 @@ pub fn translate_all(intents: Intents, model: Model) -> List<Translation> {
   })
 }
 
+// The settings that couldn't carry over.
+pub fn losses(intents: Intents, model: Model) -> List<Translation> {
+  // They're all those that the model doesn't offer, and no others.
+  claim every entry in intents.entry_list() {
+    is_offered(model, entry.key, entry.value)
+      or any lost in result { lost.setting == entry.key and lost.intended == entry.value }
+  }
+
+  claim every lost in result { not is_offered(model, lost.setting, lost.intended) }
+
+  translate_all(intents, model).filter(it => not it.outcome.carries_over)
+}
+
 // The settings to send to a device, which are those that have a value on its model.
 pub fn values_to_send(intents: Intents, model: Model) -> Map<Name, Value> {
   claim every setting: Name {
@@ -117,6 +130,10 @@ spec fn takes(control: Control, value: Value) -> Bool {
     (:options(options), :word(word)) => any _, known in options { known == word }
     else => false
   }
+}
+
+spec fn is_offered(model: Model, setting: Name, intent: Intent) -> Bool {
+  model.controls.get(setting) is some(control) and offers(control, intent)
 }
 
 spec fn offers(control: Control, intent: Intent) -> Bool {

@@ -1,0 +1,65 @@
+// The routes for reviewing settings that couldn't carry over to a position's occupant.
+import error
+import json { Json }
+import server/http { Request, Response }
+import server/verbs { Verbs }
+import ./access { Technician }
+import ./configuration
+import ./names { Label, Name }
+import ./paging { Listing, Wanted }
+import ./state { database, Seat, State }
+import ./translation { Translation }
+
+pub fn add_routes(edit router: http.Router<Text>) {
+  router.read("GET /reviews/settings", list)
+  router.write("POST /rooms/:room/positions/:position/accept", accept)
+}
+
+// `id` stands for this device and exactly these losses, so accepting it accepts nothing else.
+data Review is Json { id: Text, room: Name, position: Name, serial: Name, lost: List<Translation> }
+
+// Returns none if every setting carried over.
+fn review_of(state: State, room: Name, position: Name, seat: Seat) -> Review? {
+  model = configuration.model_in(state, seat)
+  lost = state.rooms.read(
+    room,
+    plan => translation.losses(plan.positions[position].settings, model),
+  ) else panic("a seat's room exists")
+
+  if lost.is_empty() { return none }
+  id = configuration.fingerprint("{seat.serial}\n{json.encode(lost)}")
+  Review { id, room, position, serial: seat.serial, lost }
+}
+
+fn list(_: Technician, request: Request, wanted: Wanted) -> Listing<Review> {
+  database.read(request, state => {
+    page = state.seats.all().page(wanted.from, wanted.limit, ((room, position), seat) => {
+      review = try review_of(state, room, position, seat)
+      if seat.accepted == review.id { none } else { some(review) }
+    })
+
+    paging.listing(page)
+  })
+}
+
+data Acceptance is Json { id: Label }
+
+// The plan keeps its intended settings, so the next device gets another chance at them.
+fn accept(
+  technician: Technician,
+  request: Request,
+  room: Name,
+  position: Name,
+  acceptance: Acceptance,
+) -> Response {
+  database.write(request, technician, (state, _) => {
+    var seat = error.found(state.seats.get((room, position)))
+    if review_of(state, room, position, seat)?.id != Text(acceptance.id) {
+      fail error.conflict("the position's device or its losses have changed", "stale_review")
+    }
+
+    seat.accepted = acceptance.id
+    state.seats.put((room, position), seat)
+    http.empty(204)
+  })
+}

@@ -1,0 +1,59 @@
+import server/scenarios { Reply }
+import ./campus { oak, technician, unit, with_campus }
+
+with scenarios
+
+fn reviews() -> Reply { technician().get("/reviews/settings") }
+
+fn accept_at_front(id: Str) -> Reply {
+  technician().post("/rooms/oak/positions/front/accept", json.object().put("id", id).finish())
+}
+
+test "a setting that couldn't carry over is up for review until it's accepted" {
+  with_campus(() => {
+    _ = unit("c1", "fine", "elm/1").check_in()
+    _ = unit("c2", "coarse", "oak/1").check_in()
+
+    // The zoom was only rounded, which the room's positions show.
+    expect reviews().int_at("items.size") == 1
+    expect reviews().json_at("items.0.lost")
+      == `[{"setting":"white_balance","intended":"daylight","outcome":"missing_option"}]`
+    expect technician().get("/rooms/oak/positions").json_at("items.0.occupant.settings.0")
+      == `{"setting":"zoom","intended":2.370,"outcome":"rounded","value":1}`
+
+    plan = technician().get("/rooms/oak").body
+    expect accept_at_front(reviews().text_at("items.0.id")).status() == 204
+    _ = unit("c2", "coarse", "oak/1").check_in()
+    expect reviews().int_at("items.size") == 0
+    expect technician().get("/rooms/oak").body == plan
+  })
+}
+
+test "an acceptance doesn't cover the next device, or a new loss" {
+  with_campus(() => {
+    camera = unit("c1", "coarse", "oak/1")
+    _ = camera.check_in()
+    id = reviews().text_at("items.0.id")
+    expect accept_at_front(id).status() == 204
+
+    if each(true, false) {
+      camera.fail_now()
+      _ = unit("c2", "coarse", "oak/1").check_in()
+    } else {
+      _ = technician().put("/rooms/oak", oak.replace("2.37", "8"))
+      expect reviews().json_at("items.0.lost.0")
+        == `{"setting":"zoom","intended":8.000,"outcome":"out_of_range","value":3}`
+    }
+
+    expect accept_at_front(id).text_at("error") == "stale_review"
+    expect reviews().int_at("items.size") == 1
+  })
+}
+
+test "a review closes when the plan asks only for what the model offers" {
+  with_campus(() => {
+    _ = unit("c1", "coarse", "oak/1").check_in()
+    _ = technician().put("/rooms/oak", oak.replace("daylight", "auto"))
+    expect reviews().int_at("items.size") == 0
+  })
+}
