@@ -87,3 +87,11 @@ test "check-ins fill the same positions as in a plain model" (steps: List<Step>)
     }
   }
 }
+
+test "a new device is refused once 100,000 are known, and those can still check in" {
+  (report, now) = (Report { model: "mic", wall_port: "1" }, Moment.epoch())
+  var state = State {}
+  for serial in 0..100_000 { _ = check_in(edit state, "{serial}", report, now) }
+  expect check_in(edit state, "new", report, now) fails error.Error { status: 409, .. }
+  expect check_in(edit state, "7", report, now)?.reason == :unknown_port
+}

@@ -1,0 +1,120 @@
+#!/usr/bin/env python3
+# Runs the built server on the largest model and room that it allows, with devices checking in at
+# the same time, and kills it to see that nothing is lost.
+import http.client
+import json
+import os
+import socket
+import subprocess
+import time
+from concurrent.futures import ThreadPoolExecutor
+
+PORT = int(os.environ["PORT"])
+TECHNICIAN = "token-of-tess-for-tests"
+DEVICE = "token-of-fleet-for-tests"
+
+
+def start():
+    tokens = {"TECHNICIAN_TOKENS": f"tess:{TECHNICIAN}", "DEVICE_TOKENS": f"fleet:{DEVICE}"}
+    server = subprocess.Popen([os.environ["PROGRAM"]], env={**os.environ, **tokens})
+    while server.poll() is None:
+        try:
+            socket.create_connection(("127.0.0.1", PORT)).close()
+            return server
+        except ConnectionRefusedError:
+            time.sleep(0.05)
+    raise AssertionError("the server didn't start")
+
+
+def call(method, path, body=None, status=200, token=TECHNICIAN):
+    headers = {"Content-Type": "application/json", "Authorization": f"Bearer {token}"}
+    connection = http.client.HTTPConnection("127.0.0.1", PORT, timeout=60)
+    connection.request(method, path, None if body is None else json.dumps(body), headers)
+    response = connection.getresponse()
+    text = response.read()
+    connection.close()
+    assert response.status == status, (method, path, response.status, text[:300])
+    return json.loads(text) if text else None
+
+
+def names(prefix, count=64):
+    return [f"{prefix}{number}".ljust(64, "x") for number in range(count)]
+
+
+def check_in(serial, model, wall_port, faulty=False):
+    report = {"model": model, "wall_port": wall_port, "neighbors": first, "faulty": faulty}
+    return call("POST", f"/devices/{serial}/check-in", report, token=DEVICE)
+
+
+def all_pages(path):
+    items, cursor = [], ""
+    while cursor is not None:
+        page = call("GET", f"{path}?limit=200&from={cursor}")
+        items += page["items"]
+        cursor = page.get("next")
+    return items
+
+
+positions, ports, first = names("position"), names("port"), names("first")
+controls, options = names("control", 128), names("option")
+plan = {"spare_ports": names("spare"), "positions": {}}
+for position, port in zip(positions, ports):
+    others = [other for other in positions if other != position]
+    plan["positions"][position] = {
+        "kind": "camera", "wall_port": port, "neighbors": others, "pairs_with": others,
+        "settings": {control: options[-1] for control in controls[:64]},
+    }
+
+
+def model_with(known_options):
+    control = {"options": {option: option.upper() for option in known_options}}
+    return {"kind": "camera", "controls": {name: control for name in controls}}
+
+
+server = start()
+try:
+    call("PUT", "/models/full", model_with(options), 201)
+    call("PUT", "/models/lacking", model_with(options[:-1]), 201)
+    call("PUT", "/rooms/hall", plan, 201)
+    assert call("GET", "/models/full") == model_with(options)
+    assert call("GET", "/rooms/hall") == plan
+
+    with ThreadPoolExecutor(16) as pool:
+        placed = list(pool.map(lambda at: check_in(first[at], "full", ports[at]), range(64)))
+        assert [reply["configuration"]["position"] for reply in placed] == positions
+        assert all(len(reply["configuration"]["settings"]) == 64 for reply in placed)
+        assert len(all_pages("/reviews/settings")) == 0
+
+        # Every device fails, and four spares race for each position.
+        list(pool.map(lambda at: check_in(first[at], "full", ports[at], faulty=True), range(64)))
+        spares = list(pool.map(lambda n: check_in(f"spare{n}", "lacking", ports[n // 4]), range(256)))
+    winners = [f"spare{n}" for n, reply in enumerate(spares) if "configuration" in reply]
+    assert len(winners) == 64, winners
+
+    server.kill()
+    server.wait()
+    server = start()
+
+    occupants = [item["occupant"] for item in call("GET", "/rooms/hall/positions")["items"]]
+    assert [occupant["serial"] for occupant in occupants] == winners
+    assert [occupant["replaced"] for occupant in occupants] == first
+    assert [companion["serial"] for companion in occupants[0]["pair_with"]] == winners[1:]
+    assert len(all_pages("/devices")) == 320
+    assert len(all_pages("/reviews/swaps")) == 256
+
+    reviews = all_pages("/reviews/settings")
+    assert [len(review["lost"]) for review in reviews] == [64] * 64
+    accept = f"/rooms/hall/positions/{reviews[0]['position']}/accept"
+    call("POST", accept, {"id": reviews[0]["id"]}, 204)
+    assignment = {"serial": winners[1], "replaces": winners[0]}
+    call("PUT", f"/rooms/hall/positions/{positions[0]}/device", assignment)
+    call("PUT", "/rooms/hall", plan)
+    call("DELETE", f"/devices/{winners[1]}", status=204)
+    call("DELETE", "/rooms/hall", status=204)
+    call("DELETE", "/models/lacking", status=204)
+
+    server.terminate()
+    assert server.wait(timeout=30) == 0
+finally:
+    server.kill()
+    server.wait()
