@@ -27,3 +27,30 @@ SPEC.md leaves these open. Each has the answer that the service gives today.
    is shown to a technician until one accepts it.
 6. Companions are told to pair with the device that holds the position now, and not with one that
    has been replaced.
+
+## Other rules
+- A spare only takes over from a silent occupant once it has itself been checking in from that wall
+  port for two minutes, with no gap of a minute. So an outage doesn't hand positions to spares.
+- A spare waits while any of its best fits has an occupant that has been quiet for one to two minutes,
+  since that position may be about to become an equal vacancy.
+- A spare whose best fit has a healthy occupant doesn't take a vacancy that it fits worse.
+- When several spares fit one vacancy, the first to check in gets it.
+- A faulty or silent occupant keeps its position, and stays paired, until it's replaced. One that
+  recovers after that waits like any spare.
+- An occupant gives up its position by checking in from outside its room, or from a wall port that's
+  planned for another position of its kind and not for its own. Any other move within the room keeps it.
+- A check-in is refused if its serial holds a position as another model.
+- A technician can only place a healthy device of the position's kind that's plugged in in the room.
+- Saving or deleting a plan empties each position that's gone or has changed kind, or whose occupant's
+  wall port is no longer in the room.
+- A model can't be deleted or change its kind while one of its devices holds a position.
+- A number that's halfway between two steps gets the lower. One that's out of range gets the nearer
+  end, and is up for review. Any other lost setting isn't sent, and is up for review.
+- Accepting a review covers that device and exactly those losses, and doesn't change the plan.
+- A waiting device leaves the review list after two silent minutes. A deleted device that's still
+  plugged in comes back as a newcomer at its next check-in.
+- Names, serials and wall ports have 1 to 64 bytes and are compared exactly, including case. Only a wall
+  port, or a device's word for an option, may have a slash.
+- A room has at most 64 positions and 64 spare ports, a position 64 settings, a model 128 controls, a
+  control 64 options and a check-in 64 neighbors. A setting's number is within ±1,000,000, and a
+  device's within ±1,000,000,000. A new device is refused once 100,000 are known.
