@@ -51,7 +51,10 @@ pub fn losses(intents: Intents, model: Model) -> List<Translation> {
       or any lost in result { lost.setting == entry.key and lost.intended == entry.value }
   }
 
-  claim every lost in result { not is_offered(model, lost.setting, lost.intended) }
+  claim every lost in result {
+    intents.get(lost.setting) == lost.intended
+      and not is_offered(model, lost.setting, lost.intended)
+  }
 
   translate_all(intents, model).filter(it => not it.outcome.carries_over)
 }
