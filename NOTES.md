@@ -47,6 +47,8 @@ SPEC.md leaves these open. Each has the answer that the service gives today.
 - A number that's halfway between two steps gets the lower. One that's out of range gets the nearer
   end, and is up for review. Any other lost setting isn't sent, and is up for review.
 - Accepting a review covers that device and exactly those losses, and doesn't change the plan.
+- The order of a plan's settings and positions changes neither a review's `id` nor a `revision`. An
+  acceptance that was saved while ids depended on that order holds until the order changes.
 - A waiting device leaves the review list after two silent minutes. A deleted device that's still
   plugged in comes back as a newcomer at its next check-in.
 - Names, serials and wall ports have 1 to 64 bytes and are compared exactly, including case. Only a wall

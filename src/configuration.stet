@@ -74,7 +74,16 @@ spec fn is_paired(plan: Plan, one: Name, other: Name) -> Bool {
     or plan.positions.get(other)?.pairs_with.has(one) == true
 }
 
-// A device applies its configuration when this changes, and then reports it as `applied`.
-pub fn Configuration.revision(self) -> Text { fingerprint(json.encode(self)) }
+// A device applies its configuration when this changes, and then reports it as `applied`. The
+// order in which the plan lists its settings and positions makes no difference.
+pub fn Configuration.revision(self) -> Text {
+  in_order = Configuration {
+    ..self,
+    settings: Map.of(@settings.keys().sorted(), setting => (copy setting, @settings[setting])),
+    pair_with: @pair_with.sorted_by(it => it.position[..]),
+  }
+
+  fingerprint(json.encode(in_order))
+}
 
 pub fn fingerprint(text: Str) -> Text { codec.hex(sha256.sha256(text)[..12]) }

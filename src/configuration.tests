@@ -48,3 +48,27 @@ test "a change to the plan or the model reaches the occupant" {
     expect camera.check_in().int_at("configuration.settings.zoom") == 2
   })
 }
+
+test "the order of a plan's settings and positions doesn't change a revision" {
+  with_campus(() => {
+    (camera, settings) = (unit("c1", "fine", "oak/1"), `"zoom": 2, "white_balance": "auto"`)
+    front = `"front": {"kind": "camera", "wall_port": "oak/1", "settings": {SETTINGS}}`
+    door = `"door": {"kind": "panel", "wall_port": "oak/2", "pairs_with": ["front"]}`
+    near = `"near": {"kind": "microphone", "wall_port": "oak/3", "pairs_with": ["front"]}`
+    save_oak([front.replace("SETTINGS", settings), door, near])
+    campus.run_for(20, [unit("p1", "panel", "oak/2"), unit("m1", "mic", "oak/3")])
+    revision = camera.check_in().text_at("revision")
+
+    save_oak([front.replace("SETTINGS", `"white_balance": "auto", "zoom": 2`), door, near])
+    expect camera.check_in().text_at("revision") == revision
+    save_oak([near, door, front.replace("SETTINGS", settings)])
+    expect camera.check_in().text_at("revision") == revision
+    save_oak([front.replace("SETTINGS", settings.replace("2", "3")), door, near])
+    expect camera.check_in().text_at("revision") != revision
+  })
+}
+
+fn save_oak(positions: [Text]) {
+  plan = `{"positions": {POSITIONS}}`.replace("POSITIONS", positions.join(", "))
+  expect technician().put("/rooms/oak", plan).status() == 200
+}

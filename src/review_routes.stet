@@ -27,15 +27,28 @@ fn review_of(state: State, room: Name, position: Name, seat: Seat) -> Review? {
   ) else panic("a seat's room exists")
 
   if lost.is_empty() { return none }
-  id = configuration.fingerprint("{seat.serial}\n{json.encode(lost)}")
-  Review { id, room, position, serial: seat.serial, lost }
+  Review { id: id_of(seat.serial, lost), room, position, serial: seat.serial, lost }
+}
+
+// The order in which the plan lists its settings makes no difference.
+fn id_of(serial: Name, lost: [Translation]) -> Text {
+  fingerprint(serial, lost.sorted_by(it => it.setting[..]))
+}
+
+fn fingerprint(serial: Name, lost: [Translation]) -> Text {
+  configuration.fingerprint("{serial}\n{json.encode(lost)}")
+}
+
+// Ids used to follow the plan's order, and acceptances of those may still be saved.
+fn Review.is_accepted(self, seat: Seat) -> Bool {
+  seat.accepted is some(accepted) and (accepted == @id or accepted == fingerprint(@serial, @lost))
 }
 
 fn list(_: Technician, request: Request, wanted: Wanted) -> Listing<Review> {
   database.read(request, state => {
     page = state.seats.all().page(wanted.from, wanted.limit, ((room, position), seat) => {
       review = try review_of(state, room, position, seat)
-      if seat.accepted == review.id { none } else { some(review) }
+      if review.is_accepted(seat) { none } else { some(review) }
     })
 
     paging.listing(page)

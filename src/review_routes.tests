@@ -1,5 +1,6 @@
 import server/scenarios { Reply }
 import ./campus { oak, technician, unit, with_campus }
+import ./catalog
 
 with scenarios
 
@@ -56,4 +57,41 @@ test "a review closes when the plan asks only for what the model offers" {
     _ = technician().put("/rooms/oak", oak.replace("daylight", "auto"))
     expect reviews().int_at("items.size") == 0
   })
+}
+
+// Saves a room whose one position has these settings, none of which the campus's models take.
+fn save_front(settings: Str) {
+  plan = `{"positions": {"front": {"kind": "camera", "wall_port": "oak/1", "settings": SETTINGS}}}`
+  expect technician().put("/rooms/oak", plan.replace("SETTINGS", settings)).status() == 200
+}
+
+test "a review stays accepted when the plan lists the same settings in another order" {
+  with_campus(() => {
+    (first, second) =
+      each((`{"a": 1, "b": 2}`, `{"b": 2, "a": 1}`), (`{"b": 2, "a": 1}`, `{"a": 1.0, "b": 2}`))
+
+    save_front(first)
+    _ = unit("c1", "coarse", "oak/1").check_in()
+    id = reviews().text_at("items.0.id")
+    expect accept_at_front(id).status() == 204
+    save_front(second)
+    expect reviews().int_at("items.size") == 0
+    expect accept_at_front(id).status() == 204
+
+    save_front(`{"b": 1, "a": 2}`)
+    expect reviews().int_at("items.size") == 1
+  })
+}
+
+test "an acceptance that was saved when ids followed the plan's order still counts" {
+  lost = translation.losses(json.decode<translation.Intents>(`{"b": 2, "a": 1}`), catalog.Model {
+    kind: :camera,
+    controls: Map(),
+  })
+
+  review = Review { id: id_of("c1", lost), room: "oak", position: "front", serial: "c1", lost }
+  var seat = Seat { serial: "c1", replaced: none, placed_at: Moment.epoch() }
+  expect not review.is_accepted(seat)
+  seat.accepted = "700016c80563290645923e7a"
+  expect review.is_accepted(seat)
 }
