@@ -54,6 +54,24 @@ test "neighbors tell apart the positions on one wall port" {
   })
 }
 
+test "two matching neighbors count for more than one, and one that's listed twice counts once" {
+  with_campus(() => {
+    plan = `
+      {"positions": {
+        "front": {"kind": "camera", "wall_port": "oak/1", "neighbors": ["near"]},
+        "door": {"kind": "panel", "wall_port": "oak/2", "neighbors": ["near", "far"]},
+        "near": {"kind": "microphone", "wall_port": "oak/3"},
+        "far": {"kind": "microphone", "wall_port": "oak/3", "neighbors": ["door", "door"]}}}
+      `
+
+    expect technician().put("/rooms/oak", plan).status() == 200
+    run_for(20, [unit("c1", "fine", "oak/1"), unit("p1", "panel", "oak/2")])
+    spare = unit("m1", "mic", "oak/3")
+    expect Unit { ..spare, neighbors: ["p1", "p1", "m1", "stranger"] }.outcome() == "ambiguous"
+    expect Unit { ..spare, neighbors: ["p1", "c1"] }.outcome() == "near"
+  })
+}
+
 test "an occupant keeps its position on a spare port, and gives it up by moving" {
   with_campus(() => {
     two_cameras = campus.oak.replace(`"panel"`, `"camera"`)
@@ -64,6 +82,18 @@ test "an occupant keeps its position on a spare port, and gives it up by moving"
     (wall_port, outcome) = each(("oak/2", "door"), ("elm/1", "front"), ("bench", "unknown_port"))
     expect unit("c1", "fine", wall_port).outcome() == outcome
     expect unit("c2", "fine", "oak/1").outcome() == "front"
+  })
+}
+
+test "an occupant keeps its position on a wall port that's planned for another kind of device" {
+  with_campus(() => {
+    expect unit("c1", "fine", "oak/1").outcome() == "front"
+    placed = technician().get("/rooms/oak/positions").body
+
+    // If it gave the position up, it would take it again, and only `placed_at` would show that.
+    wait(20s)
+    expect unit("c1", "fine", each("oak/2", "oak/3")).outcome() == "front"
+    expect technician().get("/rooms/oak/positions").body == placed
   })
 }
 

@@ -1,32 +1,63 @@
-// Compares check-ins with a plain model of one room, which shares no code with them.
+// Compares check-ins with a plain model of two rooms, which shares no code with them.
 import ./catalog { Model }
 import ./plan { Plan }
 
-// a, b and c are a chain on port 1, and d is alone on port 2. Port 3 is spare, and 4 is elsewhere.
-const plan_json: Str = `
+// In oak, a, b and c are a chain on port 1, with the panel p cabled to two of them. d and the panel
+// q share port 2, and port 3 is spare. Elm has positions of the same names. Port 4 is in no room.
+const oak_json: Str = `
   {"spare_ports": ["3"], "positions": {
     "a": {"kind": "microphone", "wall_port": "1", "neighbors": ["b"]},
     "b": {"kind": "microphone", "wall_port": "1"},
     "c": {"kind": "microphone", "wall_port": "1", "neighbors": ["b"]},
-    "d": {"kind": "microphone", "wall_port": "2"}}}
+    "d": {"kind": "microphone", "wall_port": "2"},
+    "p": {"kind": "panel", "wall_port": "5", "neighbors": ["a", "b"]},
+    "q": {"kind": "panel", "wall_port": "2", "neighbors": ["d"]}}}
   `
 
-const position_names: List<Name> = ["a", "b", "c", "d"]
-const planned_ports = [1, 1, 1, 2]
+const elm_json: Str = `
+  {"positions": {
+    "a": {"kind": "microphone", "wall_port": "6"},
+    "p": {"kind": "panel", "wall_port": "7", "neighbors": ["a"]}}}
+  `
 
-type Serial = Int where 0 <= it <= 4
-type Port = Int where 1 <= it <= 4
+data Slot { room: Name, name: Name, is_panel: Bool, port: Int }
+
+const slots: List<Slot> = [
+  Slot { room: "oak", name: "a", is_panel: false, port: 1 },
+  Slot { room: "oak", name: "b", is_panel: false, port: 1 },
+  Slot { room: "oak", name: "c", is_panel: false, port: 1 },
+  Slot { room: "oak", name: "d", is_panel: false, port: 2 },
+  Slot { room: "oak", name: "p", is_panel: true, port: 5 },
+  Slot { room: "oak", name: "q", is_panel: true, port: 2 },
+  Slot { room: "elm", name: "a", is_panel: false, port: 6 },
+  Slot { room: "elm", name: "p", is_panel: true, port: 7 },
+]
+
+// Each is a pair of places in `slots`.
+const cables = [(0, 1), (1, 2), (0, 4), (1, 4), (3, 5), (6, 7)]
+
+table room_of(port: Int) -> Str {
+  1 or 2 or 3 or 5 => "oak"
+  6 or 7           => "elm"
+  else             => "none"
+}
+
+// Devices 0 to 7 are of the kinds that the slots take. The other three are spares.
+type Serial = Int where 0 <= it <= 10
+type Port = Int where 1 <= it <= 7
 type Few = Int where 0 <= it <= 3
 
+fn is_panel(serial: Int) -> Bool { slots.get(serial)?.is_panel else (serial == 10) }
+
 // After a pause of some half minutes, a device checks in, and then again every 30 s for some
-// minutes.
-data Step { pause: Few, serial: Serial, port: Port, neighbor: Serial?, faulty: Bool, minutes: Few }
+// minutes. `sees` says which serials it reports as its neighbors.
+data Step { pause: Few, serial: Serial, port: Port, sees: [Bool; 11], faulty: Bool, minutes: Few }
 
 data Heard { port: Int, faulty: Bool, last: Int, since: Int }
 
-type PlainRoom { holders: List<Int?> = [none, none, none, none], heard: Map<Int, Heard> = Map() }
+type PlainCampus { holders: List<Int?> = List.filled(8, none), heard: Map<Int, Heard> = Map() }
 
-fn PlainRoom.check_in(edit self, step: Step, now: Int) {
+fn PlainCampus.check_in(edit self, step: Step, now: Int) {
   was = @heard.get(step.serial)?.port
   var since = now
   if @heard.get(step.serial) is some(earlier) and was == step.port and now - earlier.last < 60 {
@@ -35,24 +66,18 @@ fn PlainRoom.check_in(edit self, step: Step, now: Int) {
 
   @heard[step.serial] = Heard { port: step.port, faulty: step.faulty, last: now, since }
   if @holders.find(step.serial) is some(held) {
-    if was == step.port or step.port == 3 or step.port == planned_ports[held] { return }
+    own = slots[held]
+    if was == step.port or step.port == own.port { return }
+    is_anothers_port = slots.any(slot => slot.port == step.port and slot.is_panel == own.is_panel)
+    if room_of(step.port) == own.room and not is_anothers_port { return }
     @holders[held] = none
   }
 
-  if step.faulty or step.port == 4 { return }
-  var scores = [0; 4]
-  for at in 0..4 {
-    if planned_ports[at] == step.port { scores[at] += 10 }
-    for (one, other) in [(0, 1), (1, 0), (1, 2), (2, 1)] {
-      if one == at and step.neighbor is some(serial) and @holders[other] == serial {
-        scores[at] += 1
-      }
-    }
-  }
-
+  if step.faulty { return }
+  scores = List.filled_by(slots.size, at => @score(step, at))
   var vacancies = List<Int>(), is_too_soon = false
-  for at in 0..4 {
-    if scores.max() != scores[at] { continue }
+  for at, score in scores {
+    if score < 0 or scores.max() != score { continue }
     if @holders[at] is some(serial) and not @heard[serial].faulty {
       quiet = now - @heard[serial].last
       if quiet >= 60 and (quiet < 120 or now - since < 120) { is_too_soon = true }
@@ -65,25 +90,86 @@ fn PlainRoom.check_in(edit self, step: Step, now: Int) {
   if vacancies.size == 1 and not is_too_soon { @holders[vacancies[0]] = step.serial }
 }
 
-test "check-ins fill the same positions as in a plain model" (steps: List<Step>) {
-  var state = State {}, model = PlainRoom {}, now = 0
-  state.models.put("mic", Model { kind: :microphone, controls: Map() })
-  state.rooms.put("oak", json.decode<Plan>(plan_json))
+// It's negative for a slot in another room, or for another kind of device.
+fn PlainCampus.score(self, step: Step, at: Int) -> Int {
+  slot = slots[at]
+  if slot.room != room_of(step.port) or slot.is_panel != is_panel(step.serial) { return -1 }
 
+  var score = if slot.port == step.port { 10 } else { 0 }
+  for (one, other) in cables {
+    if one == at and @holders[other] is some(serial) and step.sees[serial] { score += 1 }
+    if other == at and @holders[one] is some(serial) and step.sees[serial] { score += 1 }
+  }
+
+  score
+}
+
+fn report_from(serial: Int, port: Int) -> Report {
+  Report { model: if is_panel(serial) { "panel" } else { "mic" }, wall_port: "{port}" }
+}
+
+// The campus at time 0, when each slot that `is_filled` holds the device with its own number.
+fn campus_with(is_filled: [Bool; 8]) -> (State, PlainCampus) {
+  var state = State {}, model = PlainCampus {}
+  state.models.put("mic", Model { kind: :microphone, controls: Map() })
+  state.models.put("panel", Model { kind: :panel, controls: Map() })
+  state.rooms.put("oak", json.decode<Plan>(oak_json))
+  state.rooms.put("elm", json.decode<Plan>(elm_json))
+
+  now = Moment.epoch()
+  for at, slot in slots {
+    if not is_filled[at] { continue }
+    state.devices.put("{at}", device.after_check_in(none, report_from(at, slot.port), now))
+    state.seats.put((slot.room, slot.name), Seat { serial: "{at}", replaced: none, placed_at: now })
+    model.heard[at] = Heard { port: slot.port, faulty: false, last: 0, since: 0 }
+    model.holders[at] = at
+  }
+
+  (state, model)
+}
+
+fn compare_with_model(is_filled: [Bool; 8], steps: [Step]) {
+  var (state, model) = campus_with(is_filled)
+  var now = 0
   for step in steps {
     now += 30 * step.pause
-    var report = Report { model: "mic", wall_port: "{step.port}", faulty: step.faulty }
-    if step.neighbor is some(serial) { report.neighbors = ["{serial}"] }
+    var report = Report { ..report_from(step.serial, step.port), faulty: step.faulty }
+    for serial, is_seen in step.sees {
+      if is_seen { report.neighbors.push("{serial}") }
+    }
 
     for _ in 0..=2 * step.minutes {
       waiting = check_in(edit state, "{step.serial}", report, Moment.from_seconds(now))
       model.check_in(step, now)
       expect (waiting is none) == model.holders.has(step.serial)
-      for at, position in position_names {
-        expect state.seats.get(("oak", position))?.serial.to_int() == model.holders[at]
+      for at, slot in slots {
+        expect state.seats.get((slot.room, slot.name))?.serial.to_int() == model.holders[at]
       }
 
       now += 30
+    }
+  }
+}
+
+test "check-ins fill the same positions as in a plain model" (
+  is_filled: [Bool; 8],
+  steps: List<Step>,
+) {
+  compare_with_model(is_filled, steps)
+}
+
+// Generated steps seldom bring a spare to a chain while its occupants are still healthy.
+test "a spare in the chain is placed as in the plain model, whoever is there and whoever it sees" {
+  for filled in 0..32 {
+    for seen in 0..32 {
+      var is_filled = [false; 8], sees = [false; 11]
+      for at in 0..5 {
+        is_filled[at] = ((filled >> at) & 1) == 1
+        sees[at] = ((seen >> at) & 1) == 1
+      }
+
+      step = Step { pause: 0, serial: 8, port: 1, sees, faulty: false, minutes: 0 }
+      compare_with_model(is_filled, [step])
     }
   }
 }
