@@ -47,6 +47,15 @@ pub fn choose(candidates: [Candidate], is_steady: Bool) -> Verdict {
     }
   }
 
+  // It's placed exactly when one candidate is clearly the one that it has filled.
+  claim if result is :place(position) {
+    any at, chosen in candidates {
+      chosen.position == position and is_clear(candidates, at, is_steady)
+    }
+  } else {
+    every at in 0..candidates.size { not is_clear(candidates, at, is_steady) }
+  }
+
   best = candidates.filter(it => not candidates.any(other => other.fit.beats(it.fit)))
   if best.is_empty() { return wait(:no_position, best) }
 
@@ -70,6 +79,19 @@ fn wait(reason: Reason, fitting: [Candidate]) -> Verdict {
 
 pub spec fn is_vacancy(candidate: Candidate) -> Bool {
   candidate.occupant is none | some(:silent) | some(:faulty)
+}
+
+// Whether this is a vacancy that nothing fits better, and each one that fits as well has an
+// occupant that's checking in on time.
+pub spec fn is_clear(candidates: [Candidate], at: Int, is_steady: Bool) -> Bool {
+  candidates.get(at) is some(chosen)
+    and is_vacancy(chosen)
+    and (is_steady or chosen.occupant != :silent)
+    and every other_at, other in candidates {
+      other_at == at
+        or fits_better(chosen, other)
+        or other.fit == chosen.fit and other.occupant == :ok
+    }
 }
 
 spec fn fits_better(one: Candidate, other: Candidate) -> Bool {

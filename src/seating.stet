@@ -1,10 +1,12 @@
 // Which device holds which position, and how that changes.
 import error
 import json { Json }
+import ./arrival { Arrival }
 import ./catalog { Kind }
 import ./device { Device, Health, Report }
 import ./matching { Candidate, Fit, Verdict, Waiting }
 import ./names { Name }
+import ./plan { Plan }
 import ./state { Seat, State }
 
 const max_devices = 100_000
@@ -140,33 +142,115 @@ pub fn why_waiting(state: State, newcomer: Device, now: Moment) -> Waiting {
 fn judge(state: State, room: Name, newcomer: Device, now: Moment) -> Verdict {
   claim if result is :place(position) { is_vacant(state, room, position, now) }
 
+  // It's placed exactly when the rules allow, and never in one of two equal vacancies.
+  claim if state.rooms.row(room) is some(plan) {
+    arrival = Arrival { state, room, plan, newcomer, now, leaving: none }
+    if result is :place(position) {
+      arrival.may_take(position) and not arrival.is_tied(position)
+    } else {
+      every position in plan.positions.keys() { not arrival.may_take(position) }
+    }
+  }
+
   report = newcomer.report
   if report.faulty { return :wait(Waiting { reason: :faulty }) }
   kind = state.kind_of(report.model) else return :wait(Waiting { reason: :unknown_model })
-
   plan = state.rooms.get(room) else panic("the room exists")
-  attached = state.seats.all()
-    .under(room)
-    .to_list()
-    .filter(((_, seat)) => report.neighbors.has(seat.serial))
-    .map((((_, position), _)) => copy position)
+  candidates = candidates_for(state, room, plan, kind, newcomer, now)
+  spec arriving = Arrival { state, room, plan, newcomer, now, leaving: none }
+  prove every at, it in candidates {
+    arriving.may_take(it.position) == matching.is_clear(candidates, at, newcomer.is_steady())
+  }
 
+  matching.choose(candidates, newcomer.is_steady())
+}
+
+// The room's positions of this kind, and how well the newcomer fits each.
+fn candidates_for(
+  state: State,
+  room: Name,
+  plan: Plan,
+  kind: Kind,
+  newcomer: Device,
+  now: Moment,
+) -> List<Candidate> {
+  spec arrival = Arrival { state, room, plan, newcomer, now, leaving: none }
+  claim every it in result {
+    plan.positions.get(it.position)?.kind == kind and describes(it, arrival)
+  }
+
+  claim every name in plan.positions.keys() {
+    if plan.positions[name].kind == kind {
+      any it in result { it.position == name }
+    }
+  }
+
+  claim every at, it in result {
+    every other_at, other in result { at == other_at or it.position != other.position }
+  }
+
+  report = newcomer.report
+  names = plan.positions.keys()
+  attached = names.filter(name => {
+    state.seats.get((room, name)) is some(seat) and report.neighbors.has(seat.serial)
+  })
+
+  prove attached == names.filter(name => arrival.is_reported(name))
   var candidates = List<Candidate>()
-  for name, position in plan.positions {
+  for done, name in names {
     invariant every it in candidates {
-      if matching.is_vacancy(it) { is_vacant(state, room, it.position, now) }
+      names[..done].has(it.position)
+        and plan.positions.get(it.position)?.kind == kind
+        and describes(it, arrival)
     }
 
+    invariant every earlier in names[..done] {
+      if plan.positions[earlier].kind == kind {
+        any it in candidates { it.position == earlier }
+      }
+    }
+
+    invariant every at, it in candidates {
+      every other_at, other in candidates { at == other_at or it.position != other.position }
+    }
+
+    position = plan.positions[name]
     if position.kind != kind { continue }
     fit = Fit {
       on_wall_port: position.wall_port == report.wall_port,
       neighbors: attached.count(other => plan.are_neighbors(name, other)),
     }
 
+    prove fit.neighbors == arrival.neighbors(name) by {
+      count_same(
+        attached,
+        other => plan.are_neighbors(name, other),
+        other => arrival.is_cabled(name, other),
+      )
+      count_of_reported(arrival, name, attached)
+    }
+
     candidates.push(Candidate { position: name, fit, occupant: health_at(state, room, name, now) })
   }
 
-  matching.choose(candidates, newcomer.is_steady())
+  candidates
+}
+
+proof fn count_of_reported(arrival: Arrival, position: Name, attached: [Name]) {
+  require attached == arrival.plan.positions.keys().filter(name => arrival.is_reported(name))
+  claim attached.count(other => arrival.is_cabled(position, other)) == arrival.neighbors(position)
+}
+
+spec fn describes(candidate: Candidate, arrival: Arrival) -> Bool {
+  position = candidate.position
+  candidate.fit.on_wall_port == arrival.is_on_port(position)
+    and candidate.fit.neighbors == arrival.neighbors(position)
+    and matching.is_vacancy(candidate) == arrival.is_vacant(position)
+    and (candidate.occupant == :silent) == arrival.is_only_silent(position)
+    and (candidate.occupant == :ok) == arrival.is_heard_within(position, 1m)
+    and if matching.is_vacancy(candidate) {
+      is_vacant(arrival.state, arrival.room, position, arrival.now)
+    }
 }
 
 // The health of a position's occupant, or none if it's empty.
