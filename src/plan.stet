@@ -24,10 +24,17 @@ pub data Plan { positions: Positions, spare_ports: Ports = [] }
 pub Plan is Json
 
 pub fn Plan.wall_ports(self) -> Set<Text> {
+  claim every port: Text { result.has(port) == @has_port(port) }
+
   var ports = Set<Text>()
   for _, position in @positions { ports.add(position.wall_port) }
   for spare in @spare_ports { ports.add(spare) }
   ports
+}
+
+pub spec fn Plan.has_port(self, port: Text) -> Bool {
+  (any _, position in @positions { position.wall_port == port })
+    or any spare in @spare_ports { spare == port }
 }
 
 pub fn Plan.are_neighbors(self, one: Name, other: Name) -> Bool {

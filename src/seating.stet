@@ -18,6 +18,11 @@ pub fn place_of(state: State, serial: Name) -> Place? {
     state.seats.row((place.room, place.position))?.serial == serial
   }
 
+  // It finds any position that the device holds.
+  claim every room: Name, position: Name {
+    if state.seats.row((room, position))?.serial == serial { result == Place { room, position } }
+  }
+
   ((room, position), _) = try state.seats.find(it => it.serial, serial)
   Place { room, position }
 }
@@ -29,6 +34,43 @@ pub fn occupant_of(state: State, seat: Seat) -> Device {
 // Records a device's check-in, and gives it a position if it has none and plainly fills one.
 // Returns why it waits, or none if it holds a position.
 pub fn check_in(edit state: State, serial: Name, report: Report, now: Moment) -> Waiting? {
+  // It's only refused as one device too many, or for using an occupant's serial as another model.
+  claim if fails {
+    match (old state).devices.row(serial) {
+      none => (old state).devices.size() >= 100_000
+      some(was) => was.report.model != report.model and place_of(old state, serial) is not none
+    }
+  }
+
+  // It records this device's report, and leaves every other device's record alone.
+  claim if succeeds {
+    state.devices.differs_only_at(old state.devices, serial)
+      and state.devices.row(serial) is some(known)
+      and known.report == report
+      and known.last_seen == now
+  }
+
+  // A position only gets a new occupant if that's this device, and the rules allow it.
+  claim if succeeds {
+    every room: Name, position: Name {
+      if state.seats.row((room, position)) is some(seat)
+          and (old state).seats.row((room, position))?.serial != seat.serial {
+        seat.serial == serial
+          and (old state).room_at(report.wall_port) == room
+          and arrival_of(old state, state, room, serial, now) is some(arrival)
+          and arrival.may_take(position)
+          and not arrival.is_tied(position)
+      }
+    }
+  }
+
+  // It only waits if the rules allow it no position in its wall port's room.
+  claim if succeeds and result is not none and (old state).room_at(report.wall_port) is some(room) {
+    if arrival_of(old state, state, room, serial, now) is some(arrival) {
+      every position in arrival.plan.positions.keys() { not arrival.may_take(position) }
+    }
+  }
+
   previous = state.devices.get(serial)
   if previous is none and state.devices.size() >= max_devices {
     fail error.conflict("a technician has to remove some devices first", "too_many_devices")
@@ -54,6 +96,10 @@ pub fn check_in(edit state: State, serial: Name, report: Report, now: Moment) ->
   }
 
   room = state.room_at(report.wall_port) else return Waiting { reason: :unknown_port }
+  proof if arrival_of(old state, state, room, serial, now) is some(arrival) {
+    same_rules(arrival, Arrival { ..arrival, state, leaving: none })
+  }
+
   match judge(state, room, device, now) {
     :wait(waiting) => waiting
     :place(position) => {
@@ -62,6 +108,30 @@ pub fn check_in(edit state: State, serial: Name, report: Report, now: Moment) ->
       none
     }
   }
+}
+
+// The device as it has just checked in, among the others as they were `before`.
+spec fn arrival_of(before: State, after: State, room: Name, serial: Name, now: Moment) -> Arrival? {
+  (plan, newcomer) = (try before.rooms.row(room), try after.devices.row(serial))
+  Arrival { state: before, room, plan, newcomer, now, leaving: serial }
+}
+
+proof fn same_rules(one: Arrival, other: Arrival) {
+  require identical(one.plan, other.plan),
+    identical(one.newcomer, other.newcomer),
+    one.now == other.now
+  require identical(one.state.models, other.state.models)
+  require every position: Name {
+    one.holder(position) == other.holder(position)
+      and identical(one.occupant(position), other.occupant(position))
+  }
+
+  claim every position: Name {
+    one.may_take(position) == other.may_take(position)
+      and one.is_tied(position) == other.is_tied(position)
+  }
+
+  prove every position: Name { one.neighbors(position) == other.neighbors(position) }
 }
 
 // Whether an occupant that's now on this wall port has left its position. One that only avoids a

@@ -36,6 +36,10 @@ pub data RoomIndexes { pub wall_port: store.Index<Text> }
 
 RoomIndexes is store.Indexes<Name, Plan> {
   fn add_keys(edit self, _room: Name, plan: Plan) {
+    claim every port: Text {
+      @wall_port.has(port) == ((old @wall_port).has(port) or plan.has_port(port))
+    }
+
     for wall_port in plan.wall_ports() { @wall_port.add_unique(wall_port) }
   }
 }
@@ -107,6 +111,13 @@ pub fn State.is_suited(self, serial: Name) -> Bool {
 pub fn State.kind_of(self, model: Name) -> Kind? { @models.read(model, found => found.kind) }
 
 pub fn State.room_at(self, wall_port: Str) -> Name? {
+  // It's a room whose plan has this wall port, if there is one.
+  claim if result is some(room) {
+    @rooms.row(room) is some(plan) and plan.has_port(wall_port)
+  } else {
+    every room: Name { @rooms.row(room)?.has_port(wall_port) != true }
+  }
+
   @rooms.all_with_key(it => it.wall_port, wall_port).keys().first()
 }
 
