@@ -4,7 +4,7 @@ import server/store
 import ./access
 import ./catalog { Kind, Model }
 import ./device { Device }
-import ./names { Name }
+import ./names { Label, Name }
 import ./plan { Plan }
 
 // A device's hold on a position. `replaced` is the serial of the device that it took over from,
@@ -68,14 +68,17 @@ pub State is saved_state.Stored {
     kept_intent = tx.keeps_rule("only a technician changes a plan or a model", same_intent)
     proved require kept_intent
 
-    none_displaced = seats.all_changes(before.seats, (_, old_seat, new_seat) => {
+    none_displaced = seats.all_changes(before.seats, ((room, position), old_seat, new_seat) => {
       held = old_seat else return true
       occupant = before.devices.get(held.serial) else return true
-      by_technician
-        or new_seat?.serial == held.serial
-        or not occupant.health(tx.now).is_healthy
-        or devices.get(held.serial) is some(moved)
-          and moved.report.wall_port != occupant.report.wall_port
+      if by_technician or new_seat?.serial == held.serial { return true }
+
+      // One that's faulty or silent stays until it's replaced.
+      if new_seat is not none { return not occupant.health(tx.now).is_healthy }
+      moved = devices.get(held.serial) else return false
+      wall_port = moved.report.wall_port
+      wall_port != occupant.report.wall_port
+        and before.rooms.read(room, plan => is_elsewhere(plan, position, wall_port)) != false
     })
 
     kept_occupants =
@@ -96,6 +99,18 @@ pub State is saved_state.Stored {
 
     tx.guard_rule("an occupant is of its position's kind, and plugged in in its room", all_suited)
   }
+}
+
+// Whether this wall port is outside the room, or is planned for another position of this one's kind
+// and not for this one. It shares no code with `seating.has_left`, which it checks.
+fn is_elsewhere(plan: Plan, position: Name, wall_port: Label) -> Bool {
+  own = plan.positions.get(position) else return true
+  if own.wall_port == wall_port { return false }
+  if plan.positions.any((_, other) => other.wall_port == wall_port) {
+    return plan.positions.any((_, other) => other.wall_port == wall_port and other.kind == own.kind)
+  }
+
+  not plan.spare_ports.has(wall_port)
 }
 
 // False if this device holds a position that isn't in the plan, takes another kind or is in

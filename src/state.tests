@@ -48,7 +48,55 @@ test "a healthy occupant is never displaced automatically" {
     if is_replaced { state.seats.put(front, seat_for("new")) } else { state.seats.remove(front) }
   })
 
-  expect allowed == (role == 1 or elapsed == 120s)
+  expect allowed == (role == 1 or elapsed == 120s and is_replaced)
+}
+
+fn device_may(before: State, make_edit: fn(edit State)) -> Bool {
+  is_allowed(0, Moment.epoch(), before, make_edit)
+}
+
+// Adds a second camera's position, a panel's and a spare port to the room, and another room.
+fn two_rooms() -> State {
+  var state = one_room(), oak = plan_for(:camera), elm = Plan { positions: Map() }
+  oak.positions["back"] = Position { kind: :camera, wall_port: "oak/2" }
+  oak.positions["door"] = Position { kind: :panel, wall_port: "oak/3" }
+  oak.spare_ports = ["oak/4"]
+  elm.spare_ports = ["elm/1"]
+  state.rooms.put("oak", oak)
+  state.rooms.put("elm", elm)
+  state
+}
+
+test "a move only costs an occupant its position if it's out of the room, or to its own kind's port" {
+  (wall_port, has_left) = each(
+    ("oak/1", false),
+    ("oak/2", true),
+    ("oak/3", false),
+    ("oak/4", false),
+    ("elm/1", true),
+    ("bench", true),
+  )
+
+  expect has_left == device_may(two_rooms(), state => {
+    state.hear("old", device.Report { ..camera, wall_port })
+    state.seats.remove(front)
+  })
+}
+
+test "a move to the position's own wall port never costs it, though another position shares that" {
+  var before = two_rooms()
+  _ = before.rooms.update("oak", plan => { plan.positions["back"].wall_port = "oak/1" })
+  before.hear("old", device.Report { ..camera, wall_port: "oak/4" })
+  expect not device_may(before, state => {
+    state.hear("old", camera)
+    state.seats.remove(front)
+  })
+}
+
+test "an occupant on another position's wall port keeps its own while it stays there" {
+  var before = two_rooms()
+  before.hear("old", device.Report { ..camera, wall_port: "oak/2" })
+  expect not device_may(before, state => state.seats.remove(front))
 }
 
 fn technician_may(make_edit: fn(edit State)) -> Bool {
