@@ -38,6 +38,10 @@ fn check_in(caller: SignedIn<Text>, request: Request, serial: Name, report: Repo
 
   // Each check-in is a sign of life, so none is skipped as a repeat.
   database.write(request, rules.caller(caller).ignore_idempotency_key(), (state, tx) => {
+    claim before seating.check_in(_, checked_in, said, at) {
+      checked_in == serial and said == report and at == (old tx).now
+    }
+
     if seating.check_in(edit state, serial, report, tx.now) is some(waiting) {
       return http.json_of(200, CheckedIn { waiting })
     }

@@ -5,9 +5,9 @@ import ./arrival { Arrival }
 import ./catalog { Kind }
 import ./device { Device, Health, Report }
 import ./matching { Candidate, Fit, Verdict, Waiting }
-import ./names { Name }
+import ./names { Label, Name }
 import ./plan { Plan }
-import ./state { Seat, State }
+import ./state { Seat, State, is_elsewhere }
 
 const max_devices = 100_000
 
@@ -64,6 +64,29 @@ pub fn check_in(edit state: State, serial: Name, report: Report, now: Moment) ->
     }
   }
 
+  // An occupant that stays keeps its seat as it was, with any review that was accepted.
+  claim if succeeds {
+    every place: (Name, Name) {
+      if state.seats.row(place) is some(seat) and (old state).seats.row(place) is some(was) {
+        seat.serial != was.serial or seat == was
+      }
+    }
+  }
+
+  // A position is emptied exactly when its own occupant has moved away from it.
+  claim if succeeds {
+    every room: Name, position: Name {
+      if (old state).seats.row((room, position)) is some(seat)
+          and (old state).rooms.row(room) is some(plan)
+          and plan.positions.has(position) {
+        (state.seats.row((room, position)) is none)
+          == (seat.serial == serial
+            and (old state).devices.row(serial)?.report.wall_port != report.wall_port
+            and is_elsewhere(plan, position, report.wall_port))
+      }
+    }
+  }
+
   // It only waits if the rules allow it no position in its wall port's room.
   claim if succeeds and result is not none and (old state).room_at(report.wall_port) is some(room) {
     if arrival_of(old state, state, room, serial, now) is some(arrival) {
@@ -103,6 +126,8 @@ pub fn check_in(edit state: State, serial: Name, report: Report, now: Moment) ->
   match judge(state, room, device, now) {
     :wait(waiting) => waiting
     :place(position) => {
+      // A device that has just left a position fits another better, so it doesn't take it back.
+      prove (old state).seats.row((room, position))?.serial != serial
       replaced = state.seats.get((room, position))?.serial
       state.seats.put((room, position), Seat { serial, replaced, placed_at: now })
       none
@@ -136,7 +161,21 @@ proof fn same_rules(one: Arrival, other: Arrival) {
 
 // Whether an occupant that's now on this wall port has left its position. One that only avoids a
 // dead port hasn't.
-fn has_left(state: State, held: Place, wall_port: Str) -> Bool {
+fn has_left(state: State, held: Place, wall_port: Label) -> Bool {
+  claim if state.rooms.row(held.room) is some(plan) and plan.positions.has(held.position) {
+    result == is_elsewhere(plan, held.position, wall_port)
+  }
+
+  // If it's still in the room, some other position of its kind fits it better than its own.
+  claim if result and state.room_at(wall_port) == held.room {
+    state.rooms.row(held.room) is some(plan)
+      and plan.positions.get(held.position) is some(own)
+      and own.wall_port != wall_port
+      and any name in plan.positions.keys() {
+        plan.positions[name].kind == own.kind and plan.positions[name].wall_port == wall_port
+      }
+  }
+
   (room, plan) = state.rooms.find(it => it.wall_port, wall_port) else return true
   if room != held.room { return true }
 
@@ -195,6 +234,10 @@ pub fn release(edit state: State, serial: Name) {
 // Empties the positions whose occupants no longer suit them, now that the room's plan has changed.
 pub fn release_unsuited(edit state: State, room: Name) {
   for (place, seat) in state.seats.all().under(room).to_list() {
+    invariant every key: (Name, Name) {
+      state.seats.row(key) is none or state.seats.row(key) == (old state).seats.row(key)
+    }
+
     if not state.is_suited(seat.serial) { state.seats.remove(place) }
   }
 }

@@ -85,6 +85,32 @@ pub State is saved_state.Stored {
       tx.keeps_rule("a healthy occupant is never displaced automatically", none_displaced)
     proved require kept_occupants
 
+    // A fleet may share a token, so the rules can't tell which device is calling. They take it to
+    // be the one that's heard from in this change, and allow only one.
+    only_itself = by_technician
+      or devices.all_changes(before.devices, (serial, _, _) => {
+        after.is_only_one_heard(before, serial, tx.now)
+      })
+        and seats.all_changes(before.seats, (_, old_seat, new_seat) => {
+          seat = new_seat else return true
+          old_seat?.serial != seat.serial and after.is_only_one_heard(before, seat.serial, tx.now)
+        })
+
+    kept_others =
+      tx.keeps_rule("a device's request only records and places that device", only_itself)
+    proved require kept_others
+
+    by_hand = seats.all_changes(before.seats, (_, old_seat, new_seat) => {
+      seat = new_seat else return true
+      is_same_device = old_seat?.serial == seat.serial
+      seat.accepted is none
+        or is_same_device and (by_technician or old_seat?.accepted == seat.accepted)
+    })
+
+    kept_reviews =
+      tx.keeps_rule("only a technician accepts a review, and for one occupant", by_hand)
+    proved require kept_reviews
+
     all_suited = seats.all_changes(before.seats, (_, _, new_seat) => {
       seat = new_seat else return true
       after.is_suited(seat.serial)
@@ -101,9 +127,15 @@ pub State is saved_state.Stored {
   }
 }
 
+// Whether this device checked in just now, and no other's record has changed since `before`.
+fn State.is_only_one_heard(self, before: State, serial: Name, now: Moment) -> Bool {
+  @devices.read(serial, known => known.last_seen) == now
+    and @devices.all_changes(before.devices, (changed, _, _) => changed == serial)
+}
+
 // Whether this wall port is outside the room, or is planned for another position of this one's kind
 // and not for this one. It shares no code with `seating.has_left`, which it checks.
-fn is_elsewhere(plan: Plan, position: Name, wall_port: Label) -> Bool {
+pub fn is_elsewhere(plan: Plan, position: Name, wall_port: Label) -> Bool {
   own = plan.positions.get(position) else return true
   if own.wall_port == wall_port { return false }
   if plan.positions.any((_, other) => other.wall_port == wall_port) {

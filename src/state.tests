@@ -44,7 +44,9 @@ fn one_room() -> State {
 
 test "a healthy occupant is never displaced automatically" {
   (role, elapsed, is_replaced) = (each(0, 1), each(119s, 120s), each(true, false))
-  allowed = is_allowed(role, Moment.epoch() + elapsed, one_room(), state => {
+  now = Moment.epoch() + elapsed
+  allowed = is_allowed(role, now, one_room(), state => {
+    state.devices.put("new", device.after_check_in(none, camera, now))
     if is_replaced { state.seats.put(front, seat_for("new")) } else { state.seats.remove(front) }
   })
 
@@ -115,4 +117,53 @@ test "an occupant is of its position's kind, and plugged in in its room" {
     ..camera,
     wall_port: "bench",
   }))
+}
+
+test "a device's request only records that device" {
+  faulty = device.Report { ..camera, faulty: true }
+  expect device_may(one_room(), state => state.hear("new", faulty))
+  expect device_may(one_room(), state => state.hear("third", camera))
+  expect not device_may(one_room(), state => state.devices.remove("new"))
+  expect not device_may(one_room(), state => {
+    state.hear("third", camera)
+    state.hear("old", faulty)
+  })
+
+  // This one isn't checking in, since its record says that it was last heard a second ago.
+  expect not is_allowed(0, Moment.epoch() + 1s, one_room(), state => state.hear("old", faulty))
+}
+
+test "a device's request only places that device, and doesn't edit a seat that stays" {
+  back: (Name, Name) = ("oak", "back")
+  placed = each("third", "new")
+  expect (placed == "third") == device_may(two_rooms(), state => {
+    state.hear("third", camera)
+    state.seats.put(back, seat_for(Name(placed)))
+  })
+
+  expect not is_allowed(0, Moment.epoch() + 1s, two_rooms(), state => {
+    state.seats.put(back, seat_for("new"))
+  })
+
+  expect not device_may(accepted_room(), state => state.seats.put(front, seat_for("old")))
+}
+
+fn accepted_seat(serial: Name) -> Seat { Seat { ..seat_for(serial), accepted: "an id" } }
+
+fn accepted_room() -> State {
+  var state = one_room()
+  state.seats.put(front, accepted_seat("old"))
+  state
+}
+
+test "only a technician accepts a review, and it doesn't pass to the next occupant" {
+  expect technician_may(state => state.seats.put(front, accepted_seat("old")))
+  expect not device_may(one_room(), state => state.seats.put(front, accepted_seat("old")))
+  expect not device_may(
+    two_rooms(),
+    state => state.seats.put(("oak", "back"), accepted_seat("new")),
+  )
+  expect not is_allowed(1, Moment.epoch(), accepted_room(), state => {
+    state.seats.put(front, accepted_seat("new"))
+  })
 }
