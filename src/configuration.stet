@@ -23,9 +23,33 @@ pub Configuration is Json
 
 // Returns none if the device holds no position.
 pub fn for_device(state: State, serial: Name) -> Configuration? {
+  claim if result is some(found) { is_meant_for(state, serial, found) }
+
   ((room, position), seat) = try state.seats.find(it => it.serial, serial)
   state.rooms.read(room, plan => of(state, room, plan, position, seat))
     else panic("a seat's room exists")
+}
+
+// Whether this names the position that the device holds, and has that position's intended settings
+// as the device's own model takes them, and just the present occupants of its companions'
+// positions.
+pub spec fn is_meant_for(state: State, serial: Name, sent: Configuration) -> Bool {
+  state.seats.row((sent.room, sent.position))?.serial == serial
+    and state.rooms.row(sent.room) is some(plan)
+    and plan.positions.get(sent.position) is some(position)
+    and state.devices.row(serial) is some(known)
+    and state.models.row(known.report.model) is some(model)
+    and translation.is_translated(sent.settings, position.settings, model)
+    and (every it in sent.pair_with {
+      is_paired(plan, sent.position, it.position)
+        and state.seats.row((sent.room, it.position))?.serial == it.serial
+    })
+    and every other in plan.positions.keys() {
+      if is_paired(plan, sent.position, other)
+          and state.seats.row((sent.room, other)) is some(seat) {
+        sent.pair_with.has(Companion { position: other, serial: seat.serial })
+      }
+    }
 }
 
 // The configuration for the device that holds `seat`, which is at `position` of `room`.

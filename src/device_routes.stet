@@ -38,18 +38,44 @@ fn check_in(caller: SignedIn<Text>, request: Request, serial: Name, report: Repo
 
   // Each check-in is a sign of life, so none is skipped as a repeat.
   database.write(request, rules.caller(caller).ignore_idempotency_key(), (state, tx) => {
-    claim before seating.check_in(_, checked_in, said, at) {
+    // The device in the path is the one that checks in, and the reply is the answer to that.
+    claim before answer(_, checked_in, said, at) {
       checked_in == serial and said == report and at == (old tx).now
     }
 
-    if seating.check_in(edit state, serial, report, tx.now) is some(waiting) {
-      return http.json_of(200, CheckedIn { waiting })
+    claim before http.json_of<CheckedIn>(_, sent) {
+      last answer returned reply and identical(sent, reply)
     }
 
-    current =
-      configuration.for_device(state, serial) else panic("a device that isn't waiting has a seat")
-    http.json_of(200, CheckedIn { revision: current.revision(), configuration: current })
+    http.json_of(200, answer(edit state, serial, report, tx.now))
   })
+}
+
+fn answer(edit state: State, serial: Name, report: Report, now: Moment) -> CheckedIn {
+  claim before seating.check_in(_, checked_in, said, at) {
+    checked_in == serial and said == report and at == now
+  }
+
+  // A device that holds a position is sent its own configuration, and any other is sent none.
+  claim if succeeds {
+    if result.configuration is some(sent) {
+      configuration.is_meant_for(state, serial, sent)
+        and state.devices.row(serial)?.report.model == report.model
+        and result.revision == sent.revision()
+        and result.waiting is none
+    } else {
+      result.waiting is not none
+        and every place: (Name, Name) { state.seats.row(place)?.serial != serial }
+    }
+  }
+
+  if seating.check_in(edit state, serial, report, now) is some(waiting) {
+    return CheckedIn { waiting }
+  }
+
+  current =
+    configuration.for_device(state, serial) else panic("a device that isn't waiting has a seat")
+  CheckedIn { revision: current.revision(), configuration: current }
 }
 
 // A silent device with no position has been unplugged, so it isn't waiting for one.

@@ -87,6 +87,11 @@ pub fn check_in(edit state: State, serial: Name, report: Report, now: Moment) ->
     }
   }
 
+  // It's told to wait exactly when it holds no position.
+  claim if succeeds {
+    (result is none) == any place: (Name, Name) { state.seats.row(place)?.serial == serial }
+  }
+
   // It only waits if the rules allow it no position in its wall port's room.
   claim if succeeds and result is not none and (old state).room_at(report.wall_port) is some(room) {
     if arrival_of(old state, state, room, serial, now) is some(arrival) {

@@ -61,14 +61,7 @@ pub fn losses(intents: Intents, model: Model) -> List<Translation> {
 
 // The settings to send to a device, which are those that have a value on its model.
 pub fn values_to_send(intents: Intents, model: Model) -> Map<Name, Value> {
-  claim every setting: Name {
-    result.get(setting)
-      == if intents.get(setting) is some(intent) {
-        translate(intent, model.controls.get(setting)).1
-      } else {
-        none
-      }
-  }
+  claim is_translated(result, intents, model)
 
   var values = Map<Name, Value>()
   for setting, intent in intents {
@@ -76,6 +69,18 @@ pub fn values_to_send(intents: Intents, model: Model) -> Map<Name, Value> {
   }
 
   values
+}
+
+// Whether `values` has the translation of each intended setting that has one, and nothing else.
+pub spec fn is_translated(values: Map<Name, Value>, intents: Intents, model: Model) -> Bool {
+  every setting: Name {
+    values.get(setting)
+      == if intents.get(setting) is some(intent) {
+        translate(intent, model.controls.get(setting)).1
+      } else {
+        none
+      }
+  }
 }
 
 fn translate(intent: Intent, control: read Control?) -> (Outcome, Value?) {
