@@ -20,6 +20,20 @@ data Review is Json { id: Text, room: Name, position: Name, serial: Name, lost: 
 
 // Returns none if every setting carried over.
 fn review_of(state: State, room: Name, position: Name, seat: Seat) -> Review? {
+  // It has exactly the position's own settings that its occupant's own model doesn't offer.
+  claim state.rooms.row(room) is some(plan)
+    and plan.positions.get(position) is some(planned)
+    and state.devices.row(seat.serial) is some(known)
+    and state.models.row(known.report.model) is some(its_model)
+    and match result {
+      none => translation.are_losses([], planned.settings, its_model)
+      some(review) => translation.are_losses(review.lost, planned.settings, its_model)
+    }
+
+  claim if result is some(review) {
+    review.room == room and review.position == position and review.serial == seat.serial
+  }
+
   model = configuration.model_in(state, seat)
   lost = state.rooms.read(
     room,
@@ -44,11 +58,18 @@ fn Review.is_accepted(self, seat: Seat) -> Bool {
   seat.accepted is some(accepted) and (accepted == @id or accepted == fingerprint(@serial, @lost))
 }
 
+// Returns none if every setting carried over, or a technician has accepted the losses.
+fn open_review(state: State, room: Name, position: Name, seat: Seat) -> Review? {
+  claim if seat.accepted is none { result == review_of(state, room, position, seat) }
+
+  review = try review_of(state, room, position, seat)
+  if review.is_accepted(seat) { none } else { some(review) }
+}
+
 fn list(_: Technician, request: Request, wanted: Wanted) -> Listing<Review> {
   database.read(request, state => {
     page = state.seats.all().page(wanted.from, wanted.limit, ((room, position), seat) => {
-      review = try review_of(state, room, position, seat)
-      if review.is_accepted(seat) { none } else { some(review) }
+      open_review(state, room, position, seat)
     })
 
     paging.listing(page)

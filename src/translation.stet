@@ -45,18 +45,21 @@ pub fn translate_all(intents: Intents, model: Model) -> List<Translation> {
 
 // The settings that couldn't carry over.
 pub fn losses(intents: Intents, model: Model) -> List<Translation> {
-  // They're all those that the model doesn't offer, and no others.
-  claim every entry in intents.entry_list() {
-    is_offered(model, entry.key, entry.value)
-      or any lost in result { lost.setting == entry.key and lost.intended == entry.value }
-  }
-
-  claim every lost in result {
-    intents.get(lost.setting) == lost.intended
-      and not is_offered(model, lost.setting, lost.intended)
-  }
+  claim are_losses(result, intents, model)
 
   translate_all(intents, model).filter(it => not it.outcome.carries_over)
+}
+
+// Whether these are all the intended settings that the model doesn't offer, and no others.
+pub spec fn are_losses(listed: [Translation], intents: Intents, model: Model) -> Bool {
+  (every entry in intents.entry_list() {
+    is_offered(model, entry.key, entry.value)
+      or any lost in listed { lost.setting == entry.key and lost.intended == entry.value }
+  })
+    and every lost in listed {
+      intents.get(lost.setting) == lost.intended
+        and not is_offered(model, lost.setting, lost.intended)
+    }
 }
 
 // The settings to send to a device, which are those that have a value on its model.
