@@ -1,0 +1,251 @@
+// Runs generated swaps, edits and acceptances on the whole server, and after each compares what
+// devices and technicians are told with a plain model, which shares no code with the server.
+import json
+import server/scenarios { power_loss, start }
+import ./campus { Unit, technician, with_server }
+
+with scenarios
+
+// Each room has two paired cameras, each on its own wall port, so a spare's position is plain.
+const places = [("elm", "left"), ("elm", "right"), ("oak", "left"), ("oak", "right")]
+
+type At = Int where 0 <= it <= 3
+type Zoom = Int where 0 <= it <= 9
+type Steps = Int where 1 <= it <= 12
+type Make = wide | narrow
+type Light = day | night
+
+// A wide camera zooms from 0 to 8 and has both lights. A narrow one stops at 4, and lacks the
+// night.
+fn Make.top(self) -> Int {
+  if self is :wide { 8 } else { 4 }
+}
+
+type Action =
+  | swap(At, Make)
+  | unplug(At)
+  | intend(At, Zoom, Light)
+  | reorder
+  | recalibrate(Make, Steps)
+  | accept(At)
+  | power_cut
+
+type Actions = List<Action> where it.size <= 12
+
+data Camera {
+  serial: Text,
+  make: Make,
+  accepted: List<Text> = [],
+  told: Text = "",
+  revision: Text = "",
+}
+
+data Spot { zoom: Int, light: Light, camera: Camera? = none }
+
+type PlainCampus {
+  spots: List<Spot> = [
+    Spot { zoom: 1, light: :day },
+    Spot { zoom: 3, light: :night },
+    Spot { zoom: 5, light: :night },
+    Spot { zoom: 9, light: :day },
+  ],
+  steps: List<Int> = [12, 2],  // by make
+  is_reversed: Bool = false,
+  cameras_made: Int = 0,
+}
+
+fn braced(members: [Text]) -> Text { "\{{members.join(",")}}" }
+
+fn PlainCampus.in_order(self, members: [Text]) -> Text {
+  braced(if @is_reversed { members.reversed() } else { copy members })
+}
+
+fn PlainCampus.save_models(self) {
+  for make in Make.all {
+    range = "\"min\":0,\"max\":{make.top()},\"device_min\":0,\"device_max\":{@steps[Int(make)]}"
+    lights = if make is :wide {
+      `{"day":"wide-day","night":"wide-night"}`
+    } else {
+      `{"day":"narrow-day"}`
+    }
+
+    model = `{"kind":"camera","controls":{"zoom":{"range":{RANGE}},"light":{"options":LIGHTS}}}`
+      .replace("RANGE", range)
+      .replace("LIGHTS", lights)
+    expect technician().put("/models/{make}", model).status() < 300
+  }
+}
+
+fn PlainCampus.save_plans(self) {
+  for left in [0, 2] {
+    positions = [left, left + 1].map(at => {
+      spot = @spots[at]
+      settings = @in_order(["\"zoom\":{spot.zoom}", "\"light\":\"{spot.light}\""])
+      position = `{"kind":"camera","wall_port":"PORT","pairs_with":LINKS,"settings":SETTINGS}`
+        .replace("PORT", "{at}")
+        .replace("LINKS", if at == left { `["right"]` } else { "[]" })
+        .replace("SETTINGS", settings)
+      "\"{places[at].1}\":{position}"
+    })
+
+    plan = braced(["\"positions\":{@in_order(positions)}"])
+    expect technician().put("/rooms/{places[left].0}", plan).status() < 300
+  }
+}
+
+fn Camera.unit(self, at: Int) -> Unit { campus.unit(@serial, @make.name, "{at}") }
+
+fn PlainCampus.apply(edit self, action: Action) {
+  match action {
+    :swap(at, make) => {
+      if @spots[at].camera is some(broken) { broken.unit(at).fail_now() }
+      @cameras_made += 1
+      spare = Camera { serial: "c{@cameras_made}", make }
+      expect spare.unit(at).outcome() == places[at].1
+      @spots[at].camera = spare
+    }
+    :unplug(at) => if @spots[at].camera.take() is some(gone) {
+      expect technician().delete("/devices/{gone.serial}").status() == 204
+    }
+    :intend(at, zoom, light) => {
+      @spots[at].zoom = zoom
+      @spots[at].light = light
+      @save_plans()
+    }
+    :reorder => {
+      @is_reversed = not @is_reversed
+      @save_plans()
+    }
+    :recalibrate(make, steps) => {
+      @steps[Int(make)] = steps
+      @save_models()
+    }
+    :accept(at) => if @in_review().find(at) is some(item) {
+      id = technician().get("/reviews/settings").text_at("items.{item}.id")
+      path = "/rooms/{places[at].0}/positions/{places[at].1}/accept"
+      expect technician().post(path, json.object().put("id", id).finish()).status() == 204
+      accepted = @losses(at)
+      if edit @spots[at].camera is some(camera) { camera.accepted = accepted }
+    }
+    :power_cut => {
+      power_loss()
+      start([])
+    }
+  }
+}
+
+// Tries every step, and takes the lowest of the nearest.
+fn PlainCampus.zoom_code(self, zoom: Int, make: Make) -> Int {
+  steps = @steps[Int(make)]
+  var best = 0
+  for code in 0..=steps {
+    if (code * make.top() - zoom * steps).abs() < (best * make.top() - zoom * steps).abs() {
+      best = code
+    }
+  }
+
+  best
+}
+
+// Each is its JSON in a review, and they're sorted.
+fn PlainCampus.losses(self, at: Int) -> List<Text> {
+  spot = @spots[at]
+  camera = spot.camera else return []
+  var lost = List<Text>()
+  if spot.light is :night and camera.make is :narrow {
+    lost.push(`{"setting":"light","intended":"night","outcome":"missing_option"}`)
+  }
+
+  if spot.zoom > camera.make.top() {
+    lost.push(
+      `{"setting":"zoom","intended":ZOOM.000,"outcome":"out_of_range","value":CODE}`
+        .replace("ZOOM", "{spot.zoom}")
+        .replace("CODE", "{@steps[Int(camera.make)]}")
+    )
+  }
+
+  lost
+}
+
+fn PlainCampus.in_review(self) -> List<Int> {
+  [0, 1, 2, 3].filter(at => {
+    not @losses(at).is_empty() and @spots[at].camera?.accepted != @losses(at)
+  })
+}
+
+fn PlainCampus.check_configuration(edit self, at: Int) {
+  spot = @spots[at]
+  camera = spot.camera else return
+  var settings: List<Text> = ["\"zoom\":{@zoom_code(spot.zoom, camera.make)}"]
+  if spot.light is :day or camera.make is :wide {
+    settings.push("\"light\":\"{camera.make}-{spot.light}\"")
+  }
+
+  var companion = ""
+  if @spots[at ^ 1].camera is some(other) {
+    companion = json.object().put("position", places[at ^ 1].1).put("serial", other.serial).finish()
+  }
+
+  reply = camera.unit(at).check_in()
+  expect reply.text_at("configuration.room") == places[at].0
+  expect reply.text_at("configuration.position") == places[at].1
+  expect reply.json_at("configuration.settings") == @in_order(settings)
+  expect reply.json_at("configuration.pair_with") == "[{companion}]"
+
+  // The revision changes exactly when there's something new to apply.
+  (told, revision) = ("{settings} {companion}", reply.text_at("revision"))
+  expect (revision == camera.revision) == (told == camera.told)
+  @spots[at].camera = Camera { ..camera, told, revision }
+}
+
+fn PlainCampus.check_reviews(self) {
+  reviews = technician().get("/reviews/settings")
+  expect reviews.int_at("items.size") == @in_review().size
+  for item, at in @in_review() {
+    expect reviews.text_at("items.{item}.room") == places[at].0
+    expect reviews.text_at("items.{item}.position") == places[at].1
+    expect @spots[at].camera?.serial == reviews.text_at("items.{item}.serial")
+    lost = List.filled_by(reviews.int_at("items.{item}.lost.size"), n => {
+      reviews.json_at("items.{item}.lost.{n}")
+    })
+
+    expect lost.sorted() == @losses(at)
+  }
+}
+
+fn compare_with_model(actions: [Action]) {
+  with_server(() => {
+    var model = PlainCampus {}
+    model.save_models()
+    model.save_plans()
+    for at in 0..4 {
+      model.apply(:swap(at, if at is 1 | 2 { :narrow } else { :wide }))
+    }
+
+    for action in actions {
+      model.apply(action)
+      for at in 0..4 { model.check_configuration(at) }
+      model.check_reviews()
+    }
+  })
+}
+
+test "configurations, revisions and reviews are as in a plain model" (actions: Actions) {
+  set_time_limit(120s)
+  compare_with_model(actions)
+}
+
+test "an acceptance lasts through everything but a swap or a change in its own losses" {
+  compare_with_model([
+    :accept(2),
+    :reorder,
+    :power_cut,
+    :swap(3, :narrow),
+    :unplug(3),
+    :recalibrate(:wide, 5),
+    :intend(0, 9, :night),
+    :intend(2, 6, :night),
+    :accept(2),
+    :swap(2, :narrow),
+  ])
+}
