@@ -16,6 +16,13 @@ import ./room_routes
 import ./state { database }
 
 fn add_routes(edit router: http.Router<Text>) {
+  // Any route that's added later is for technicians too, unless it's named here.
+  claim before http.Router.adds(_, route, _) {
+    route.entry is :staff
+      or route.text == "POST /devices/:serial/check-in" and route.entry is :credential
+      or route.text == "GET /healthz"
+  }
+
   model_routes.add_routes(edit router)
   room_routes.add_routes(edit router)
   position_routes.add_routes(edit router)

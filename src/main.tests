@@ -35,6 +35,20 @@ test "only a technician may use a route other than the check-in" {
   })
 }
 
+test "an unknown token is refused, and one that's in both lists is a device's" {
+  tokens = [
+    "TECHNICIAN_TOKENS=tess:[REDACTED]", "DEVICE_TOKENS=fleet:[REDACTED]",
+  ]
+  scenarios.run(main, settings: tokens, () => {
+    report = `{"model": "fine", "wall_port": "oak/1"}`
+    holder = anonymous().with_header("authorization", "Bearer [REDACTED]")
+    expect holder.get("/rooms").status() == 403
+    expect holder.post("/devices/c1/check-in", report).status() == 200
+    expect technician().get("/rooms").status() == 401
+    expect fleet().post("/devices/c1/check-in", report).status() == 401
+  })
+}
+
 // This runs many times, each with a different crash, power loss or disk fault inside `simulate`.
 test "whatever fails, a swap is made whole or not at all, and one that was answered is kept" {
   with_campus(() => {

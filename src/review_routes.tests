@@ -1,3 +1,4 @@
+import tasks
 import server/scenarios { Reply }
 import ./campus { oak, technician, unit, with_campus }
 import ./catalog
@@ -56,6 +57,25 @@ test "a review closes when the plan asks only for what the model offers" {
     _ = unit("c1", "coarse", "oak/1").check_in()
     _ = technician().put("/rooms/oak", oak.replace("daylight", "auto"))
     expect reviews().int_at("items.size") == 0
+  })
+}
+
+test "an acceptance that races with a swap never covers the newcomer" {
+  with_campus(() => {
+    broken = unit("c1", "coarse", "oak/1")
+    _ = broken.check_in()
+    broken.fail_now()
+    id = reviews().text_at("items.0.id")
+    statuses = simulate(only: [], () => tasks.map_index(2, i => {
+      if i == 0 {
+        accept_at_front(id).status()
+      } else {
+        unit("c2", "coarse", "oak/1").check_in().status()
+      }
+    }))
+
+    expect statuses[0] is 204 | 409 and statuses[1] == 200
+    expect reviews().text_at("items.0.serial") == "c2"
   })
 }
 
