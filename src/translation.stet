@@ -68,6 +68,15 @@ pub fn values_to_send(intents: Intents, model: Model) -> Map<Name, Value> {
 
   var values = Map<Name, Value>()
   for setting, intent in intents {
+    invariant every name: Name {
+      values.get(name)
+        == if not _rest.has(name) and intents.get(name) is some(done) {
+          translate(done, model.controls.get(name)).1
+        } else {
+          none
+        }
+    }
+
     if translate(intent, model.controls.get(setting)).1 is some(value) { values[setting] = value }
   }
 
