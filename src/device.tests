@@ -23,3 +23,7 @@ test "a device that's plugged in elsewhere starts a new run" {
   moved = Report { ..camera, wall_port: "oak/4" }
   expect not after_check_in(seen_at([0, 50, 100, 150]), moved, at(160)).is_steady()
 }
+
+test "a clock that's set back starts a new run" {
+  expect not seen_at([0, 50, 100, 150, 140]).is_steady()
+}

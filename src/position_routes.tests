@@ -31,6 +31,17 @@ test "a technician has to name a healthy occupant to displace it" {
   })
 }
 
+test "an automatic swap records the device that was replaced, and no technician" {
+  with_campus(() => {
+    _ = unit("c1", "fine", "oak/1").check_in()
+    unit("c1", "fine", "oak/1").fail_now()
+    _ = unit("c2", "fine", "oak/1").check_in()
+    positions = technician().get("/rooms/oak/positions")
+    expect positions.text_at("items.0.occupant.replaced") == "c1"
+    expect not positions.contains("placed_by")
+  })
+}
+
 test "a device that a technician moves leaves its old position" {
   with_campus(() => {
     _ = unit("m1", "mic", "oak/3").check_in()
@@ -47,6 +58,8 @@ test "only a working device of the right kind, in the room, can be assigned" {
     wait(2m)
     run_for(20, [unit("away", "mic", "elm/3"), unit("c1", "fine", "oak/3")])
     expect assign("near", "gone").text_at("error") == "unhealthy_device"
+    unit("broken", "mic", "oak/3").fail_now()
+    expect assign("near", "broken").text_at("error") == "unhealthy_device"
     expect assign("near", "away").text_at("error") == "wrong_room"
     expect assign("near", "c1").text_at("error") == "wrong_kind"
     expect assign("near", "nobody").text_at("error") == "unknown_device"

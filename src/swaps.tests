@@ -213,6 +213,11 @@ fn PlainCampus.check_reviews(self) {
   }
 }
 
+fn PlainCampus.check(edit self) {
+  for at in 0..4 { @check_configuration(at) }
+  @check_reviews()
+}
+
 fn compare_with_model(actions: [Action]) {
   with_server(() => {
     var model = PlainCampus {}
@@ -222,10 +227,10 @@ fn compare_with_model(actions: [Action]) {
       model.apply(:swap(at, if at is 1 | 2 { :narrow } else { :wide }))
     }
 
+    model.check()
     for action in actions {
       model.apply(action)
-      for at in 0..4 { model.check_configuration(at) }
-      model.check_reviews()
+      model.check()
     }
   })
 }
