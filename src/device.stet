@@ -38,9 +38,20 @@ pub Health is Json
 pub fn after_check_in(previous: Device?, take report: Report, now: Moment) -> Device {
   claim result.report == old report and result.last_seen == now
 
+  // Its run goes on only if it was heard from this wall port within the last minute.
+  claim result.online_since
+    == if previous is some(was)
+        and was.report.wall_port == (old report).wall_port
+        and 0s <= now - was.last_seen < 1m {
+          was.online_since
+        } else {
+          now
+        }
+
   if previous is some(was)
       and was.report.wall_port == report.wall_port
-      and was.last_seen <= now < was.last_seen + late_after {
+      and was.last_seen <= now
+      and now - was.last_seen < late_after {
     return Device { report, last_seen: now, online_since: was.online_since }
   }
 

@@ -48,6 +48,7 @@ pub fn check_in(edit state: State, serial: Name, report: Report, now: Moment) ->
       and state.devices.row(serial) is some(known)
       and known.report == report
       and known.last_seen == now
+      and known == device.after_check_in((old state).devices.row(serial), report, now)
   }
 
   // A position only gets a new occupant if that's this device, and the rules allow it.
