@@ -18,8 +18,8 @@ SPEC.md leaves these open. Each has the answer that the service gives today.
 
 ## What must always hold
 1. A position holds at most one device, and a device holds at most one position.
-2. A healthy device never loses its position, unless a technician says so or the device itself is
-   plugged in somewhere else.
+2. A healthy device never loses its position, unless a technician says so, or the device itself is
+   plugged in outside its room or at the wall port of another position of its kind.
 3. A device that fits two vacancies equally takes neither, and waits for a technician.
 4. A device's settings come from the room's intended settings and its own model, however many swaps
    came before. Only a technician changes what's intended.
@@ -27,6 +27,9 @@ SPEC.md leaves these open. Each has the answer that the service gives today.
    is shown to a technician until one accepts it.
 6. Companions are told to pair with the device that holds the position now, and not with one that
    has been replaced.
+7. A device's request changes no other device's record, and places no other device.
+8. Only a technician accepts a review, and it stays accepted while its device and its losses are
+   the same.
 
 ## Other rules
 - A spare only takes over from a silent occupant once it has itself been checking in from that wall

@@ -48,7 +48,7 @@ A device sends `POST /devices/:serial/check-in` every 20 seconds, with its `mode
 may add `neighbors` (the serials attached to it), `faulty`, and `applied` (the revision that it runs).
 
 An occupant gets a `configuration`, with its `room`, `position`, `settings` and `pair_with`, and a
-`revision` that changes whenever that does. That's how a companion hears of a swap.
+`revision` that changes whenever that does, other than in order. That's how a companion hears of a swap.
 
 Any other device is compared with the positions of its kind in its wall port's room: first by wall
 port, and then by how many of its neighbors are where the plan expects. If just one of its best fits
@@ -80,21 +80,48 @@ A list has `items`. Apart from a room's positions, it takes `?limit=` (up to 200
 is the previous page's `next`. An error is `{"error": CODE, "message": …}`. `GET /healthz` is public.
 
 ## What's proved, and what's tested
-Proved:
-- No request takes a position from a healthy occupant, unless it's a technician's, or the occupant
-  itself reports another wall port. Which such moves give up the position is only tested.
+The proofs take the store's word for its tables and indexes, and say nothing of a request that
+panics, which gets a 500 and saves nothing.
+
+Proved of every route, including any that's added later:
+- No device's request takes a position from a healthy occupant, unless that occupant has itself just
+  moved out of the room, or to a wall port that's planned for another position of its kind and not
+  for its own. One that's faulty or silent stays until it's replaced or makes such a move.
+- A device's request writes the record of at most one device, deletes none, and places only that
+  device. It doesn't edit what's recorded of an occupant's hold on its position. That the device is
+  the one in the path is proved just of the check-in, and nothing shows that the caller really is
+  that device (see NOTES.md).
+- Only a technician's request accepts a review, and an acceptance never passes to the next occupant.
 - Only a technician's request changes a plan or a model, so no check-in alters the intended settings.
-- Given how well a device fits each position, it's only matched to a vacancy that it fits better than
-  every other vacancy, and it is matched to an empty position that it fits better than all the rest.
-  Working out the fits, and when it takes over from a faulty or silent occupant, are only tested.
-- Translating intended settings for a model gives only values that the model takes: the nearest step
-  to a number, or its word for an option. The losses are exactly the settings that the model doesn't
-  offer. That the right position's settings and the right model are used is only tested.
-- A position's list of companions has the present occupant of each position that it's paired with, and
-  no other device.
+- Each route needs a technician's role, except for the check-in, which needs a token, and `/healthz`.
+  Which tokens get which role is only tested.
 
-Checked on every change: a position holds one device and a device one position, a wall port is in one
-room, and an occupant is of its position's kind and plugged in in its room.
+Proved of a check-in, from the stored plans, models, positions and devices:
+- A device never takes one of two vacancies that it fits equally, by wall port and neighbors.
+- It takes a position exactly when it isn't faulty, nothing of its kind in its wall port's room fits
+  better, the position is vacant, and each that fits as well has a healthy occupant that was heard
+  within a minute. To replace one that's only silent, it also needs two minutes of steady check-ins.
+  The reason that a waiting device is given, and its place in the review list, are only tested.
+- An occupant does give up its position by one of the moves above.
+- A device that holds a position is answered with that position's intended settings, translated
+  through the model that it reported, and no other settings. Its companions are the present occupants
+  of the positions that it's paired with, and no other device. A device with no position gets no
+  configuration. The proof stops where the answer is turned into JSON.
 
-Only tested: who may call each route, reviews and their acceptance, the replies' JSON, outages,
-simultaneous requests, and crashes and disk faults during a swap.
+Proved of translation and reviews:
+- Translating gives only values that the model takes: the nearest step to a number, or its word for
+  an option. That a number halfway between two steps gets the lower is only tested.
+- A position's review has exactly those of its intended settings that its occupant's model doesn't
+  offer, and is open if that occupant has no acceptance. Listing the open reviews, and which losses
+  an acceptance covers, are only tested.
+
+A position holds one device because it's that row's key. Checked on every change: a device holds one
+position, a wall port is in one room, and an occupant is of its position's kind and plugged in in its
+room.
+
+Only tested:
+- Against plain models, on generated steps: the replies' JSON for configurations and reviews, that a
+  `revision` changes just when there's something new to apply, and that an acceptance lasts until the
+  device or its losses change.
+- By examples: technicians' assignments, which positions a new plan empties, the other lists and
+  replies, outages, simultaneous requests, and crashes and disk faults during a swap.
