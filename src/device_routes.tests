@@ -54,6 +54,42 @@ test "neighbors tell apart the positions on one wall port" {
   })
 }
 
+test "two microphones that are swapped together don't get each other's positions" {
+  with_campus(() => {
+    panel = unit("p1", "panel", "oak/2")
+    near = Unit { ..unit("m1", "mic", "oak/3"), neighbors: ["p1", "m2"] }
+    far = Unit { ..unit("m2", "mic", "oak/3"), neighbors: ["m1"] }
+    run_for(20, [panel, near, far])
+    near.fail_now()
+
+    // Both are unplugged, but the far one still looks healthy when its spare checks in.
+    wait(10s)
+    new_near = Unit { ..near, serial: "m3", neighbors: ["p1", "m4"] }
+    new_far = Unit { ..far, serial: "m4", neighbors: ["m3"] }
+    expect new_far.outcome() == "settling" and new_near.outcome() == "near"
+    run_for(120, [panel, new_near, new_far])
+    expect new_far.outcome() == "far"
+  })
+}
+
+test "a spare beside a vacancy waits to see whether it has replaced the other occupant" {
+  with_campus(() => {
+    (occupant, spare) = (unit("m1", "mic", "oak/3"), unit("m2", "mic", "oak/3"))
+    _ = occupant.check_in()
+    expect campus.assign("far", "m1").status() == 200
+
+    wait(each(1s, 59s))
+    expect spare.check_in().json_at("waiting") == `{"reason":"settling","positions":["near","far"]}`
+    if each(true, false) {
+      run_for(20, [occupant])
+      expect spare.outcome() == "near"
+    } else {
+      run_for(120, [spare])
+      expect spare.outcome() == "ambiguous"
+    }
+  })
+}
+
 test "two matching neighbors count for more than one, and one that's listed twice counts once" {
   with_campus(() => {
     plan = `
