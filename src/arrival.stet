@@ -24,16 +24,19 @@ pub spec fn Arrival.may_take(self, position: Name) -> Bool {
     and @is_vacant(position)
     and (not @is_only_silent(position) or @newcomer.last_seen - @newcomer.online_since >= 2m)
     and every other in @plan.positions.keys() {
-      if other != position and @is_best_fit(other) { @is_heard_within(other, 1m) }
+      if other != position and @is_best_fit(other) {
+        @is_heard_within(other, 1m) and @is_heard_since_arrival(other)
+      }
     }
 }
 
-// Whether this is one of two vacancies that it fits equally.
+// Whether it fits another position equally, which is vacant or whose occupant may be the very one
+// that was unplugged to make way for it.
 pub spec fn Arrival.is_tied(self, position: Name) -> Bool {
   any other in @plan.positions.keys() {
     other != position
       and @suits(other)
-      and @is_vacant(other)
+      and (@is_vacant(other) or not @is_heard_since_arrival(other))
       and @is_on_port(other) == @is_on_port(position)
       and @neighbors(other) == @neighbors(position)
   }
@@ -78,6 +81,11 @@ pub spec fn Arrival.is_vacant(self, position: Name) -> Bool { not @is_heard_with
 // Whether its occupant has checked in this recently, and without a fault.
 pub spec fn Arrival.is_heard_within(self, position: Name, time: Duration) -> Bool {
   @occupant(position) is some(known) and not known.report.faulty and @now - known.last_seen < time
+}
+
+// Whether its occupant has checked in since the newcomer began to.
+pub spec fn Arrival.is_heard_since_arrival(self, position: Name) -> Bool {
+  @occupant(position) is some(known) and known.last_seen >= @newcomer.online_since
 }
 
 pub spec fn Arrival.is_only_silent(self, position: Name) -> Bool {

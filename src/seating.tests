@@ -174,6 +174,44 @@ test "a spare in the chain is placed as in the plain model, whoever is there and
   }
 }
 
+// What happens at one of oak's slots. Whatever is plugged in there afterwards checks in.
+type Work = swap | unplug | fault | nothing
+type InOak = Int where 0 <= it <= 5
+type Pause = Int where 1 <= it <= 70
+
+data Visit { pause: Pause, at: InOak, work: Work, reports_neighbors: Bool }
+
+// This keeps track of where each device is really plugged in, and knows nothing of the rules.
+test "a device is only ever placed where it was really plugged in" (
+  is_filled: [Bool; 8],
+  visits: List<Visit>,
+) {
+  var (state, _) = campus_with(is_filled)
+  var plugged = List.filled_by(8, at => if is_filled[at] { some(at) } else { none })
+  var next_serial = 8, now = 0
+  for visit in visits {
+    now += visit.pause
+    if visit.work is :unplug { plugged[visit.at] = none }
+    if visit.work is :swap {
+      plugged[visit.at] = next_serial
+      next_serial += 1
+    }
+
+    serial = plugged[visit.at] else continue
+    var report = report_from(visit.at, slots[visit.at].port)
+    report.faulty = visit.work is :fault
+    if visit.reports_neighbors {
+      for (one, other) in cables {
+        if one == visit.at and plugged[other] is some(seen) { report.neighbors.push("{seen}") }
+        if other == visit.at and plugged[one] is some(seen) { report.neighbors.push("{seen}") }
+      }
+    }
+
+    _ = check_in(edit state, "{serial}", report, Moment.from_seconds(now))
+    if place_of(state, "{serial}") is some(held) { expect held.position == slots[visit.at].name }
+  }
+}
+
 test "a new device is refused once 100,000 are known, and those can still check in" {
   (report, now) = (Report { model: "mic", wall_port: "1" }, Moment.epoch())
   var state = State {}
