@@ -36,6 +36,8 @@ SPEC.md leaves these open. Each has the answer that the service gives today.
   port for two minutes, with no gap of a minute. So an outage doesn't hand positions to spares.
 - A spare waits while any of its best fits has an occupant that has been quiet for one to two minutes,
   since that position may be about to become an equal vacancy.
+- A spare that fits a vacancy and an occupied position equally waits until that occupant has checked in
+  since the spare's run of check-ins began, since it may be the one that was unplugged for the spare.
 - A spare whose best fit has a healthy occupant doesn't take a vacancy that it fits worse.
 - When several spares fit one vacancy, the first to check in gets it.
 - A faulty or silent occupant keeps its position, and stays paired, until it's replaced. One that

@@ -97,11 +97,13 @@ Proved of every route, including any that's added later:
   Which tokens get which role is only tested.
 
 Proved of a check-in, from the stored plans, models, positions and devices:
-- A device never takes one of two vacancies that it fits equally, by wall port and neighbors.
+- A device never takes one of two vacancies that it fits equally, by wall port and neighbors. Here a
+  position also counts as a vacancy if its occupant hasn't been heard since the device arrived.
 - It takes a position exactly when it isn't faulty, nothing of its kind in its wall port's room fits
   better, the position is vacant, and each that fits as well has a healthy occupant that was heard
-  within a minute. To replace one that's only silent, it also needs two minutes of steady check-ins.
-  The reason that a waiting device is given, and its place in the review list, are only tested.
+  within a minute and since the device arrived. To replace one that's only silent, it also needs two
+  minutes of steady check-ins. The reason that a waiting device is given, and its place in the review
+  list, are only tested.
 - An occupant does give up its position by one of the moves above.
 - A device that holds a position is answered with that position's intended settings, translated
   through the model that it reported, and no other settings. Its companions are the present occupants
@@ -123,5 +125,6 @@ Only tested:
 - Against plain models, on generated steps: the replies' JSON for configurations and reviews, that a
   `revision` changes just when there's something new to apply, and that an acceptance lasts until the
   device or its losses change.
+- On generated swaps in one room: a spare that takes an old device's cables gets no other position.
 - By examples: technicians' assignments, which positions a new plan empties, the other lists and
   replies, outages, simultaneous requests, and crashes and disk faults during a swap.

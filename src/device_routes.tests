@@ -178,6 +178,7 @@ test "a waiting device is up for review until it's placed or unplugged" {
     expect reviews.json_at("items.0.waiting") == `{"reason":"ambiguous","positions":["near","far"]}`
 
     _ = campus.assign("near", "m1")
+    _ = unit("m1", "mic", "oak/3").check_in()  // This shows that m2 hasn't replaced it.
     remaining = technician().get("/reviews/swaps")
     expect remaining.int_at("items.size") == 1 and remaining.text_at("items.0.serial") == "m2"
     expect remaining.json_at("items.0.waiting") == `{"reason":"ready","positions":["far"]}`

@@ -8,8 +8,8 @@ import ./names { Name }
 pub data Fit { on_wall_port: Bool, neighbors: Size }
 
 // A position in the newcomer's room that takes its kind of device. `occupant` is none if it's
-// empty.
-pub data Candidate { position: Name, fit: Fit, occupant: Health? }
+// empty, and `is_heard_since` is whether that occupant has checked in since the newcomer began to.
+pub data Candidate { position: Name, fit: Fit, occupant: Health?, is_heard_since: Bool }
 
 pub type Reason =
   | ambiguous    // It fits several vacancies equally.
@@ -65,6 +65,9 @@ pub fn choose(candidates: [Candidate], is_steady: Bool) -> Verdict {
   // Two devices that are unplugged together don't go silent in the same instant.
   if best.any(it => it.occupant == :late) { return wait(:settling, best) }
   [vacancy] = vacancies else return wait(:occupied, best)
+
+  // An occupant that was unplugged to make way for the newcomer still looks healthy for a while.
+  if best.any(it => it.occupant == :ok and not it.is_heard_since) { return wait(:settling, best) }
   if vacancy.occupant == :silent and not is_steady { return wait(:settling, vacancies) }
   :place(vacancy.position)
 }
@@ -82,7 +85,7 @@ pub spec fn is_vacancy(candidate: Candidate) -> Bool {
 }
 
 // Whether this is a vacancy that nothing fits better, and each one that fits as well has an
-// occupant that's checking in on time.
+// occupant that's checking in on time, and has done so since the newcomer arrived.
 pub spec fn is_clear(candidates: [Candidate], at: Int, is_steady: Bool) -> Bool {
   candidates.get(at) is some(chosen)
     and is_vacancy(chosen)
@@ -90,7 +93,7 @@ pub spec fn is_clear(candidates: [Candidate], at: Int, is_steady: Bool) -> Bool 
     and every other_at, other in candidates {
       other_at == at
         or fits_better(chosen, other)
-        or other.fit == chosen.fit and other.occupant == :ok
+        or other.fit == chosen.fit and other.occupant == :ok and other.is_heard_since
     }
 }
 

@@ -1,5 +1,5 @@
 fn candidate(position: Name, on_wall_port: Bool, neighbors: Size, occupant: Health?) -> Candidate {
-  Candidate { position, fit: Fit { on_wall_port, neighbors }, occupant }
+  Candidate { position, fit: Fit { on_wall_port, neighbors }, occupant, is_heard_since: true }
 }
 
 // The verdict on two positions that fit equally.
@@ -20,6 +20,14 @@ test "two equal vacancies are ambiguous, however they came to be vacant" {
 
 test "a newcomer waits to see whether an equal position's late occupant has gone too" {
   expect tie(:late, :silent, true) == waits(:settling, ["left", "right"])
+}
+
+test "a newcomer waits for an equal position's occupant to be heard, but not for a worse one's" {
+  vacancy = candidate("left", true, 1, each(none, :faulty))
+  (equal, worse) = (candidate("right", true, 1, :ok), candidate("right", true, 0, :ok))
+  expect choose([vacancy, Candidate { ..equal, is_heard_since: false }], true)
+    == waits(:settling, ["left", "right"])
+  expect choose([vacancy, Candidate { ..worse, is_heard_since: false }], true) == :place("left")
 }
 
 test "only a steady newcomer trusts an occupant's silence" {

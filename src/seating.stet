@@ -3,7 +3,7 @@ import error
 import json { Json }
 import ./arrival { Arrival }
 import ./catalog { Kind }
-import ./device { Device, Health, Report }
+import ./device { Device, Report }
 import ./matching { Candidate, Fit, Verdict, Waiting }
 import ./names { Label, Name }
 import ./plan { Plan }
@@ -222,7 +222,7 @@ pub fn assign(
     fail error.conflict("the device is faulty or silent", "unhealthy_device")
   }
 
-  if health_at(state, place.room, place.position, now)?.is_healthy == true
+  if occupant_at(state, place.room, place.position)?.health(now).is_healthy == true
       and assignment.replaces != replaced {
     fail error.conflict("to displace a healthy occupant, give its serial as `replaces`", "occupied")
   }
@@ -349,7 +349,13 @@ fn candidates_for(
       count_of_reported(arrival, name, attached)
     }
 
-    candidates.push(Candidate { position: name, fit, occupant: health_at(state, room, name, now) })
+    holder = occupant_at(state, room, name)
+    candidates.push(Candidate {
+      position: name,
+      fit,
+      occupant: holder?.health(now),
+      is_heard_since: holder is some(known) and known.last_seen >= newcomer.online_since,
+    })
   }
 
   candidates
@@ -367,14 +373,15 @@ spec fn describes(candidate: Candidate, arrival: Arrival) -> Bool {
     and matching.is_vacancy(candidate) == arrival.is_vacant(position)
     and (candidate.occupant == :silent) == arrival.is_only_silent(position)
     and (candidate.occupant == :ok) == arrival.is_heard_within(position, 1m)
+    and candidate.is_heard_since == arrival.is_heard_since_arrival(position)
     and if matching.is_vacancy(candidate) {
       is_vacant(arrival.state, arrival.room, position, arrival.now)
     }
 }
 
-// The health of a position's occupant, or none if it's empty.
-fn health_at(state: State, room: Name, position: Name, now: Moment) -> Health? {
-  occupant_of(state, try state.seats.get((room, position))).health(now)
+// Returns none if the position is empty.
+fn occupant_at(state: State, room: Name, position: Name) -> Device? {
+  occupant_of(state, try state.seats.get((room, position)))
 }
 
 spec fn is_vacant(state: State, room: Name, position: Name, now: Moment) -> Bool {

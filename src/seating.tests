@@ -81,6 +81,7 @@ fn PlainCampus.check_in(edit self, step: Step, now: Int) {
     if @holders[at] is some(serial) and not @heard[serial].faulty {
       quiet = now - @heard[serial].last
       if quiet >= 60 and (quiet < 120 or now - since < 120) { is_too_soon = true }
+      if quiet < 120 and @heard[serial].last < since { is_too_soon = true }
       if quiet < 120 { continue }
     }
 
@@ -160,6 +161,7 @@ test "check-ins fill the same positions as in a plain model" (
 
 // Generated steps seldom bring a spare to a chain while its occupants are still healthy.
 test "a spare in the chain is placed as in the plain model, whoever is there and whoever it sees" {
+  pause = each(0, 1)
   for filled in 0..32 {
     for seen in 0..32 {
       var is_filled = [false; 8], sees = [false; 11]
@@ -168,7 +170,7 @@ test "a spare in the chain is placed as in the plain model, whoever is there and
         sees[at] = ((seen >> at) & 1) == 1
       }
 
-      step = Step { pause: 0, serial: 8, port: 1, sees, faulty: false, minutes: 0 }
+      step = Step { pause, serial: 8, port: 1, sees, faulty: false, minutes: 0 }
       compare_with_model(is_filled, [step])
     }
   }
