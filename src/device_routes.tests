@@ -190,6 +190,19 @@ test "a waiting device is up for review until it's placed or unplugged" {
   })
 }
 
+test "a spare that has missed check-ins isn't shown as ready to replace a silent occupant" {
+  with_campus(() => {
+    (occupant, spare) = (unit("c1", "fine", "oak/1"), unit("c2", "fine", "oak/1"))
+    run_for(160, [occupant, spare])
+    run_for(80, [spare])
+
+    (gap, shown, outcome) = each((59s, "ready", "front"), (61s, "settling", "settling"))
+    wait(gap)
+    expect technician().get("/reviews/swaps").text_at("items.0.waiting.reason") == shown
+    expect spare.outcome() == outcome
+  })
+}
+
 test "removing a device vacates its position at once" {
   with_campus(() => {
     _ = unit("c1", "fine", "oak/1").check_in()
