@@ -250,6 +250,20 @@ pub fn release_unsuited(edit state: State, room: Name) {
 
 // Why a device that holds no position is still waiting, as things stand now.
 pub fn why_waiting(state: State, newcomer: Device, now: Moment) -> Waiting {
+  // It's ready exactly when the rules would give it a position if it checked in again now.
+  claim if state.room_at(newcomer.report.wall_port) is some(room)
+      and state.rooms.row(room) is some(plan) {
+    again = device.after_check_in(newcomer, newcomer.report, now)
+    arrival = Arrival { state, room, plan, newcomer: again, now, leaving: none }
+    if result.reason is :ready {
+      result.positions is [position] and arrival.may_take(position)
+    } else {
+      every position in plan.positions.keys() { not arrival.may_take(position) }
+    }
+  } else {
+    result.reason is :unknown_port
+  }
+
   room = state.room_at(newcomer.report.wall_port) else return Waiting { reason: :unknown_port }
   match judge(state, room, newcomer, now) {
     :wait(waiting) => waiting
