@@ -60,7 +60,7 @@ silent for two minutes. Otherwise the device gets `waiting`, with the `positions
 | `ambiguous` | It fits several vacancies equally |
 | `occupied` | Its best fits have healthy occupants |
 | `settling` | It's too soon to tell whether an occupant has gone |
-| `ready` | It will be placed at its next check-in. Only technicians see this |
+| `ready` | It would be placed if it checked in now. Only technicians see this |
 | `faulty` | It reports a fault itself |
 | `no_position`, `unknown_port`, `unknown_model` | The plans or the catalog have nothing for it |
 
@@ -102,8 +102,9 @@ Proved of a check-in, from the stored plans, models, positions and devices:
 - It takes a position exactly when it isn't faulty, nothing of its kind in its wall port's room fits
   better, the position is vacant, and each that fits as well has a healthy occupant that was heard
   within a minute and since the device arrived. To replace one that's only silent, it also needs two
-  minutes of steady check-ins. The reason that a waiting device is given, and its place in the review
-  list, are only tested.
+  minutes of steady check-ins.
+- A waiting device counts as `ready` exactly when those rules would place it if it checked in now.
+  The other reasons, and its place in the review list, are only tested.
 - An occupant does give up its position by one of the moves above.
 - A device that holds a position is answered with that position's intended settings, translated
   through the model that it reported, and no other settings. Its companions are the present occupants

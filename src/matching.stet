@@ -15,7 +15,7 @@ pub type Reason =
   | ambiguous    // It fits several vacancies equally.
   | occupied     // Each position that it fits best has a healthy occupant.
   | settling     // It's too soon to tell whether an occupant has gone.
-  | ready        // It will be placed at its next check-in.
+  | ready        // It would be placed if it checked in now.
   | no_position  // Its room has no position for its kind.
   | unknown_port
   | unknown_model

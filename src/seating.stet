@@ -248,7 +248,7 @@ pub fn release_unsuited(edit state: State, room: Name) {
   }
 }
 
-// Why a device that holds no position is still waiting, as things stand now.
+// What a device that holds no position would be told, if it sent its last report again now.
 pub fn why_waiting(state: State, newcomer: Device, now: Moment) -> Waiting {
   // It's ready exactly when the rules would give it a position if it checked in again now.
   claim if state.room_at(newcomer.report.wall_port) is some(room)
@@ -265,7 +265,7 @@ pub fn why_waiting(state: State, newcomer: Device, now: Moment) -> Waiting {
   }
 
   room = state.room_at(newcomer.report.wall_port) else return Waiting { reason: :unknown_port }
-  match judge(state, room, newcomer, now) {
+  match judge(state, room, device.after_check_in(newcomer, newcomer.report, now), now) {
     :wait(waiting) => waiting
     :place(position) => Waiting { reason: :ready, positions: [position] }
   }
