@@ -113,7 +113,8 @@ Proved of a check-in, from the stored plans, models, positions and devices:
 
 Proved of translation and reviews:
 - Translating gives only values that the model takes: the nearest step to a number, or its word for
-  an option. That a number halfway between two steps gets the lower is only tested.
+  an option. A number halfway between two steps gets the lower, and an option that the model lacks
+  isn't replaced by another.
 - A position's review has exactly those of its intended settings that its occupant's model doesn't
   offer, and is open if that occupant has no acceptance. Listing the open reviews, and which losses
   an acceptance covers, are only tested.

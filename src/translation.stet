@@ -103,6 +103,11 @@ fn translate(intent: Intent, control: read Control?) -> (Outcome, Value?) {
   claim result.0.carries_over == (control is some(found) and offers(found, intent))
   claim if result.0.carries_over { result.1 is not none }
 
+  // Nothing stands in for a lost setting, apart from the end of a range.
+  claim if not result.0.carries_over and result.1 is not none {
+    intent is :amount(_) and control is some(:range(_))
+  }
+
   // What's sent is the model's word for the option, or its nearest code to the amount.
   claim if intent is :option(name) and control is some(:options(options)) and options.has(name) {
     result.1 is some(:word(word)) and word == options[name]
@@ -111,6 +116,7 @@ fn translate(intent: Intent, control: read Control?) -> (Outcome, Value?) {
   claim if intent is :amount(amount) and control is some(:range(range)) {
     result.1 is some(:code(code))
       and is_nearest(range, amount, code)
+      and is_lower_of_a_tie(range, amount, code)
       and (result.0 is :exact) == (distance(range, amount, code) == 0)
   }
 
@@ -130,7 +136,7 @@ fn translate(intent: Intent, control: read Control?) -> (Outcome, Value?) {
 // An amount that's halfway between two codes gets the lower, which is the quieter for a volume.
 fn nearest_code(range: Range, amount: Amount) -> (Outcome, Code) {
   claim range.device_min <= result.1 <= range.device_max
-  claim is_nearest(range, amount, result.1)
+  claim is_nearest(range, amount, result.1) and is_lower_of_a_tie(range, amount, result.1)
   claim result.0.carries_over == (range.min <= amount <= range.max)
   claim (result.0 is :exact) == (distance(range, amount, result.1) == 0)
 
@@ -168,6 +174,10 @@ spec fn is_nearest(range: Range, amount: Amount, code: Int) -> Bool {
   every other in range.device_min..=range.device_max {
     distance(range, amount, code) <= distance(range, amount, other)
   }
+}
+
+spec fn is_lower_of_a_tie(range: Range, amount: Amount, code: Int) -> Bool {
+  code == range.device_min or distance(range, amount, code) < distance(range, amount, code - 1)
 }
 
 // How far `amount` is from what `code` stands for, times the range's steps so that it's whole.
