@@ -13,8 +13,16 @@ SPEC.md leaves these open. Each has the answer that the service gives today.
 - **Are a predecessor's settings ever different from the room's?** No. They're the position's intended
   settings. A change that someone makes on the device itself isn't read back.
 - **How do devices prove who they are?** With a token that a fleet may share, so that a spare needs no
-  enrolling. Whoever has one can check in under any serial, and so report that device as faulty. If
+  enrolling. Whoever has one can check in under any serial, and so report a healthy device as faulty or
+  moved, and take its position. They can also use up the limit on devices with made-up serials. If
   that's too trusting, each device needs a key of its own.
+- **Are devices that have gone ever forgotten?** Only when a technician deletes them, one at a time.
+  At the limit on devices, every new spare is refused. Silent ones with no position could make way.
+- **Should an occupant that seems to be in the wrong position be up for review?** It isn't. It keeps
+  its position and settings if it's moved along its chain, or if a corrected plan gives its wall port
+  to another position, until a technician assigns it.
+- **Can two makers use the same serial?** Not at once. While one such device holds a position, the
+  other is refused, and it's in no list that a technician sees.
 
 ## What must always hold
 1. A position holds at most one device, and a device holds at most one position.
