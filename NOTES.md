@@ -3,26 +3,11 @@
 ## Open questions
 SPEC.md leaves these open. Each has the answer that the service gives today.
 
-- **When is an occupant no longer healthy?** When it reports a fault, or hasn't checked in for two
-  minutes. So a spare that replaces an unplugged device starts work after about two minutes, unless a
-  technician places it sooner.
-- **Does a tie that clears up still need a technician?** No. A device is matched afresh at each
-  check-in, so once only one of its two vacancies is left, it takes that one.
-- **Is a rounded setting one that "couldn't carry over"?** No. It gets the model's nearest step, and
-  the room's status shows that. Only a setting that's out of range or can't be sent needs a review.
-- **Are a predecessor's settings ever different from the room's?** No. They're the position's intended
-  settings. A change that someone makes on the device itself isn't read back.
-- **How do devices prove who they are?** With a token that a fleet may share, so that a spare needs no
-  enrolling. Whoever has one can check in under any serial, and so report a healthy device as faulty or
-  moved, and take its position. They can also use up the limit on devices with made-up serials. If
-  that's too trusting, each device needs a key of its own.
 - **Are devices that have gone ever forgotten?** Only when a technician deletes them, one at a time.
   At the limit on devices, every new spare is refused. Silent ones with no position could make way.
 - **Should an occupant that seems to be in the wrong position be up for review?** It isn't. It keeps
-  its position and settings if it's moved along its chain, or if a corrected plan gives its wall port
-  to another position, until a technician assigns it.
-- **Can two makers use the same serial?** Not at once. While one such device holds a position, the
-  other is refused, and it's in no list that a technician sees.
+  its position and settings if a corrected plan gives its wall port to another position, until a
+  technician assigns it.
 
 ## What must always hold
 1. A position holds at most one device, and a device holds at most one position.
@@ -40,6 +25,9 @@ SPEC.md leaves these open. Each has the answer that the service gives today.
    the same.
 
 ## Other rules
+- An occupant is healthy until it reports a fault or has been quiet for two minutes, even if it has
+  missed check-ins. Until then a technician has to name it to displace it.
+- A device is matched afresh at each check-in, so a tie that clears up needs no technician.
 - A spare only takes over from a silent occupant once it has itself been checking in from that wall
   port for two minutes, with no gap of a minute. So an outage doesn't hand positions to spares.
 - A spare waits while any of its best fits has an occupant that has been quiet for one to two minutes,
@@ -57,6 +45,8 @@ SPEC.md leaves these open. Each has the answer that the service gives today.
 - Saving or deleting a plan empties each position that's gone or has changed kind, or whose occupant's
   wall port is no longer in the room.
 - A model can't be deleted or change its kind while one of its devices holds a position.
+- Rounding to the model's nearest step isn't a loss, and needs no review. The room's positions show it.
+- Settings are never read back from a device, so a change that's made on one doesn't carry over.
 - A number that's halfway between two steps gets the lower. One that's out of range gets the nearer
   end, and is up for review. Any other lost setting isn't sent, and is up for review.
 - Accepting a review covers that device and exactly those losses, and doesn't change the plan.

@@ -79,6 +79,17 @@ silent for two minutes. Otherwise the device gets `waiting`, with the `positions
 A list has `items`. Apart from a room's positions, it takes `?limit=` (up to 200) and `?from=`, which
 is the previous page's `next`. An error is `{"error": CODE, "message": …}`. `GET /healthz` is public.
 
+## Limits
+- **A fleet shares its token, and no device has a key of its own.** Whoever has the token can check in
+  under any serial. So they can report a healthy device as faulty or moved and then take its position,
+  or use up the limit of 100,000 devices with made-up serials.
+- **Serials must be unique across the campus, whoever made the device.** While a serial holds a
+  position, a device of another model with that serial is refused with `serial_taken`, and is in no
+  list that a technician sees. Otherwise the two are taken for one device, and each check-in overwrites
+  the other's. One can then hide the other's fault, get its settings, or cost it its position.
+- **An occupant that's moved along its chain, on the same wall port, isn't flagged.** It keeps its old
+  position's settings and pairings, and is in no review, until a technician places it where it now is.
+
 ## What's proved, and what's tested
 The proofs take the store's word for its tables and indexes, and say nothing of a request that
 panics, which gets a 500 and saves nothing.
@@ -90,7 +101,7 @@ Proved of every route, including any that's added later:
 - A device's request writes the record of at most one device, deletes none, and places only that
   device. It doesn't edit what's recorded of an occupant's hold on its position. That the device is
   the one in the path is proved just of the check-in, and nothing shows that the caller really is
-  that device (see NOTES.md).
+  that device (see Limits).
 - Only a technician's request accepts a review, and an acceptance never passes to the next occupant.
 - Only a technician's request changes a plan or a model, so no check-in alters the intended settings.
 - Each route needs a technician's role, except for the check-in, which needs a token, and `/healthz`.
