@@ -60,6 +60,29 @@ pub fn with_campus(scene: fn()) {
   })
 }
 
+// A plan for oak with two cameras on these wall ports.
+pub fn two_cameras(front: Str = "o/1", rear: Str = "o/2", spare: Str = "o/9") -> Text {
+  plan = `
+    {"spare_ports": ["SPARE"], "positions": {
+      "front": {"kind": "camera", "wall_port": "FRONT", "settings": {"zoom": 2}},
+      "rear": {"kind": "camera", "wall_port": "REAR", "settings": {"zoom": 8}}}}
+    `
+
+  plan.replace("FRONT", front).replace("REAR", rear).replace("SPARE", spare)
+}
+
+pub fn save_oak(plan: Str) { expect technician().put("/rooms/oak", plan).status() == 200 }
+
+// A is on o/1 and holds oak's front, and B is on o/2 and holds its rear.
+pub fn with_two_cameras(scene: fn()) {
+  with_campus(() => {
+    save_oak(two_cameras())
+    expect unit("A", "fine", "o/1").outcome() == "front"
+    expect unit("B", "fine", "o/2").outcome() == "rear"
+    scene()
+  })
+}
+
 pub data Unit {
   serial: Text,
   model: Text,

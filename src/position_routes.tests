@@ -1,6 +1,6 @@
 import tasks
 import server/scenarios { wait }
-import ./campus { Unit, assign, run_for, technician, unit, with_campus }
+import ./campus { Unit, assign, run_for, technician, unit, with_campus, with_two_cameras }
 
 with scenarios
 
@@ -28,6 +28,36 @@ test "a technician has to name a healthy occupant to displace it" {
     // The choice stands, though the other is on the position's own wall port.
     run_for(200, [occupant, spare])
     expect spare.outcome() == "front" and occupant.outcome() == "occupied"
+  })
+}
+
+test "a late occupant is still healthy, so it has to be named too" {
+  with_two_cameras(() => {
+    wait(each(60s, 90s, 119s))
+    _ = unit("C", "fine", "o/1").check_in()
+    refused = assign("front", "C")
+    expect refused.status() == 409 and refused.text_at("error") == "occupied"
+    expect technician().get("/devices/A").text_at("position") == "front"
+
+    wait(1m)
+    expect assign("front", "C").text_at("occupant.replaced") == "A"
+  })
+}
+
+test "repeating a placement changes nothing" {
+  with_two_cameras(() => {
+    campus.save_oak(campus.two_cameras().replace(`"zoom": 2`, `"zoom": 2, "x_ray": "on"`))
+    _ = unit("C", "fine", "o/1").check_in()
+    placed = assign("front", "C", "A")
+    id = technician().get("/reviews/settings").text_at("items.0.id")
+    acceptance = json.object().put("id", id).finish()
+    expect technician().post("/rooms/oak/positions/front/accept", acceptance).status() == 204
+
+    wait(20s)
+    repeated = assign("front", "C", "A")
+    expect repeated.status() == 200 and repeated.text_at("occupant.replaced") == "A"
+    expect repeated.body == placed.body
+    expect technician().get("/reviews/settings").int_at("items.size") == 0
   })
 }
 

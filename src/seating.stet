@@ -204,6 +204,22 @@ pub fn assign(
   technician: Str,
   now: Moment,
 ) {
+  spec key = (place.room, place.position)
+  claim if succeeds { state.seats.row(key)?.serial == assignment.serial }
+
+  // An occupant that was heard within two minutes, with no fault, is only displaced by name.
+  claim if succeeds
+      and (old state).seats.row(key) is some(was)
+      and was.serial != assignment.serial
+      and (old state).devices.row(was.serial) is some(known) {
+    assignment.replaces == was.serial or known.report.faulty or now - known.last_seen >= 2m
+  }
+
+  // Placing a device where it already is changes nothing.
+  claim if (old state).seats.row(key)?.serial == assignment.serial {
+    succeeds and identical(state, old state)
+  }
+
   serial = assignment.serial
   replaced = state.seats.get((place.room, place.position))?.serial
   if replaced == serial { return }
