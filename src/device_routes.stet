@@ -90,6 +90,10 @@ data DeviceView is Json {
 }
 
 fn view(state: State, serial: Name, known: Device, now: Moment) -> DeviceView {
+  // It's waiting exactly if it has no position and was heard within two minutes, faulty or not.
+  claim (result.waiting is not none)
+    == (now - known.last_seen < 2m and seating.place_of(state, serial) is none)
+
   position = seating.place_of(state, serial)?.position
   is_waiting = position is none and not known.is_silent(now)
   DeviceView {

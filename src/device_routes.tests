@@ -1,6 +1,6 @@
 import tasks
 import server/scenarios { kill, start, wait }
-import ./campus { Unit, fleet, run_for, technician, unit, with_campus }
+import ./campus { Unit, fleet, run_for, technician, unit, with_campus, with_two_cameras }
 
 with scenarios
 
@@ -187,6 +187,16 @@ test "a waiting device is up for review until it's placed or unplugged" {
     expect technician().get("/reviews/swaps").int_at("items.size") == 0
     expect technician().get("/devices").int_at("items.size") == 3
     expect technician().get("/devices/m2").text_at("health") == "silent"
+  })
+}
+
+test "a faulty device leaves the review list after two silent minutes too" {
+  with_two_cameras(() => {
+    unit("C", "fine", "o/9").fail_now()
+    wait(119s)
+    expect technician().get("/reviews/swaps").text_at("items.0.waiting.reason") == "faulty"
+    wait(1s)
+    expect technician().get("/reviews/swaps").int_at("items.size") == 0
   })
 }
 
