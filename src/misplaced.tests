@@ -1,7 +1,7 @@
 // Occupants whose wall ports are planned for other positions, and how a technician confirms them.
 import json { Json }
-import server/scenarios { kill, start, wait }
-import ./campus { assign, save_oak, technician, two_cameras, unit, with_two_cameras }
+import server/scenarios { kill, power_loss, start, wait }
+import ./campus { Unit, assign, save_oak, technician, two_cameras, unit, with_two_cameras }
 
 with scenarios
 
@@ -93,4 +93,157 @@ test "a faulty or silent occupant is listed, and can be confirmed" {
     expect assign("front", "A").status() == 200 and assign("rear", "B").status() == 200
     expect listed().is_empty()
   })
+}
+
+// A plain model of who is misplaced, which shares no code with the server. It takes the server's
+// word for where a check-in leaves a device, since seating.tests has a model of that.
+
+// The last is a panel's position, and the others are cameras'. They're out of order on purpose.
+const positions = ["side", "rear", "front", "door"]
+
+type AnyPosition = Int where 0 <= it <= 3
+type CameraPosition = Int where 0 <= it <= 2
+type Serial = Int where 0 <= it <= 3
+type Port = Int where 0 <= it <= 3
+
+type Action =
+  | plan_port(AnyPosition, Port)
+  | exchange(AnyPosition, AnyPosition)
+  | plug(Serial, Port)
+  | fault(Serial)
+  | place(Serial, CameraPosition)
+  | confirm(Serial)
+  | silence
+  | power_cut
+
+type Actions = List<Action> where it.size <= 24
+
+data Camera { port: Int, at: Int?, is_confirmed: Bool = false }
+
+type PlainRoom { ports: List<Int>, cameras: List<Camera> }
+
+fn PlainRoom.save(self) {
+  var planned = json.object()
+  for at, name in positions {
+    kind = if name == "door" { "panel" } else { "camera" }
+    planned = planned.object(name, json.object().put("kind", kind).put("wall_port", "{@ports[at]}"))
+  }
+
+  spare = [0, 1, 2, 3].filter(port => not @ports.has(port)).map(port => "{port}")
+  save_oak(json.object().object("positions", planned).put("spare_ports", spare).finish())
+}
+
+// The other cameras' positions that an occupant's wall port is planned for, if it isn't for its
+// own.
+fn PlainRoom.others(self, camera: Camera) -> List<Text> {
+  own = camera.at else return []
+  if @ports[own] == camera.port { return [] }
+  [2, 1, 0].filter(at => @ports[at] == camera.port).map(at => "{positions[at]}")
+}
+
+fn PlainRoom.seat(edit self, serial: Int, at: Int?) {
+  if @cameras[serial].at == at { return }
+  for edit camera in @cameras {
+    if camera.at == at { camera.at = none }
+  }
+
+  @cameras[serial] = Camera { port: @cameras[serial].port, at }
+}
+
+fn PlainRoom.check_in(edit self, serial: Int, port: Int, faulty: Bool) {
+  outcome = Unit { ..unit("{serial}", "fine", "{port}"), faulty }.outcome()
+  if @cameras[serial].port == port and @cameras[serial].at is some(at) {
+    expect outcome == positions[at]
+  }
+
+  @cameras[serial].port = port
+  @seat(serial, positions.find(outcome))
+}
+
+fn PlainRoom.place(edit self, serial: Int, at: Int) {
+  replaces = @cameras.find_where(camera => camera.at == at).map(holder => "{holder}")
+  reply = assign(positions[at], "{serial}", replaces)
+  if @cameras[serial].at != at and reply.contains("unhealthy_device") { return }
+  expect reply.status() == 200
+  @seat(serial, at)
+  @cameras[serial].is_confirmed = true
+}
+
+fn PlainRoom.apply(edit self, action: Action) {
+  match action {
+    :plan_port(at, port) => {
+      @ports[at] = port
+      @save()
+    }
+    :exchange(one, other) => {
+      @ports.swap(one, other)
+      @save()
+    }
+    :plug(serial, port) => @check_in(serial, port, false)
+    :fault(serial) => @check_in(serial, @cameras[serial].port, true)
+    :place(serial, at) => @place(serial, at)
+    :confirm(serial) => if @cameras[serial].at is some(at) { @place(serial, at) }
+    :silence => wait(2m)
+    :power_cut => {
+      power_loss()
+      start([])
+    }
+  }
+
+  for serial in 0..4 {
+    if @others(@cameras[serial]).is_empty() { @cameras[serial].is_confirmed = false }
+  }
+}
+
+fn PlainRoom.check(self) {
+  devices = items_at("/devices")
+  for serial, camera in @cameras {
+    others = @others(camera)
+    expect devices[serial].position == camera.at.map(at => "{positions[at]}")
+    expect devices[serial].misplaced
+      == if others.is_empty() or camera.is_confirmed { none } else { some(others) }
+    expect camera.at is none or devices[serial].waiting is none
+  }
+
+  expect items_at("/reviews/swaps")
+    == devices.filter(it => it.waiting is not none or it.misplaced is not none)
+}
+
+// Three cameras are installed by a first plan, which then gets these `ports`. A fourth is spare.
+fn compare_with_model(ports: [Port; 4], actions: [Action]) {
+  campus.with_campus(() => {
+    cameras = List.filled_by(4, port => Camera { port, at: none })
+    var room = PlainRoom { ports: [0, 1, 2, 3], cameras }
+    room.save()
+    for serial in 0..4 { room.check_in(serial, serial, false) }
+    room.ports = ports.map(port => Int(port))
+    room.save()
+    room.check()
+    for action in actions {
+      room.apply(action)
+      room.check()
+    }
+  })
+}
+
+test "the same occupants are misplaced as in a plain model" (ports: [Port; 4], actions: Actions) {
+  set_time_limit(120s)
+  compare_with_model(ports, actions)
+}
+
+test "a confirmation lasts while its wall port passes among other positions of its kind" {
+  compare_with_model(
+    [1, 0, 0, 0],
+    [
+      :confirm(0),
+      :plan_port(1, 3),
+      :exchange(1, 2),
+      :plug(0, 0),
+      :power_cut,
+      each(:plan_port(0, 0), :plan_port(1, 2), :plug(0, 1), :plug(0, 3), :place(1, 0)),
+      :plan_port(0, 2),
+      :plan_port(1, 0),
+      :plan_port(2, 1),
+    ],
+  )
 }
