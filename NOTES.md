@@ -5,9 +5,6 @@ SPEC.md leaves these open. Each has the answer that the service gives today.
 
 - **Are devices that have gone ever forgotten?** Only when a technician deletes them, one at a time.
   At the limit on devices, every new spare is refused. Silent ones with no position could make way.
-- **Should an occupant that seems to be in the wrong position be up for review?** It isn't. It keeps
-  its position and settings if a corrected plan gives its wall port to another position, until a
-  technician assigns it.
 
 ## What must always hold
 1. A position holds at most one device, and a device holds at most one position.
@@ -23,6 +20,7 @@ SPEC.md leaves these open. Each has the answer that the service gives today.
 7. A device's request changes no other device's record, and places no other device.
 8. Only a technician accepts a review, and it stays accepted while its device and its losses are
    the same.
+9. Being misplaced never changes a device's position or configuration, and only a technician confirms it.
 
 ## Other rules
 - An occupant is healthy until it reports a fault or has been quiet for two minutes, even if it has
@@ -42,6 +40,8 @@ SPEC.md leaves these open. Each has the answer that the service gives today.
   planned for another position of its kind and not for its own. Any other move within the room keeps it.
 - A check-in is refused if its serial holds a position as another model.
 - A technician can only place a healthy device of the position's kind that's plugged in in the room.
+  Placing one where it already is works whatever its health, and changes nothing but its confirmation.
+- Occupants in data that was saved before there were confirmations are unconfirmed.
 - Saving or deleting a plan empties each position that's gone or has changed kind, or whose occupant's
   wall port is no longer in the room.
 - A model can't be deleted or change its kind while one of its devices holds a position.

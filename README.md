@@ -1,8 +1,8 @@
 # Meeting Room Spare Swaps
 An HTTP service that lets a technician replace a room's camera, panel or microphone by plugging in a
 spare. It works out which position the spare has filled, translates the room's settings for its
-model, and tells its companions to pair with it. Ambiguous swaps and lost settings go up for review.
-NOTES.md has the rules and the open questions.
+model, and tells its companions to pair with it. Ambiguous swaps, misplaced occupants and lost settings
+go up for review. NOTES.md has the rules and the open questions.
 
 ## Running it
     stet build
@@ -64,6 +64,16 @@ silent for two minutes. Otherwise the device gets `waiting`, with the `positions
 | `faulty` | It reports a fault itself |
 | `no_position`, `unknown_port`, `unknown_model` | The plans or the catalog have nothing for it |
 
+## Misplaced occupants
+An occupant is *misplaced* while its wall port is planned for another position of its kind and not for
+its own, as after a corrected plan, unless it's confirmed. It keeps its position, settings and pairings.
+Whatever its health, `GET /reviews/swaps` lists it with its `position`, no `waiting`, and `misplaced`:
+the names of those other positions, sorted. `GET /devices` and `GET /devices/:serial` show that too.
+
+A technician can place it where it belongs, or confirm it by placing it where it already is. Any device
+that a technician places while it's on such a wall port is confirmed. That ends when it leaves the
+position, or its wall port stops being such a port.
+
 ## Technicians' routes
 | Route | What it does |
 |-|-|
@@ -71,7 +81,7 @@ silent for two minutes. Otherwise the device gets `waiting`, with the `positions
 | `GET /rooms`, and `GET`, `PUT` or `DELETE /rooms/:room` | The plans |
 | `GET /rooms/:room/positions` | Each occupant, its health, what became of each setting, and whether it has applied its configuration (`in_sync`) |
 | `GET /devices`, and `GET` or `DELETE /devices/:serial` | Every device that has checked in. Deleting one vacates its position at once |
-| `GET /reviews/swaps` | The devices that are waiting, and why |
+| `GET /reviews/swaps` | The devices that are waiting, and why, and the occupants that are misplaced |
 | `PUT /rooms/:room/positions/:position/device` | Places `{"serial": …}`. To displace a healthy occupant, add its serial as `"replaces"` |
 | `GET /reviews/settings` | The settings that couldn't carry over, by position |
 | `POST /rooms/:room/positions/:position/accept` | Accepts those losses, given the review's `{"id": …}` |
@@ -99,9 +109,10 @@ Proved of every route, including any that's added later:
   moved out of the room, or to a wall port that's planned for another position of its kind and not
   for its own. One that's faulty or silent stays until it's replaced or makes such a move.
 - A device's request writes the record of at most one device, deletes none, and places only that
-  device. It doesn't edit what's recorded of an occupant's hold on its position. That the device is
-  the one in the path is proved just of the check-in, and nothing shows that the caller really is
-  that device (see Limits).
+  device. It doesn't edit what's recorded of an occupant's hold on its position, except to end that
+  device's confirmation. That the device is the one in the path is proved just of the check-in, and
+  nothing shows that the caller really is that device (see Limits).
+- Only a technician's request confirms an occupant.
 - Only a technician's request accepts a review, and an acceptance never passes to the next occupant.
 - Only a technician's request changes a plan or a model, so no check-in alters the intended settings.
 - Each route needs a technician's role, except for the check-in, which needs a token, and `/healthz`.
@@ -116,11 +127,23 @@ Proved of a check-in, from the stored plans, models, positions and devices:
   minutes of steady check-ins.
 - A waiting device counts as `ready` exactly when those rules would place it if it checked in now.
   The other reasons, and its place in the review list, are only tested.
-- An occupant does give up its position by one of the moves above.
+- An occupant does give up its position by one of the moves above. One that stays keeps its confirmation
+  exactly if its wall port is the same.
 - A device that holds a position is answered with that position's intended settings, translated
   through the model that it reported, and no other settings. Its companions are the present occupants
-  of the positions that it's paired with, and no other device. A device with no position gets no
-  configuration. The proof stops where the answer is turned into JSON.
+  of the positions that it's paired with, and no other device. That holds of a misplaced one too. A
+  device with no position gets no configuration. The proof stops where the answer is turned into JSON.
+
+Proved of the functions behind technicians' routes. That the routes call them rightly is only tested:
+- A placement only displaces a healthy occupant, even a late one, if it names it. It confirms the device
+  exactly when its wall port is planned for another position of its kind and not for its own. Placing a
+  device where it already is changes nothing else.
+- Bringing occupants into line with a new plan places nobody. Each one that still suits its position
+  keeps its hold on it, misplaced or not, and at most loses its confirmation. Which occupants still
+  suit, and which confirmations end, are only tested.
+- A device has `misplaced` exactly when it's an unconfirmed occupant on such a wall port, and that has
+  just those other positions, sorted. It has `waiting` exactly when it holds no position and was heard
+  within two minutes. Putting them in the lists is only tested.
 
 Proved of translation and reviews:
 - Translating gives only values that the model takes: the nearest step to a number, or its word for
@@ -137,7 +160,7 @@ room.
 Only tested:
 - Against plain models, on generated steps: the replies' JSON for configurations and reviews, that a
   `revision` changes just when there's something new to apply, and that an acceptance lasts until the
-  device or its losses change.
+  device or its losses change. Also who is listed as misplaced, and how long a confirmation lasts.
 - On generated swaps in one room: a spare that takes an old device's cables gets no other position.
-- By examples: technicians' assignments, which positions a new plan empties, the other lists and
-  replies, outages, simultaneous requests, and crashes and disk faults during a swap.
+- By examples: which devices a technician may place, which positions a new plan empties, the other
+  lists and replies, outages, simultaneous requests, and crashes and disk faults during a swap.

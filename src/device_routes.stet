@@ -17,7 +17,7 @@ pub fn add_routes(edit router: http.Router<Text>) {
   router.read("GET /devices", list)
   router.read("GET /devices/:serial", show)
   router.write("DELETE /devices/:serial", remove)
-  router.read("GET /reviews/swaps", list_waiting)
+  router.read("GET /reviews/swaps", list_for_review)
 
   router.with(http.Options { max_body: 65_536 }, group => {
     // allow(mass-assignment): a report is just what the device says of itself.
@@ -78,7 +78,8 @@ fn answer(edit state: State, serial: Name, report: Report, now: Moment) -> Check
   CheckedIn { revision: current.revision(), configuration: current }
 }
 
-// A silent device with no position has been unplugged, so it isn't waiting for one.
+// A silent device with no position has been unplugged, so it isn't waiting for one. An occupant
+// is `misplaced` if its wall port is planned for those positions, and it hasn't been confirmed.
 data DeviceView is Json {
   serial: Name,
   report: Report,
@@ -87,6 +88,7 @@ data DeviceView is Json {
   room: Name?,
   position: Name?,
   waiting: Waiting?,
+  misplaced: List<Name>?,
 }
 
 fn view(state: State, serial: Name, known: Device, now: Moment) -> DeviceView {
@@ -104,6 +106,7 @@ fn view(state: State, serial: Name, known: Device, now: Moment) -> DeviceView {
     room: state.room_at(known.report.wall_port),
     position,
     waiting: if is_waiting { seating.why_waiting(state, known, now) } else { none },
+    misplaced: seating.misplaced(state, serial, known),
   }
 }
 
@@ -116,8 +119,8 @@ fn list(_: Technician, request: Request, wanted: Wanted) -> Listing<DeviceView> 
   list_where(request, wanted, _ => true)
 }
 
-fn list_waiting(_: Technician, request: Request, wanted: Wanted) -> Listing<DeviceView> {
-  list_where(request, wanted, it => it.waiting is not none)
+fn list_for_review(_: Technician, request: Request, wanted: Wanted) -> Listing<DeviceView> {
+  list_where(request, wanted, it => it.waiting is not none or it.misplaced is not none)
 }
 
 fn list_where(

@@ -45,6 +45,37 @@ pub fn Plan.are_paired(self, one: Name, other: Name) -> Bool {
   @positions[one].pairs_with.has(other) or @positions[other].pairs_with.has(one)
 }
 
+// The other positions of this one's kind that the wall port is planned for, sorted. There are none
+// if it's planned for this one too.
+pub fn Plan.crossed_with(self, position: Name, wall_port: Label) -> List<Name> {
+  claim every other: Name {
+    result.has(other) == @is_crossed_with(position, wall_port, other)
+  }
+
+  claim result.is_empty() != @is_crossed(position, wall_port)
+  claim result.is_sorted()
+
+  own = @positions[position]
+  if own.wall_port == wall_port { return [] }
+  others = @positions.filter_map((name, other) => {
+    if other.kind == own.kind and other.wall_port == wall_port { some(copy name) } else { none }
+  })
+
+  others.sorted()
+}
+
+pub spec fn Plan.is_crossed_with(self, position: Name, wall_port: Label, other: Name) -> Bool {
+  @positions.get(position) is some(own)
+    and @positions.get(other) is some(planned)
+    and own.wall_port != wall_port
+    and planned.wall_port == wall_port
+    and planned.kind == own.kind
+}
+
+pub spec fn Plan.is_crossed(self, position: Name, wall_port: Label) -> Bool {
+  any other in @positions.keys() { @is_crossed_with(position, wall_port, other) }
+}
+
 // Returns the name of a position that's linked to itself, or to one that isn't in the plan.
 pub fn Plan.find_bad_link(self) -> Name? {
   for name, position in @positions {

@@ -41,7 +41,7 @@ fn save(technician: Technician, request: Request, room: Name, plan: Plan) -> Res
 
     status: u16 = if state.rooms.has(room) { 200 } else { 201 }
     state.rooms.put(room, plan)
-    seating.release_unsuited(edit state, room)
+    seating.follow_plan(edit state, room)
     http.json_of(status, plan)
   })
 }
@@ -50,7 +50,7 @@ fn remove(technician: Technician, request: Request, room: Name) -> Response {
   database.write(request, technician, (state, _) => {
     if not state.rooms.has(room) { fail error.not_found() }
     state.rooms.remove(room)
-    seating.release_unsuited(edit state, room)
+    seating.follow_plan(edit state, room)
     http.empty(204)
   })
 }

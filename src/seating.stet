@@ -65,11 +65,15 @@ pub fn check_in(edit state: State, serial: Name, report: Report, now: Moment) ->
     }
   }
 
-  // An occupant that stays keeps its seat as it was, with any review that was accepted.
+  // An occupant that stays keeps its seat as it was, with any review that was accepted. Only its
+  // confirmation ends, if it has changed its wall port.
   claim if succeeds {
     every place: (Name, Name) {
       if state.seats.row(place) is some(seat) and (old state).seats.row(place) is some(was) {
-        seat.serial != was.serial or seat == was
+        has_moved = was.serial == serial
+          and (old state).devices.row(serial)?.report.wall_port != report.wall_port
+        seat.serial != was.serial
+          or seat == Seat { ..was, is_confirmed: was.is_confirmed and not has_moved }
       }
     }
   }
@@ -117,7 +121,9 @@ pub fn check_in(edit state: State, serial: Name, report: Report, now: Moment) ->
       )
     }
 
-    if was.report.wall_port == report.wall_port or not has_left(state, held, report.wall_port) {
+    if was.report.wall_port == report.wall_port { return none }
+    if not has_left(state, held, report.wall_port) {
+      set_confirmed(edit state, held, false)
       return none
     }
 
@@ -183,11 +189,39 @@ fn has_left(state: State, held: Place, wall_port: Label) -> Bool {
   }
 
   (room, plan) = state.rooms.find(it => it.wall_port, wall_port) else return true
-  if room != held.room { return true }
+  room != held.room or not plan.crossed_with(held.position, wall_port).is_empty()
+}
 
-  own = plan.positions[held.position]
-  own.wall_port != wall_port
-    and plan.positions.any((_, other) => other.kind == own.kind and other.wall_port == wall_port)
+// The positions that this device's wall port is planned for, if it holds another of their kind and
+// no technician has confirmed it there.
+pub fn misplaced(state: State, serial: Name, known: Device) -> List<Name>? {
+  claim if place_of(state, serial) is some(held) {
+    wall_port = known.report.wall_port
+    state.rooms.row(held.room) is some(plan)
+      and state.seats.row((held.room, held.position)) is some(its_seat)
+      and (result is none)
+        == (its_seat.is_confirmed or not plan.is_crossed(held.position, wall_port))
+      and if result is some(names) { names == plan.crossed_with(held.position, wall_port) }
+  } else {
+    result is none
+  }
+
+  ((room, position), seat) = try state.seats.find(it => it.serial, serial)
+  others = crossed_with(state, Place { room, position }, known)
+  if seat.is_confirmed or others.is_empty() { none } else { some(others) }
+}
+
+fn crossed_with(state: State, place: Place, occupant: Device) -> List<Name> {
+  state.rooms.read(place.room, plan => plan.crossed_with(place.position, occupant.report.wall_port))
+    else panic("a seat's room exists")
+}
+
+fn is_crossed(state: State, place: Place, occupant: Device) -> Bool {
+  not crossed_with(state, place, occupant).is_empty()
+}
+
+fn set_confirmed(edit state: State, place: Place, is_confirmed: Bool) {
+  _ = state.seats.update((place.room, place.position), seat => { seat.is_confirmed = is_confirmed })
 }
 
 // `replaces` has to name the occupant if that's healthy, so that a technician who's looking at an
@@ -195,7 +229,7 @@ fn has_left(state: State, held: Place, wall_port: Label) -> Bool {
 pub data Assignment is Json { serial: Name, replaces: Name? }
 
 // Puts a device in a position that takes this `kind`, on a technician's word. It leaves any
-// position that it held.
+// position that it held, and is confirmed if its wall port is planned for another of that kind.
 pub fn assign(
   edit state: State,
   place: Place,
@@ -205,7 +239,15 @@ pub fn assign(
   now: Moment,
 ) {
   spec key = (place.room, place.position)
-  claim if succeeds { state.seats.row(key)?.serial == assignment.serial }
+
+  // The device gets the position, and is confirmed exactly if it's on another's wall port.
+  claim if succeeds {
+    state.seats.row(key) is some(seat)
+      and seat.serial == assignment.serial
+      and state.rooms.row(place.room) is some(plan)
+      and state.devices.row(seat.serial) is some(known)
+      and seat.is_confirmed == plan.is_crossed(place.position, known.report.wall_port)
+  }
 
   // An occupant that was heard within two minutes, with no fault, is only displaced by name.
   claim if succeeds
@@ -215,17 +257,24 @@ pub fn assign(
     assignment.replaces == was.serial or known.report.faulty or now - known.last_seen >= 2m
   }
 
-  // Placing a device where it already is changes nothing.
-  claim if (old state).seats.row(key)?.serial == assignment.serial {
-    succeeds and identical(state, old state)
+  // Placing a device where it already is changes nothing but its confirmation.
+  claim if (old state).seats.row(key) is some(was)
+      and was.serial == assignment.serial
+      and (old state).devices.row(was.serial) is not none {
+    succeeds
+      and identical(state, State { ..old state, seats: state.seats })
+      and state.seats.differs_only_at(old state.seats, key)
+      and state.seats.row(key) is some(seat)
+      and seat == Seat { ..was, is_confirmed: seat.is_confirmed }
   }
 
   serial = assignment.serial
   replaced = state.seats.get((place.room, place.position))?.serial
-  if replaced == serial { return }
-
   newcomer = state.devices.get(serial)
     else fail error.conflict("no such device has checked in", "unknown_device")
+  is_confirmed = is_crossed(state, place, newcomer)
+  if replaced == serial { return set_confirmed(edit state, place, is_confirmed) }
+
   if state.room_at(newcomer.report.wall_port) != place.room {
     fail error.conflict("the device isn't plugged in in this room", "wrong_room")
   }
@@ -244,7 +293,7 @@ pub fn assign(
   }
 
   release(edit state, serial)
-  seat = Seat { serial, replaced, placed_at: now, placed_by: technician }
+  seat = Seat { serial, replaced, placed_at: now, placed_by: technician, is_confirmed }
   state.seats.put((place.room, place.position), seat)
 }
 
@@ -253,15 +302,29 @@ pub fn release(edit state: State, serial: Name) {
   if place_of(state, serial) is some(held) { state.seats.remove((held.room, held.position)) }
 }
 
-// Empties the positions whose occupants no longer suit them, now that the room's plan has changed.
-pub fn release_unsuited(edit state: State, room: Name) {
-  for (place, seat) in state.seats.all().under(room).to_list() {
-    invariant every key: (Name, Name) {
-      state.seats.row(key) is none or state.seats.row(key) == (old state).seats.row(key)
-    }
+// Now that the room's plan has changed, empties the positions whose occupants no longer suit them,
+// and ends the confirmations of those that are no longer on another position's wall port.
+pub fn follow_plan(edit state: State, room: Name) {
+  // An occupant that suits its position keeps its seat, misplaced or not, and isn't newly
+  // confirmed.
+  claim every at: (Name, Name) { is_kept_if_suited(old state, at, state.seats.row(at)) }
 
-    if not state.is_suited(seat.serial) { state.seats.remove(place) }
+  for (key, seat) in state.seats.all().under(room).to_list() {
+    invariant every at: (Name, Name) { is_kept_if_suited(old state, at, state.seats.row(at)) }
+
+    place = Place { room, position: key.1 }
+    if not state.is_suited(seat.serial) {
+      state.seats.remove(key)
+    } else if seat.is_confirmed and not is_crossed(state, place, occupant_of(state, seat)) {
+      set_confirmed(edit state, place, false)
+    }
   }
+}
+
+spec fn is_kept_if_suited(before: State, at: (Name, Name), after: Seat?) -> Bool {
+  was = before.seats.row(at) else return after is none
+  kept = after else return not before.is_suited(was.serial)
+  kept == was or kept == Seat { ..was, is_confirmed: false }
 }
 
 // What a device that holds no position would be told, if it sent its last report again now.

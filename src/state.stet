@@ -9,13 +9,15 @@ import ./plan { Plan }
 
 // A device's hold on a position. `replaced` is the serial of the device that it took over from,
 // and `placed_by` is the technician who put it there, if one did. `accepted` is the id of the
-// review of its lost settings that a technician last accepted.
+// review of its lost settings that a technician last accepted. `is_confirmed` is whether a
+// technician has said that it belongs here, though its wall port is planned for another position.
 pub data Seat {
   serial: Name,
   replaced: Name?,
   placed_at: Moment,
   placed_by: Text? = none,
   accepted: Text? = none,
+  is_confirmed: Bool = false,
 }
 
 pub type State {
@@ -86,14 +88,19 @@ pub State is saved_state.Stored {
     proved require kept_occupants
 
     // A fleet may share a token, so the rules can't tell which device is calling. They take it to
-    // be the one that's heard from in this change, and allow only one.
+    // be the one that's heard from in this change, and allow only one. If it stays in its seat, the
+    // only change there is that its confirmation may end.
     only_itself = by_technician
       or devices.all_changes(before.devices, (serial, _, _) => {
         after.is_only_one_heard(before, serial, tx.now)
       })
         and seats.all_changes(before.seats, (_, old_seat, new_seat) => {
           seat = new_seat else return true
-          old_seat?.serial != seat.serial and after.is_only_one_heard(before, seat.serial, tx.now)
+          if old_seat is some(was) and was.serial == seat.serial {
+            if seat != (Seat { ..was, is_confirmed: false }) { return false }
+          }
+
+          after.is_only_one_heard(before, seat.serial, tx.now)
         })
 
     kept_others =
@@ -110,6 +117,11 @@ pub State is saved_state.Stored {
     kept_reviews =
       tx.keeps_rule("only a technician accepts a review, and for one occupant", by_hand)
     proved require kept_reviews
+
+    none_confirmed = seats.all_changes(before.seats, (_, _, seat) => seat?.is_confirmed != true)
+    kept_confirmations =
+      tx.keeps_rule("only a technician confirms an occupant", by_technician or none_confirmed)
+    proved require kept_confirmations
 
     all_suited = seats.all_changes(before.seats, (_, _, new_seat) => {
       seat = new_seat else return true

@@ -167,3 +167,23 @@ test "only a technician accepts a review, and it doesn't pass to the next occupa
     state.seats.put(front, accepted_seat("new"))
   })
 }
+
+fn confirmed_seat(serial: Name) -> Seat { Seat { ..seat_for(serial), is_confirmed: true } }
+
+test "only a technician confirms an occupant" {
+  expect technician_may(state => state.seats.put(front, confirmed_seat("old")))
+  expect not device_may(one_room(), state => state.seats.put(front, confirmed_seat("old")))
+  expect not device_may(two_rooms(), state => {
+    state.seats.put(("oak", "back"), confirmed_seat("new"))
+  })
+}
+
+test "a device's request can end its own confirmation, and no other's" {
+  var before = two_rooms()
+  before.seats.put(front, confirmed_seat("old"))
+  heard = each("old", "new")
+  expect (heard == "old") == device_may(before, state => {
+    state.hear(Name(heard), device.Report { ..camera, wall_port: "oak/4" })
+    state.seats.put(front, seat_for("old"))
+  })
+}
