@@ -24,6 +24,7 @@ test "only a technician may use a route other than the check-in" {
       ("GET", "/devices"),
       ("GET", "/devices/c1"),
       ("DELETE", "/devices/c1"),
+      ("DELETE", "/silent-devices"),
       ("GET", "/reviews/swaps"),
       ("GET", "/reviews/settings"),
     ] {
