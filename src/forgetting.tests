@@ -1,6 +1,8 @@
 // Forgetting the devices that hold no position and have gone silent.
-import server/scenarios { Reply, wait }
-import ./campus { fleet, technician, unit, with_two_cameras }
+import json
+import tasks
+import server/scenarios { Reply, power_loss, start, wait }
+import ./campus { Unit, fleet, technician, unit, with_two_cameras }
 
 with scenarios
 
@@ -23,5 +25,77 @@ test "one request forgets the silent devices that hold no position, faulty or no
     expect not is_known("C") and not is_known("D") and is_known("E")
     expect technician().get("/devices/A").text_at("position") == "front"
     expect technician().get("/devices/B").text_at("position") == "rear"
+  })
+}
+
+// A and B start as the occupants. Any other takes a position if it finds one vacant.
+const serials = ["A", "B", "C", "D", "E"]
+const ports = ["o/1", "o/2", "o/9", "bench"]
+
+type Serial = Int where 0 <= it <= 4
+type Port = Int where 0 <= it <= 3
+type HalfMinutes = Int where 1 <= it <= 5
+type Action = check_in(Serial, Port, faulty: Bool) | pause(HalfMinutes) | forget | power_cut
+type Actions = List<Action> where it.size <= 24
+
+fn occupants() -> List<Text> {
+  positions = json.parse(technician().get("/rooms/oak/positions").body)
+  positions.at("items").items().filter_map(it => it.at("occupant").at("serial").opt_text())
+}
+
+test "just the silent devices with no position are forgotten, and only on request" (
+  actions: Actions,
+) {
+  set_time_limit(120s)
+  with_two_cameras(() => {
+    for serial in serials[2..] { _ = unit(serial, "fine", "o/9").check_in() }
+
+    // How many seconds each device has been quiet, or none if it's been forgotten.
+    var quiet: List<Int?> = List.filled(serials.size, 0)
+    for action in actions + [:forget] {
+      match action {
+        :check_in(at, port, faulty) => {
+          expect Unit { ..unit(serials[at], "fine", ports[port]), faulty }.check_in().status()
+            == 200
+          quiet[at] = 0
+        }
+        :pause(count) => {
+          wait(30s * count)
+          quiet = quiet.map(it => it.map(seconds => seconds + 30 * count))
+        }
+        :forget => {
+          held = occupants()
+          var count = 0
+          for at, serial in serials {
+            if quiet[at] is some(seconds) and seconds >= 120 and not held.has(serial) {
+              quiet[at] = none
+              count += 1
+            }
+          }
+
+          expect forget().int_at("forgotten") == count and occupants() == held
+        }
+        :power_cut => {
+          power_loss()
+          start([])
+        }
+      }
+
+      for at, serial in serials { expect is_known(serial) == (quiet[at] is not none) }
+    }
+  })
+}
+
+test "a device that checks in while two technicians are forgetting is kept, and none counts twice" {
+  with_two_cameras(() => {
+    campus.run_for(20, [unit("C", "fine", "bench"), unit("D", "fine", "bench")])
+    wait(2m)
+    replies = simulate(only: [], () => tasks.map_index(3, i => {
+      if i < 2 { forget() } else { unit("C", "fine", "bench").check_in() }
+    }))
+
+    // C is counted if it was forgotten just before it came back.
+    expect replies[..2].map(it => it.int_at("forgotten")).sorted() is [0, 1 | 2]
+    expect is_known("C") and not is_known("D")
   })
 }
