@@ -1,10 +1,7 @@
 # Notes
 
 ## Open questions
-SPEC.md leaves these open. Each has the answer that the service gives today.
-
-- **Are devices that have gone ever forgotten?** Only when a technician deletes them, one at a time.
-  At the limit on devices, every new spare is refused. Silent ones with no position could make way.
+None.
 
 ## What must always hold
 1. A position holds at most one device, and a device holds at most one position.
@@ -21,6 +18,7 @@ SPEC.md leaves these open. Each has the answer that the service gives today.
 8. Only a technician accepts a review, and it stays accepted while its device and its losses are
    the same.
 9. Being misplaced never changes a device's position or configuration, and only a technician confirms it.
+10. Forgetting silent devices never touches an occupant, or a device that was heard within two minutes.
 
 ## Other rules
 - An occupant is healthy until it reports a fault or has been quiet for two minutes, even if it has
@@ -54,7 +52,9 @@ SPEC.md leaves these open. Each has the answer that the service gives today.
   acceptance that was saved while ids depended on that order holds until the order changes.
 - A waiting device leaves the review list after two silent minutes. A deleted device that's still
   plugged in comes back as a newcomer at its next check-in.
-- Names, serials and wall ports have 1 to 64 bytes and are compared exactly, including case. Only a wall
+- Silent devices are forgotten in batches, so a request that's cut short may have forgotten only some.
+  Sending it again does the rest. It ignores an `idempotency-key`, so a repeat counts only its own.
+ wall ports have 1 to 64 bytes and are compared exactly, including case. Only a wall
   port, or a device's word for an option, may have a slash.
 - A room has at most 64 positions and 64 spare ports, a position 64 settings, a model 128 controls, a
   control 64 options and a check-in 64 neighbors. A setting's number is within ±1,000,000, and a

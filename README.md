@@ -2,7 +2,7 @@
 An HTTP service that lets a technician replace a room's camera, panel or microphone by plugging in a
 spare. It works out which position the spare has filled, translates the room's settings for its
 model, and tells its companions to pair with it. Ambiguous swaps, misplaced occupants and lost settings
-go up for review. NOTES.md has the rules and the open questions.
+go up for review. NOTES.md has the rules.
 
 ## Running it
     stet build
@@ -81,6 +81,7 @@ position, or its wall port stops being such a port.
 | `GET /rooms`, and `GET`, `PUT` or `DELETE /rooms/:room` | The plans |
 | `GET /rooms/:room/positions` | Each occupant, its health, what became of each setting, and whether it has applied its configuration (`in_sync`) |
 | `GET /devices`, and `GET` or `DELETE /devices/:serial` | Every device that has checked in. Deleting one vacates its position at once |
+| `DELETE /silent-devices` | Forgets every device that holds no position and hasn't checked in for two minutes, faulty or not, and answers `{"forgotten": N}`. Nothing is forgotten automatically, so use this if spares get `too_many_devices` |
 | `GET /reviews/swaps` | The devices that are waiting, and why, and the occupants that are misplaced |
 | `PUT /rooms/:room/positions/:position/device` | Places `{"serial": …}`. To displace a healthy occupant, add its serial as `"replaces"` |
 | `GET /reviews/settings` | The settings that couldn't carry over, by position |
@@ -144,6 +145,8 @@ Proved of the functions behind technicians' routes. That the routes call them ri
 - A device has `misplaced` exactly when it's an unconfirmed occupant on such a wall port, and that has
   just those other positions, sorted. It has `waiting` exactly when it holds no position and was heard
   within two minutes. Putting them in the lists is only tested.
+- Forgetting a batch of devices removes and counts exactly those that hold no position and weren't heard
+  within two minutes, and changes nothing else. That the batches cover every device is only tested.
 
 Proved of translation and reviews:
 - Translating gives only values that the model takes: the nearest step to a number, or its word for
@@ -164,3 +167,5 @@ Only tested:
 - On generated swaps in one room: a spare that takes an old device's cables gets no other position.
 - By examples: which devices a technician may place, which positions a new plan empties, the other
   lists and replies, outages, simultaneous requests, and crashes and disk faults during a swap.
+- By slow/device_limit.py, which is run by hand: one request forgets 99,999 of the largest devices, even
+  when they've nearly filled the server's memory.

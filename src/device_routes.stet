@@ -17,6 +17,7 @@ pub fn add_routes(edit router: http.Router<Text>) {
   router.read("GET /devices", list)
   router.read("GET /devices/:serial", show)
   router.write("DELETE /devices/:serial", remove)
+  router.write("DELETE /silent-devices", forget_silent)
   router.read("GET /reviews/swaps", list_for_review)
 
   router.with(http.Options { max_body: 65_536 }, group => {
@@ -147,4 +148,21 @@ fn remove(technician: Technician, request: Request, serial: Name) -> Response {
     state.devices.remove(serial)
     http.empty(204)
   })
+}
+
+pub const batch_size = 250
+
+data Forgotten is Json { forgotten: Int }
+
+// It goes in batches, since one large change would hold up check-ins, and be refused if the devices
+// have filled the memory.
+fn forget_silent(technician: Technician) -> Forgotten {
+  var forgotten = 0
+  for batch in database.state().devices.split(:all, batch_size) {
+    forgotten += database.change(technician, (state, tx) => {
+      seating.forget_silent(edit state, state.devices.keys_in(batch), tx.now)
+    })
+  }
+
+  Forgotten { forgotten }
 }

@@ -3,6 +3,7 @@ import json
 import tasks
 import server/scenarios { Reply, power_loss, start, wait }
 import ./campus { Unit, fleet, technician, unit, with_two_cameras }
+import ./device_routes
 
 with scenarios
 
@@ -25,6 +26,17 @@ test "one request forgets the silent devices that hold no position, faulty or no
     expect not is_known("C") and not is_known("D") and is_known("E")
     expect technician().get("/devices/A").text_at("position") == "front"
     expect technician().get("/devices/B").text_at("position") == "rear"
+  })
+}
+
+test "one request forgets several batches" {
+  set_time_limit(120s)
+  with_two_cameras(() => {
+    count = 2 * device_routes.batch_size + 1
+    for serial in 0..count { _ = unit("{serial}", "fine", "bench").check_in() }
+    wait(2m)
+    expect forget().int_at("forgotten") == count
+    expect technician().get("/devices").int_at("items.size") == 2
   })
 }
 

@@ -83,6 +83,7 @@ fn set_up_room(name: Str) -> Customer {
     .put("{room}/positions/near/device", json.object().put("serial", "{name}-m1").finish())
   id = technician().get("/reviews/settings").text_at("items.0.id")
   _ = technician().post("{room}/positions/front/accept", json.object().put("id", id).finish())
+  _ = technician().delete("/silent-devices")
   Customer { people: [technician(), fleet()] }
 }
 

@@ -220,4 +220,10 @@ test "a new device is refused once 100,000 are known, and those can still check 
   for serial in 0..100_000 { _ = check_in(edit state, "{serial}", report, now) }
   expect check_in(edit state, "new", report, now) fails error.Error { status: 409, .. }
   expect check_in(edit state, "7", report, now)?.reason == :unknown_port
+
+  // Forgetting them makes way for it.
+  serials = state.devices.all().keys()
+  expect forget_silent(edit state, serials, now + 2m - 1ms) == 0
+  expect forget_silent(edit state, serials, now + 2m) == 100_000
+  expect check_in(edit state, "new", report, now + 2m)?.reason == :unknown_port
 }
