@@ -1,5 +1,6 @@
-import server/scenarios
-import ./campus { oak, technician, unit, with_campus, with_server }
+import json
+import server/scenarios { Reply }
+import ./campus { oak, technician, unit, with_campus, with_server, with_two_cameras }
 
 with scenarios
 
@@ -29,6 +30,30 @@ test "a position is only linked to the plan's other positions" {
   with_server(() => {
     reply = technician().put("/rooms/oak", oak.replace(`["front"]`, each(`["door"]`, `["back"]`)))
     expect reply.status() == 400 and reply.text_at("field") == "positions.door"
+  })
+}
+
+fn rename_rear(name: Str) -> Reply {
+  technician().put("/rooms/oak", campus.two_cameras().replace(`"rear"`, json.quote(name)))
+}
+
+test "a position's name is refused if it can't be used in a path" {
+  with_two_cameras(() => {
+    name = each("..;", ".;", "..;x", `a\..\b`)
+    plan = technician().get("/rooms/oak").body
+    reply = rename_rear(name)
+    expect reply.status() == 400 and reply.text_at("field") == "positions.{name}"
+    expect reply.text_at("message").contains("can't be used in a path")
+    expect technician().get("/rooms/oak").body == plan
+    expect technician().get("/devices/B").text_at("position") == "rear"
+  })
+}
+
+test "a position with another odd name is saved, and reached by its path" {
+  with_two_cameras(() => {
+    name = each("a;b", `a\b`, "...", "%2e%2e", "..?")
+    expect rename_rear(name).status() == 200
+    expect campus.assign(name.percent_encode(), "B").text_at("position") == name
   })
 }
 
