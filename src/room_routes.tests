@@ -57,6 +57,39 @@ test "a position with another odd name is saved, and reached by its path" {
   })
 }
 
+const pieces = [".", "..", ";", `\`, "a", "/", "?", "#", "%", "%2e", "%5C", ". .", "é"]
+
+type Piece = Int where 0 <= it <= 12
+type Spelling = List<Piece> where 1 <= it.size <= 6
+type Spellings = List<Spelling> where it.size <= 16
+
+// The server's own router says which names can be used in a path.
+fn expect_saved_if_usable(name: Str) {
+  in_path = name.percent_encode()
+  if technician().get("/devices/{in_path}").contains("odd_path") {
+    expect rename_rear(name).status() == 400
+  } else {
+    expect rename_rear(name).status() == 200
+    expect campus.assign(in_path, "B").text_at("position") == name
+  }
+}
+
+test "a position is saved exactly if it can be reached by its path" (spellings: Spellings) {
+  with_two_cameras(() => {
+    for spelling in spellings {
+      expect_saved_if_usable(spelling.map(at => pieces[at]).join(""))
+    }
+  })
+}
+
+test "a position named by any two pieces is saved exactly if it can be reached" {
+  with_two_cameras(() => {
+    for first in pieces {
+      for second in pieces { expect_saved_if_usable("{first}{second}") }
+    }
+  })
+}
+
 test "a new plan releases just the occupants that no longer suit their positions" {
   with_campus(() => {
     (camera, panel) = (unit("c1", "fine", "oak/1"), unit("p1", "panel", "oak/2"))
