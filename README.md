@@ -43,6 +43,9 @@ whole numbers from `device_min` to `device_max`, and `options` gives the device'
 A position's `neighbors` are the positions that it's cabled to, and `pairs_with` are its companions.
 Either end may list a link. Positions in a chain share a `wall_port`, and a port is in only one room.
 
+A position's name goes in a path, percent-encoded. So a plan gets 400 `bad_name` if splitting a name at
+each `;` and `\` leaves a part that's `.` or `..`, as in `..;x` or `a\..\b`.
+
 ## Checking in
 A device sends `POST /devices/:serial/check-in` every 20 seconds, with its `model` and `wall_port`. It
 may add `neighbors` (the serials attached to it), `faulty`, and `applied` (the revision that it runs).
@@ -165,6 +168,7 @@ Only tested:
   `revision` changes just when there's something new to apply, and that an acceptance lasts until the
   device or its losses change. Also who is listed as misplaced, and how long a confirmation lasts.
 - On generated swaps in one room: a spare that takes an old device's cables gets no other position.
+- On generated names: a position is saved exactly if it can be reached by its path.
 - By examples: which devices a technician may place, which positions a new plan empties, the other
   lists and replies, outages, simultaneous requests, and crashes and disk faults during a swap.
 - By slow/device_limit.py, which is run by hand: one request forgets 99,999 of the largest devices, even

@@ -1,7 +1,7 @@
 // The names that technicians and devices use for things. They're compared exactly as written.
 
-// A serial, or the name of a model, a room, a position, a setting or an option. It can be part of
-// a URL's path.
+// A serial, or the name of a model, a room, a position, a setting or an option. One that has to be
+// reached by a URL also needs `fits_in_path`, which saved names may not pass.
 pub type Name = Text
   where is_label(it) and not it.contains("/") and it != "." and it != "..",
     "must be 1 to 64 bytes, with no slash, control character or space at either end"
@@ -15,5 +15,14 @@ fn is_label(text: Str) -> Bool {
     and text.bytes.all(byte => byte >= ' ' and byte != 127)
 }
 
+const path_separators = ascii_set(`;\`)
+
+// Some proxies split a path at these as they do at a slash. So the HTTP library refuses a path that
+// has . or .. between them, even if they're escaped.
+pub fn fits_in_path(name: Name) -> Bool {
+  name.split_in(path_separators).all(part => part != "." and part != "..")
+}
+
+expect Name.of("..;") is some(saved) and not fits_in_path(saved)
 expect Name.of("Rally Bar") is not none and Label.of("sw3/0/12") is not none
 expect Name.of(each("", "a/b", "..", " a", "a\nb", "a".repeat(65))) is none

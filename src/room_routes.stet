@@ -29,6 +29,16 @@ fn show(_: Technician, request: Request, room: Name) -> Plan {
 }
 
 fn save(technician: Technician, request: Request, room: Name, plan: Plan) -> Response {
+  for position, _ in plan.positions {
+    if names.fits_in_path(position) { continue }
+    bad_name = error.bad_request(
+      "can't be used in a path, since a semicolon or a backslash sets off a . or .. in it",
+      "bad_name",
+    )
+
+    fail error.with_field(bad_name, "positions.{position}")
+  }
+
   if plan.find_bad_link() is some(position) {
     bad_link = error.bad_request("can only be linked to this plan's other positions", "bad_link")
     fail error.with_field(bad_link, "positions.{position}")
