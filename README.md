@@ -147,7 +147,7 @@ Proved of the functions behind technicians' routes. That the routes call them ri
   suit, and which confirmations end, are only tested.
 - A device has `misplaced` exactly when it's an unconfirmed occupant on such a wall port, and that has
   just those other positions, sorted. It has `waiting` exactly when it holds no position and was heard
-  within two minutes. Putting them in the lists is only tested.
+  within two minutes. Putting them in the replies and lists is only tested.
 - Forgetting a batch of devices removes and counts exactly those that hold no position and weren't heard
   within two minutes, and changes nothing else. That the batches cover every device is only tested.
 

@@ -195,20 +195,20 @@ fn has_left(state: State, held: Place, wall_port: Label) -> Bool {
 // The positions that this device's wall port is planned for, if it holds another of their kind and
 // no technician has confirmed it there.
 pub fn misplaced(state: State, serial: Name, known: Device) -> List<Name>? {
-  claim if place_of(state, serial) is some(held) {
+  claim if place_of(state, serial) is some(held)
+      and state.seats.row((held.room, held.position))?.is_confirmed == false {
     wall_port = known.report.wall_port
     state.rooms.row(held.room) is some(plan)
-      and state.seats.row((held.room, held.position)) is some(its_seat)
-      and (result is none)
-        == (its_seat.is_confirmed or not plan.is_crossed(held.position, wall_port))
+      and (result is not none) == plan.is_crossed(held.position, wall_port)
       and if result is some(names) { names == plan.crossed_with(held.position, wall_port) }
   } else {
     result is none
   }
 
   ((room, position), seat) = try state.seats.find(it => it.serial, serial)
+  if seat.is_confirmed { return none }
   others = crossed_with(state, Place { room, position }, known)
-  if seat.is_confirmed or others.is_empty() { none } else { some(others) }
+  if others.is_empty() { none } else { some(others) }
 }
 
 fn crossed_with(state: State, place: Place, occupant: Device) -> List<Name> {
@@ -255,6 +255,13 @@ pub fn assign(
       and was.serial != assignment.serial
       and (old state).devices.row(was.serial) is some(known) {
     assignment.replaces == was.serial or known.report.faulty or now - known.last_seen >= 2m
+  }
+
+  // No other position changes, except one that this device leaves.
+  claim every other: (Name, Name) {
+    if other != key and state.seats.row(other) != (old state).seats.row(other) {
+      state.seats.row(other) is none and (old state).seats.row(other)?.serial == assignment.serial
+    }
   }
 
   // Placing a device where it already is changes nothing but its confirmation.

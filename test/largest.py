@@ -67,6 +67,19 @@ try:
     assert len(all_pages("/devices")) == 320
     assert len(all_pages("/reviews/swaps")) == 256
 
+    # The first occupant's wall port goes to every other position, and each of theirs is spare.
+    crossed = {"spare_ports": ports[1:], "positions": {
+        name: {**planned, "wall_port": "new" if name == positions[0] else ports[0]}
+        for name, planned in plan["positions"].items()
+    }}
+    call("PUT", "/rooms/hall", crossed)
+    assert call("GET", f"/devices/{winners[0]}")["misplaced"] == sorted(positions[1:])
+    assert len(all_pages("/reviews/swaps")) == 257
+    call("PUT", f"/rooms/hall/positions/{positions[0]}/device", {"serial": winners[0]})
+    call("PUT", "/rooms/hall", crossed)
+    assert len(all_pages("/reviews/swaps")) == 256
+    assert call("DELETE", "/silent-devices") == {"forgotten": 0}
+
     reviews = all_pages("/reviews/settings")
     assert [len(review["lost"]) for review in reviews] == [64] * 64
     accept = f"/rooms/hall/positions/{reviews[0]['position']}/accept"
