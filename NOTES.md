@@ -54,10 +54,10 @@ None.
   plugged in comes back as a newcomer at its next check-in.
 - Silent devices are forgotten in batches, so a request that's cut short may have forgotten only some.
   Sending it again does the rest. It ignores an `idempotency-key`, so a repeat counts only its own.
- wall ports have 1 to 64 bytes and are compared exactly, including case. Only a wall
+- Names, serials and wall ports have 1 to 64 bytes and are compared exactly, including case. Only a wall
   port, or a device's word for an option, may have a slash.
 - A position that was saved with a name that can't be used in a path still works for devices. Its plan
   can only be saved again with that position renamed or removed, which empties it.
- 64 positions and 64 spare ports, a position 64 settings, a model 128 controls, a
+- A room has at most 64 positions and 64 spare ports, a position 64 settings, a model 128 controls, a
   control 64 options and a check-in 64 neighbors. A setting's number is within ±1,000,000, and a
   device's within ±1,000,000,000. A new device is refused once 100,000 are known.
