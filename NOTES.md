@@ -8,17 +8,22 @@ None.
 2. A healthy device never loses its position, unless a technician says so, or the device itself is
    plugged in outside its room or at the wall port of another position of its kind.
 3. A device that fits two vacancies equally takes neither, and waits for a technician.
-4. A device's settings come from the room's intended settings and its own model, however many swaps
-   came before. Only a technician changes what's intended.
+4. A device's settings come from the room's plan, its own model and that model's stand-ins, however many
+   swaps came before. Only a technician changes those.
 5. A device is never sent a value that its model doesn't take, and a setting that couldn't carry over
-   is shown to a technician until one accepts it.
+   is shown to a technician until one accepts it, unless a stand-in applies to it.
 6. Companions are told to pair with the device that holds the position now, and not with one that
    has been replaced.
 7. A device's request changes no other device's record, and places no other device.
-8. Only a technician accepts a review, and it stays accepted while its device and its losses are
-   the same.
+8. Only a technician accepts a review. It stays accepted while its device is the same and each of its
+   losses was in the review last accepted, with the same `intended`, `outcome` and `value`.
 9. Being misplaced never changes a device's position or configuration, and only a technician confirms it.
 10. Forgetting silent devices never touches an occupant, or a device that was heard within two minutes.
+11. A stand-in never changes a plan, a setting that carries over or has a tolerance, or anything that
+    another model is sent.
+12. A number that's sent further from the intended one than its tolerance is up for review until a
+    technician accepts it for that device.
+13. Stand-ins belong to a model in the catalog, and it offers each `use`.
 
 ## Other rules
 - An occupant is healthy until it reports a fault or has been quiet for two minutes, even if it has
@@ -43,13 +48,16 @@ None.
 - Saving or deleting a plan empties each position that's gone or has changed kind, or whose occupant's
   wall port is no longer in the room.
 - A model can't be deleted or change its kind while one of its devices holds a position.
-- Rounding to the model's nearest step isn't a loss, and needs no review. The room's positions show it.
+- With no tolerance, rounding to the model's nearest step isn't a loss. The room's positions show it.
 - Settings are never read back from a device, so a change that's made on one doesn't carry over.
 - A number that's halfway between two steps gets the lower. One that's out of range gets the nearer
-  end, and is up for review. Any other lost setting isn't sent, and is up for review.
-- Accepting a review covers that device and exactly those losses, and doesn't change the plan.
-- The order of a plan's settings and positions changes neither a review's `id` nor a `revision`. An
-  acceptance that was saved while ids depended on that order holds until the order changes.
+  end. A tolerance decides whether that's a loss, and doesn't change the step. Any other lost setting
+  isn't sent.
+- A review's `id` stands for one device and exactly the losses listed. Accepting it replaces that
+  position's last acceptance, and doesn't change the plan.
+- The order of a plan's settings and positions changes neither a review's `id` nor a `revision`.
+- An acceptance that was saved before there were stand-ins lasts at least as long as it did then, and
+  saving stand-ins doesn't reopen it.
 - A waiting device leaves the review list after two silent minutes. A deleted device that's still
   plugged in comes back as a newcomer at its next check-in.
 - Silent devices are forgotten in batches, so a request that's cut short may have forgotten only some.
