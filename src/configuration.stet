@@ -39,7 +39,7 @@ pub spec fn is_meant_for(state: State, serial: Name, sent: Configuration) -> Boo
     and plan.positions.get(sent.position) is some(position)
     and state.devices.row(serial) is some(known)
     and state.models.row(known.report.model) is some(model)
-    and translation.is_translated(sent.settings, position.settings, model)
+    and translation.is_translated(sent.settings, position, model)
     and (every it in sent.pair_with {
       is_paired(plan, sent.position, it.position)
         and state.seats.row((sent.room, it.position))?.serial == it.serial
@@ -57,14 +57,14 @@ pub fn of(state: State, room: Name, plan: Plan, position: Name, seat: Seat) -> C
   Configuration {
     room,
     position,
-    settings: translation.values_to_send(plan.positions[position].settings, model_in(state, seat)),
+    settings: translation.values_to_send(plan.positions[position], model_in(state, seat)),
     pair_with: companions(state, room, plan, position),
   }
 }
 
 // What became of each of the position's intended settings on the model that holds `seat`.
 pub fn translations(state: State, plan: Plan, position: Name, seat: Seat) -> List<Translation> {
-  translation.translate_all(plan.positions[position].settings, model_in(state, seat))
+  translation.translate_all(plan.positions[position], model_in(state, seat))
 }
 
 pub fn model_in(state: State, seat: Seat) -> Model {

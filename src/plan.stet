@@ -2,19 +2,41 @@
 import json { Json }
 import ./catalog { Kind }
 import ./names { Label, Name }
-import ./translation { Intents }
+import ./translation { Intents, Tolerance }
 
 pub type Names = List<Name> where it.size <= 64, "must have at most 64 names"
 pub type Ports = List<Label> where it.size <= 64, "must have at most 64 ports"
 
+// In a plan, "1" is an option and not a number. A plain Decimal would be read from it all the same.
+pub type Unquoted = number(Tolerance)
+pub Unquoted is Json { tag = :untagged }
+
 // `neighbors` are the positions that it's cabled to, and `pairs_with` are its companions. Both
 // links go both ways, so either end may list one. Positions in a chain share a wall port.
+// `tolerances` say how far from each intended number a device's nearest step may be.
 pub data Position {
   kind: Kind,
   wall_port: Label,
   neighbors: Names = [],
   pairs_with: Names = [],
   settings: Intents = Map(),
+  tolerances: Map<Name, Unquoted>? = none,
+}
+
+pub Position is Json { null_is_none = false }
+
+pub fn Position.tolerance(self, setting: Name) -> Tolerance? {
+  :number(tolerance) = try (try @tolerances).get(setting)
+  tolerance
+}
+
+// Returns the name of a setting that has a tolerance, but isn't intended as a number.
+pub fn Position.find_bad_tolerance(self) -> Name? {
+  for setting, _ in try @tolerances {
+    if @settings.get(setting) is not some(:amount(_)) { return setting }
+  }
+
+  none
 }
 
 pub type Positions = Map<Name, Position> where it.size <= 64, "must have at most 64 positions"

@@ -20,14 +20,14 @@ data Review is Json { id: Text, room: Name, position: Name, serial: Name, lost: 
 
 // Returns none if every setting carried over.
 fn review_of(state: State, room: Name, position: Name, seat: Seat) -> Review? {
-  // It has exactly the position's own settings that its occupant's own model doesn't offer.
+  // It has exactly the position's own settings that are lost on its occupant's own model.
   claim state.rooms.row(room) is some(plan)
     and plan.positions.get(position) is some(planned)
     and state.devices.row(seat.serial) is some(known)
     and state.models.row(known.report.model) is some(its_model)
     and match result {
-      none => translation.are_losses([], planned.settings, its_model)
-      some(review) => translation.are_losses(review.lost, planned.settings, its_model)
+      none => translation.are_losses([], planned, its_model)
+      some(review) => translation.are_losses(review.lost, planned, its_model)
     }
 
   claim if result is some(review) {
@@ -35,10 +35,8 @@ fn review_of(state: State, room: Name, position: Name, seat: Seat) -> Review? {
   }
 
   model = configuration.model_in(state, seat)
-  lost = state.rooms.read(
-    room,
-    plan => translation.losses(plan.positions[position].settings, model),
-  ) else panic("a seat's room exists")
+  lost = state.rooms.read(room, plan => translation.losses(plan.positions[position], model))
+    else panic("a seat's room exists")
 
   if lost.is_empty() { return none }
   Review { id: id_of(seat.serial, lost), room, position, serial: seat.serial, lost }

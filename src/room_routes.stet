@@ -44,6 +44,15 @@ fn save(technician: Technician, request: Request, room: Name, plan: Plan) -> Res
     fail error.with_field(bad_link, "positions.{position}")
   }
 
+  for position, planned in plan.positions {
+    setting = planned.find_bad_tolerance() else continue
+    bad_tolerance = error.bad_request(
+      "must be for a setting that the position intends as a number",
+      "bad_tolerance",
+    )
+    fail error.with_field(bad_tolerance, "positions.{position}.tolerances.{setting}")
+  }
+
   database.write(request, technician, (state, _) => {
     if state.rooms.has_conflict(room, plan) {
       fail error.conflict("another room has one of these wall ports", "port_taken")

@@ -4,12 +4,16 @@
 import json { Json }
 import ./catalog { Amount, Code, Control, Model, Range }
 import ./names { Name }
+import ./plan { Position }
 
 // What a room wants of one setting, in terms that no model owns.
 pub type Intent = amount(Amount) | option(Name)
 pub Intent is Json { tag = :untagged }
 
 pub type Intents = Map<Name, Intent> where it.size <= 64, "must have at most 64 settings"
+
+// How far from an intended amount a device's step may be, in the same unit.
+pub type Tolerance = Decimal(3) where 0 <= it <= 1_000_000
 
 // A value in a device's own terms.
 pub type Value = code(Code) | word(Text)
@@ -18,6 +22,7 @@ pub Value is Json { tag = :untagged }
 pub table Outcome | carries_over: Bool {
   exact           | true
   rounded         | true   // The value is the model's nearest step.
+  too_coarse      | false  // So is this, but it's further off than the tolerance.
   out_of_range    | false  // The value is the nearer end of the model's range.
   missing_option  | false
   missing_control | false
@@ -27,80 +32,84 @@ pub table Outcome | carries_over: Bool {
 pub data Translation is Json { setting: Name, intended: Intent, outcome: Outcome, value: Value? }
 
 // Returns a translation of each intended setting, in the same order.
-pub fn translate_all(intents: Intents, model: Model) -> List<Translation> {
-  // No setting is dropped, and each depends only on its own intent and the model's control for it.
-  claim result.size == intents.size
-  claim every at, entry in intents.entry_list() {
-    result[at].setting == entry.key
-      and result[at].intended == entry.value
-      and (result[at].outcome, result[at].value)
-        == translate(entry.value, model.controls.get(entry.key))
+pub fn translate_all(planned: Position, model: Model) -> List<Translation> {
+  // No setting is dropped, and none depends on another.
+  claim result.size == planned.settings.size
+  claim every at, entry in planned.settings.entry_list() {
+    result[at] == translate_setting(entry.key, entry.value, planned.tolerance(entry.key), model)
   }
 
-  intents.entry_list().map(entry => {
-    (outcome, value) = translate(entry.value, model.controls.get(entry.key))
-    Translation { setting: entry.key, intended: entry.value, outcome, value }
+  planned.settings.entry_list().map(entry => {
+    translate_setting(entry.key, entry.value, planned.tolerance(entry.key), model)
   })
 }
 
 // The settings that couldn't carry over.
-pub fn losses(intents: Intents, model: Model) -> List<Translation> {
-  claim are_losses(result, intents, model)
+pub fn losses(planned: Position, model: Model) -> List<Translation> {
+  claim are_losses(result, planned, model)
 
-  translate_all(intents, model).filter(it => not it.outcome.carries_over)
+  translate_all(planned, model).filter(it => not it.outcome.carries_over)
 }
 
-// Whether these are all the intended settings that the model doesn't offer, and no others.
-pub spec fn are_losses(listed: [Translation], intents: Intents, model: Model) -> Bool {
-  (every entry in intents.entry_list() {
-    is_offered(model, entry.key, entry.value)
+// Whether these are all the intended settings that are lost on the model, and no others.
+pub spec fn are_losses(listed: [Translation], planned: Position, model: Model) -> Bool {
+  (every entry in planned.settings.entry_list() {
+    is_met(entry.value, model.controls.get(entry.key), planned.tolerance(entry.key))
       or any lost in listed { lost.setting == entry.key and lost.intended == entry.value }
   })
     and every lost in listed {
-      intents.get(lost.setting) == lost.intended
-        and not is_offered(model, lost.setting, lost.intended)
+      planned.settings.get(lost.setting) == lost.intended
+        and not is_met(
+          lost.intended,
+          model.controls.get(lost.setting),
+          planned.tolerance(lost.setting),
+        )
     }
 }
 
 // The settings to send to a device, which are those that have a value on its model.
-pub fn values_to_send(intents: Intents, model: Model) -> Map<Name, Value> {
-  claim is_translated(result, intents, model)
+pub fn values_to_send(planned: Position, model: Model) -> Map<Name, Value> {
+  claim is_translated(result, planned, model)
 
   var values = Map<Name, Value>()
-  for setting, intent in intents {
+  for setting, intent in planned.settings {
     invariant every name: Name {
-      values.get(name)
-        == if not _rest.has(name) and intents.get(name) is some(done) {
-          translate(done, model.controls.get(name)).1
-        } else {
-          none
-        }
+      values.get(name) == if _rest.has(name) { none } else { value_of(name, planned, model) }
     }
 
-    if translate(intent, model.controls.get(setting)).1 is some(value) { values[setting] = value }
+    translated = translate_setting(setting, intent, planned.tolerance(setting), model)
+    if translated.value is some(value) { values[setting] = value }
   }
 
   values
 }
 
 // Whether `values` has the translation of each intended setting that has one, and nothing else.
-pub spec fn is_translated(values: Map<Name, Value>, intents: Intents, model: Model) -> Bool {
-  every setting: Name {
-    values.get(setting)
-      == if intents.get(setting) is some(intent) {
-        translate(intent, model.controls.get(setting)).1
-      } else {
-        none
-      }
-  }
+pub spec fn is_translated(values: Map<Name, Value>, planned: Position, model: Model) -> Bool {
+  every setting: Name { values.get(setting) == value_of(setting, planned, model) }
 }
 
-fn translate(intent: Intent, control: read Control?) -> (Outcome, Value?) {
+spec fn value_of(setting: Name, planned: Position, model: Model) -> Value? {
+  intent = try planned.settings.get(setting)
+  translate_setting(setting, intent, planned.tolerance(setting), model).value
+}
+
+fn translate_setting(
+  setting: Name,
+  intended: Intent,
+  tolerance: Tolerance?,
+  model: Model,
+) -> Translation {
+  (outcome, value) = translate(intended, model.controls.get(setting), tolerance)
+  Translation { setting, intended, outcome, value }
+}
+
+fn translate(intent: Intent, control: read Control?, tolerance: Tolerance?) -> (Outcome, Value?) {
   // A device is never sent a value that its model doesn't take.
   claim if result.1 is some(value) { control is some(found) and takes(found, value) }
 
-  // A setting counts as carried over exactly when the model offers it, and then it's sent.
-  claim result.0.carries_over == (control is some(found) and offers(found, intent))
+  // A setting counts as carried over exactly when the model meets it, and then it's sent.
+  claim result.0.carries_over == is_met(intent, control, tolerance)
   claim if result.0.carries_over { result.1 is not none }
 
   // Nothing stands in for a lost setting, apart from the end of a range.
@@ -118,12 +127,20 @@ fn translate(intent: Intent, control: read Control?) -> (Outcome, Value?) {
       and is_nearest(range, amount, code)
       and is_lower_of_a_tie(range, amount, code)
       and (result.0 is :exact) == (distance(range, amount, code) == 0)
+      and if not result.0.carries_over {
+        if range.min <= amount <= range.max {
+          result.0 is :too_coarse
+        } else {
+          result.0 is :out_of_range
+        }
+      }
   }
 
   match (intent, control else return (:missing_control, none)) {
     (:amount(amount), :range(range)) => {
       (outcome, code) = nearest_code(range, amount)
-      (outcome, :code(code))
+      limit = tolerance else return (outcome, :code(code))
+      (with_tolerance(outcome, is_within(range, amount, code, limit)), :code(code))
     }
     (:option(name), :options(options)) => {
       word = options.get(name) else return (:missing_option, none)
@@ -150,6 +167,21 @@ fn nearest_code(range: Range, amount: Amount) -> (Outcome, Code) {
   (:rounded, if 2 * rest <= span { below } else { below + 1 })
 }
 
+table with_tolerance(outcome: Outcome, is_close_enough: Bool) -> Outcome {
+  :out_of_range | true  => :rounded
+  :rounded      | false => :too_coarse
+  _             | _     => outcome
+}
+
+// A code may stand for an amount such as a third, so both sides are multiplied by the range's
+// steps.
+fn is_within(range: Range, amount: Amount, code: Code, tolerance: Tolerance) -> Bool {
+  steps = range.device_max - range.device_min
+  sent = (code - range.device_min) * (range.max.units - range.min.units)
+  intended = (amount.units - range.min.units) * steps
+  (sent - intended).abs() <= tolerance.units * steps
+}
+
 spec fn takes(control: Control, value: Value) -> Bool {
   match (control, value) {
     (:range(range), :code(code)) => range.device_min <= code <= range.device_max
@@ -158,8 +190,15 @@ spec fn takes(control: Control, value: Value) -> Bool {
   }
 }
 
-spec fn is_offered(model: Model, setting: Name, intent: Intent) -> Bool {
-  model.controls.get(setting) is some(control) and offers(control, intent)
+// A number with a tolerance needs a step that's so close. Anything else only has to be offered.
+spec fn is_met(intent: Intent, control: read Control?, tolerance: Tolerance?) -> Bool {
+  found = control else return false
+  if intent is :amount(amount) and found is :range(range) and tolerance is some(limit) {
+    steps = range.device_max - range.device_min
+    return distance(range, amount, nearest_code(range, amount).1) <= limit.units * steps
+  }
+
+  offers(found, intent)
 }
 
 spec fn offers(control: Control, intent: Intent) -> Bool {

@@ -35,7 +35,8 @@ test "each setting is translated, or says why it couldn't be" {
     `{"gain": 3.4, "mute": "off", "pattern": "omni", "led": 40, "low_cut": 80}`
   )
 
-  expect translate_all(intents, model)
+  planned = Position { kind: :microphone, wall_port: "oak/1", settings: intents }
+  expect translate_all(planned, model)
       .map(it => "{it.setting} {it.outcome.name} {json.encode(it.value)}")
     == [
       "gain rounded 31",
@@ -44,4 +45,10 @@ test "each setting is translated, or says why it couldn't be" {
       "led wrong_type null",
       "low_cut missing_control null",
     ]
+}
+
+test "the widest tolerance doesn't overflow" {
+  top = Range { min: 0, max: 1_000_000, device_min: -1_000_000_000, device_max: 1_000_000_000 }
+  expect translate(:amount(-1_000_000), Control.range(top), 1_000_000).0 is :rounded
+  expect translate(:amount(-1_000_000), Control.range(top), 999_999.999).0 is :out_of_range
 }
