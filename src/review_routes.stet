@@ -51,14 +51,28 @@ fn fingerprint(serial: Name, lost: [Translation]) -> Text {
   configuration.fingerprint("{serial}\n{json.encode(lost)}")
 }
 
-// Ids used to follow the plan's order, and acceptances of those may still be saved.
 fn Review.is_accepted(self, seat: Seat) -> Bool {
+  if seat.accepted_losses is some(losses) { return @lost.all(it => losses.value.has(it)) }
+
+  // Ids used to follow the plan's order, and acceptances of those may still be saved.
   seat.accepted is some(accepted) and (accepted == @id or accepted == fingerprint(@serial, @lost))
 }
 
 // Returns none if every setting carried over, or a technician has accepted the losses.
 fn open_review(state: State, room: Name, position: Name, seat: Seat) -> Review? {
-  claim if seat.accepted is none { result == review_of(state, room, position, seat) }
+  claim if seat.accepted is none and seat.accepted_losses is none {
+    result == review_of(state, room, position, seat)
+  }
+
+  // Any loss that wasn't accepted opens the whole review, and nothing else does.
+  claim if seat.accepted_losses is some(accepted)
+      and review_of(state, room, position, seat) is some(whole) {
+    if (every it in whole.lost { accepted.value.has(it) }) {
+      result is none
+    } else {
+      result == whole
+    }
+  }
 
   review = try review_of(state, room, position, seat)
   if review.is_accepted(seat) { none } else { some(review) }
@@ -86,11 +100,12 @@ fn accept(
 ) -> Response {
   database.write(request, technician, (state, _) => {
     var seat = error.found(state.seats.get((room, position)))
-    if review_of(state, room, position, seat)?.id != Text(acceptance.id) {
-      fail error.conflict("the position's device or its losses have changed", "stale_review")
-    }
+    stale = error.conflict("the position's device or its losses have changed", "stale_review")
+    review = review_of(state, room, position, seat) else fail stale
+    if review.id != acceptance.id { fail stale }
 
-    seat.accepted = acceptance.id
+    seat.accepted = review.id
+    seat.accepted_losses = Frozen.of(review.lost)
     state.seats.put((room, position), seat)
     http.empty(204)
   })

@@ -2,6 +2,9 @@ import tasks
 import server/scenarios { Reply }
 import ./campus { oak, technician, unit, with_campus }
 import ./catalog
+import ./microphones {
+  accept_review, in_review, intend, review_id, usual, usual_losses, with_microphone,
+}
 import ./plan { Position }
 
 with scenarios
@@ -114,4 +117,30 @@ test "an acceptance that was saved when ids followed the plan's order still coun
   expect not review.is_accepted(seat)
   seat.accepted = "700016c80563290645923e7a"
   expect review.is_accepted(seat)
+}
+
+test "a review stays accepted when a loss goes or comes back, and lists them all when it opens" {
+  with_microphone(() => {
+    expect accept_review(review_id()).status() == 204
+    intend(`{"gain": 3, "pattern": "cardioid"}`)
+    expect in_review().is_empty()
+    intend(usual)
+    expect in_review().is_empty()
+    intend(usual.replace("80", "90"))
+    expect in_review() == usual_losses
+  })
+}
+
+test "an accepted loss opens its review again with another outcome or value" {
+  with_microphone(() => {
+    intend(`{"gain": 19}`, `{"gain": 0}`)
+    expect accept_review(review_id()).status() == 204
+    (was, now, loss) = each(
+      (`"max": 20`, `"max": 18`, `"outcome":"out_of_range","value":4`),
+      (`"device_max": 4`, `"device_max": 5`, `"outcome":"too_coarse","value":5`),
+    )
+
+    expect technician().put("/models/basic", microphones.basic.replace(was, now)).status() == 200
+    expect reviews().json_at("items.0.lost").contains(loss)
+  })
 }

@@ -6,17 +6,20 @@ import ./catalog { Kind, Model }
 import ./device { Device }
 import ./names { Label, Name }
 import ./plan { Plan }
+import ./translation { Translation }
 
 // A device's hold on a position. `replaced` is the serial of the device that it took over from,
 // and `placed_by` is the technician who put it there, if one did. `accepted` is the id of the
-// review of its lost settings that a technician last accepted. `is_confirmed` is whether a
-// technician has said that it belongs here, though its wall port is planned for another position.
+// review of its lost settings that a technician last accepted, and `accepted_losses` is what that
+// listed. Older data has only the id. `is_confirmed` is whether a technician has
+// said that it belongs here, though its wall port is planned for another position.
 pub data Seat {
   serial: Name,
   replaced: Name?,
   placed_at: Moment,
   placed_by: Text? = none,
   accepted: Text? = none,
+  accepted_losses: Frozen<List<Translation>>? = none,  // Frozen, since check-ins copy many seats.
   is_confirmed: Bool = false,
 }
 
@@ -110,8 +113,11 @@ pub State is saved_state.Stored {
     by_hand = seats.all_changes(before.seats, (_, old_seat, new_seat) => {
       seat = new_seat else return true
       is_same_device = old_seat?.serial == seat.serial
-      seat.accepted is none
-        or is_same_device and (by_technician or old_seat?.accepted == seat.accepted)
+      is_unchanged = old_seat is some(was)
+        and was.accepted == seat.accepted
+        and was.accepted_losses == seat.accepted_losses
+      seat.accepted is none and seat.accepted_losses is none
+        or is_same_device and (by_technician or is_unchanged)
     })
 
     kept_reviews =

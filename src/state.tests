@@ -168,6 +168,23 @@ test "only a technician accepts a review, and it doesn't pass to the next occupa
   })
 }
 
+test "only a technician changes the accepted losses, and they don't pass to the next occupant" {
+  loss = Translation {
+    setting: "zoom",
+    intended: :amount(2),
+    outcome: :missing_control,
+    value: none,
+  }
+
+  seat = Seat { ..seat_for("old"), accepted_losses: Frozen.of(List.filled(1, loss)) }
+  expect technician_may(state => state.seats.put(front, seat))
+  expect not technician_may(state => state.seats.put(front, Seat { ..seat, serial: "new" }))
+  expect not device_may(one_room(), state => state.seats.put(front, seat))
+  expect not device_may(two_rooms(), state => {
+    state.seats.put(("oak", "back"), Seat { ..seat, serial: "new" })
+  })
+}
+
 fn confirmed_seat(serial: Name) -> Seat { Seat { ..seat_for(serial), is_confirmed: true } }
 
 test "only a technician confirms an occupant" {

@@ -169,7 +169,7 @@ fn PlainCampus.losses(self, at: Int) -> List<Text> {
 
 fn PlainCampus.in_review(self) -> List<Int> {
   [0, 1, 2, 3].filter(at => {
-    not @losses(at).is_empty() and @spots[at].camera?.accepted != @losses(at)
+    @spots[at].camera is some(camera) and @losses(at).any(loss => not camera.accepted.has(loss))
   })
 }
 
@@ -240,7 +240,7 @@ test "configurations, revisions and reviews are as in a plain model" (actions: A
   compare_with_model(actions)
 }
 
-test "an acceptance lasts through everything but a swap or a change in its own losses" {
+test "an acceptance lasts through everything but a swap or a new loss of its own" {
   compare_with_model([
     :accept(2),
     :reorder,
