@@ -13,6 +13,7 @@ import ./model_routes
 import ./position_routes
 import ./review_routes
 import ./room_routes
+import ./stand_in_routes
 import ./state { database }
 
 fn add_routes(edit router: http.Router<Text>) {
@@ -24,6 +25,7 @@ fn add_routes(edit router: http.Router<Text>) {
   }
 
   model_routes.add_routes(edit router)
+  stand_in_routes.add_routes(edit router)
   room_routes.add_routes(edit router)
   position_routes.add_routes(edit router)
   device_routes.add_routes(edit router)

@@ -14,6 +14,8 @@ test "only a technician may use a route other than the check-in" {
       ("GET", "/models/fine"),
       ("PUT", "/models/fine"),
       ("DELETE", "/models/fine"),
+      ("GET", "/models/fine/stand-ins"),
+      ("PUT", "/models/fine/stand-ins"),
       ("GET", "/rooms"),
       ("GET", "/rooms/oak"),
       ("PUT", "/rooms/oak"),
@@ -73,7 +75,10 @@ test "whatever fails, a swap is made whole or not at all, and one that was answe
 fn set_up_room(name: Str) -> Customer {
   room = "/rooms/{name}"
   _ = technician().put("/models/{name}", campus.coarse_camera)
-  _ = technician().put(room, campus.oak.replace("oak", name))
+  stand_ins = `{"items": [{"setting": "white_balance", "intended": "shade", "use": "auto"}]}`
+  _ = technician().put("/models/{name}/stand-ins", stand_ins)
+  plan = campus.oak.replace(`"settings"`, `"tolerances": {"zoom": 0.5}, "settings"`)
+  _ = technician().put(room, plan.replace("oak", name))
   camera = unit("{name}-c1", name, "{name}/1")
   _ = camera.check_in()
   camera.fail_now()

@@ -74,3 +74,13 @@ pub fn review_id() -> Text { technician().get("/reviews/settings").text_at("item
 pub fn accept_review(id: Str) -> Reply {
   technician().post("/rooms/oak/positions/mic/accept", json.object().put("id", id).finish())
 }
+
+pub const for_pattern: Str = `{"setting":"pattern","intended":"cardioid","use":"supercardioid"}`
+pub const for_low_cut: Str = `{"setting":"low_cut","intended":80.000,"use":"on"}`
+
+pub fn put_stand_ins(items: [Str], model: Str = "basic") -> Reply {
+  technician()
+    .put("/models/{model}/stand-ins", `{"items": [ITEMS]}`.replace("ITEMS", items.join(",")))
+}
+
+pub fn save_stand_ins(items: [Str]) { expect put_stand_ins(items).status() == 200 }

@@ -6,6 +6,7 @@ import ./access { Technician }
 import ./catalog { Model }
 import ./names { Name }
 import ./paging { Listing, Wanted }
+import ./stand_in
 import ./state { database, State }
 
 pub fn add_routes(edit router: http.Router<Text>) {
@@ -30,6 +31,13 @@ fn show(_: Technician, request: Request, name: Name) -> Model {
 fn save(technician: Technician, request: Request, name: Name, model: Model) -> Response {
   database.write(request, technician, (state, _) => {
     if state.kind_of(name) != model.kind { refuse_if_in_use(state, name) }
+    if stand_in.find_unoffered(state.stand_ins_of(name).value, model) is some(at) {
+      fail error.conflict(
+        "the model has to offer what items[{at}] of its stand-ins uses",
+        "stand_in_conflict",
+      )
+    }
+
     status: u16 = if state.models.has(name) { 200 } else { 201 }
     state.models.put(name, model)
     http.json_of(status, model)
@@ -41,6 +49,7 @@ fn remove(technician: Technician, request: Request, name: Name) -> Response {
     if not state.models.has(name) { fail error.not_found() }
     refuse_if_in_use(state, name)
     state.models.remove(name)
+    state.stand_ins.remove(name)
     http.empty(204)
   })
 }

@@ -6,6 +6,7 @@ import ./catalog { Kind, Model }
 import ./device { Device }
 import ./names { Label, Name }
 import ./plan { Plan }
+import ./stand_in { StandIns }
 import ./translation { Translation }
 
 // A device's hold on a position. `replaced` is the serial of the device that it took over from,
@@ -25,6 +26,8 @@ pub data Seat {
 
 pub type State {
   pub models: store.Table<Name, Model> = store.Table(),
+  // by model
+  pub stand_ins: store.Table<Name, Frozen<StandIns>> = store.Table(),
   pub rooms: store.Table<Name, Plan, store.InMemory, RoomIndexes> = store.Table(),
   // by serial
   pub devices: store.Table<Name, Device, store.InMemory, DeviceIndexes> = store.Table(),
@@ -65,13 +68,19 @@ SeatIndexes is store.Indexes<(Name, Name), Seat> {
 pub State is saved_state.Stored {
   fn rules(before: State, after: State, edit tx: Tx) {
     // A new table won't compile until it's listed here.
-    State { models, rooms, devices, seats } = after
+    State { models, stand_ins, rooms, devices, seats } = after
     by_technician = tx.role >= access.technician_role
 
     same_intent = rooms.all_changes(before.rooms, (_, _, _) => by_technician)
       and models.all_changes(before.models, (_, _, _) => by_technician)
+      and stand_ins.all_changes(before.stand_ins, (_, _, _) => by_technician)
     kept_intent = tx.keeps_rule("only a technician changes a plan or a model", same_intent)
     proved require kept_intent
+
+    all_offered = models.all_changes(before.models, (model, _, _) => after.offers_stand_ins(model))
+      and stand_ins.all_changes(before.stand_ins, (model, _, _) => after.offers_stand_ins(model))
+    kept_offers = tx.keeps_rule("a model offers what its stand-ins use", all_offered)
+    proved require kept_offers
 
     none_displaced = seats.all_changes(before.seats, ((room, position), old_seat, new_seat) => {
       held = old_seat else return true
@@ -171,6 +180,16 @@ pub fn State.is_suited(self, serial: Name) -> Bool {
   kind = @kind_of(occupant.report.model) else return false
   @room_at(occupant.report.wall_port) == room
     and @rooms.read(room, plan => plan.positions.get(position)?.kind == kind) == true
+}
+
+pub fn State.stand_ins_of(self, model: Name) -> Frozen<StandIns> {
+  @stand_ins.get(model) else Frozen.of(StandIns([]))
+}
+
+// False if this model has stand-ins, and isn't in the catalog or doesn't offer what one uses.
+fn State.offers_stand_ins(self, model: Name) -> Bool {
+  items = @stand_ins.get(model) else return true
+  @models.read(model, found => stand_in.find_unoffered(items.value, found) is none) == true
 }
 
 pub fn State.kind_of(self, model: Name) -> Kind? { @models.read(model, found => found.kind) }

@@ -16,6 +16,26 @@ test "only a technician changes a plan or a model" {
   expect is_allowed(role, now, State {}, state => state.models.put("tap", model)) == (role == 1)
 }
 
+fn State.stand_in_for_zoom(edit self, model: Name, use: translation.Intent?) {
+  items: StandIns = [stand_in.StandIn { setting: "zoom", intended: none, use }]
+  @stand_ins.put(model, Frozen.of(items))
+}
+
+test "only a technician changes a model's stand-ins" {
+  expect technician_may(state => state.stand_in_for_zoom("fine", none))
+  expect not device_may(one_room(), state => state.stand_in_for_zoom("fine", none))
+}
+
+test "a model offers what its stand-ins use" {
+  expect not technician_may(state => state.stand_in_for_zoom("fine", :amount(2)))
+  expect not technician_may(state => state.stand_in_for_zoom("unknown", none))
+
+  var before = State {}
+  before.models.put("tap", Model { kind: :panel, controls: Map() })
+  before.stand_in_for_zoom("tap", none)
+  expect not is_allowed(1, Moment.epoch(), before, state => state.models.remove("tap"))
+}
+
 const camera = device.Report { model: "fine", wall_port: "oak/1" }
 const front: (Name, Name) = ("oak", "front")
 

@@ -94,6 +94,13 @@ spec fn value_of(setting: Name, planned: Position, model: Model) -> Value? {
   translate_setting(setting, intent, planned.tolerance(setting), model).value
 }
 
+// Whether the model has this as an option of the setting, or within its range.
+pub fn is_offered(model: Model, setting: Name, intent: Intent) -> Bool {
+  claim result == (model.controls.get(setting) is some(control) and offers(control, intent))
+
+  translate(intent, model.controls.get(setting), none).0.carries_over
+}
+
 fn translate_setting(
   setting: Name,
   intended: Intent,
