@@ -7,6 +7,7 @@ import ./catalog { Model }
 import ./names { Name }
 import ./plan { Plan }
 import ./seating
+import ./stand_in { StandIns }
 import ./state { Seat, State }
 import ./translation { Translation, Value }
 
@@ -31,15 +32,20 @@ pub fn for_device(state: State, serial: Name) -> Configuration? {
 }
 
 // Whether this names the position that the device holds, and has that position's intended settings
-// as the device's own model takes them, and just the present occupants of its companions'
-// positions.
+// as the device's own model takes them with its stand-ins, and just the present occupants of its
+// companions' positions.
 pub spec fn is_meant_for(state: State, serial: Name, sent: Configuration) -> Bool {
   state.seats.row((sent.room, sent.position))?.serial == serial
     and state.rooms.row(sent.room) is some(plan)
     and plan.positions.get(sent.position) is some(position)
     and state.devices.row(serial) is some(known)
     and state.models.row(known.report.model) is some(model)
-    and translation.is_translated(sent.settings, position, model)
+    and translation.is_translated(
+      sent.settings,
+      position,
+      model,
+      state.stand_ins_of(known.report.model).value,
+    )
     and (every it in sent.pair_with {
       is_paired(plan, sent.position, it.position)
         and state.seats.row((sent.room, it.position))?.serial == it.serial
@@ -54,22 +60,26 @@ pub spec fn is_meant_for(state: State, serial: Name, sent: Configuration) -> Boo
 
 // The configuration for the device that holds `seat`, which is at `position` of `room`.
 pub fn of(state: State, room: Name, plan: Plan, position: Name, seat: Seat) -> Configuration {
+  (model, stand_ins) = model_in(state, seat)
   Configuration {
     room,
     position,
-    settings: translation.values_to_send(plan.positions[position], model_in(state, seat)),
+    settings: translation.values_to_send(plan.positions[position], model, stand_ins.value),
     pair_with: companions(state, room, plan, position),
   }
 }
 
 // What became of each of the position's intended settings on the model that holds `seat`.
 pub fn translations(state: State, plan: Plan, position: Name, seat: Seat) -> List<Translation> {
-  translation.translate_all(plan.positions[position], model_in(state, seat))
+  (model, stand_ins) = model_in(state, seat)
+  translation.translate_all(plan.positions[position], model, stand_ins.value)
 }
 
-pub fn model_in(state: State, seat: Seat) -> Model {
-  state.models.get(seating.occupant_of(state, seat).report.model)
-    else panic("an occupant's model is known")
+// The model of the device that holds `seat`, and that model's stand-ins.
+pub fn model_in(state: State, seat: Seat) -> (Model, Frozen<StandIns>) {
+  name = seating.occupant_of(state, seat).report.model
+  model = state.models.get(name) else panic("an occupant's model is known")
+  (model, state.stand_ins_of(name))
 }
 
 fn companions(state: State, room: Name, plan: Plan, position: Name) -> List<Companion> {

@@ -18,7 +18,7 @@ pub fn add_routes(edit router: http.Router<Text>) {
 // `id` stands for this device and exactly these losses, so accepting it accepts nothing else.
 data Review is Json { id: Text, room: Name, position: Name, serial: Name, lost: List<Translation> }
 
-// Returns none if every setting carried over.
+// Returns none if there are no losses.
 fn review_of(state: State, room: Name, position: Name, seat: Seat) -> Review? {
   // It has exactly the position's own settings that are lost on its occupant's own model.
   claim state.rooms.row(room) is some(plan)
@@ -26,17 +26,25 @@ fn review_of(state: State, room: Name, position: Name, seat: Seat) -> Review? {
     and state.devices.row(seat.serial) is some(known)
     and state.models.row(known.report.model) is some(its_model)
     and match result {
-      none => translation.are_losses([], planned, its_model)
-      some(review) => translation.are_losses(review.lost, planned, its_model)
+      none =>
+        translation.are_losses([], planned, its_model, state.stand_ins_of(known.report.model).value)
+      some(review) => translation.are_losses(
+        review.lost,
+        planned,
+        its_model,
+        state.stand_ins_of(known.report.model).value,
+      )
     }
 
   claim if result is some(review) {
     review.room == room and review.position == position and review.serial == seat.serial
   }
 
-  model = configuration.model_in(state, seat)
-  lost = state.rooms.read(room, plan => translation.losses(plan.positions[position], model))
-    else panic("a seat's room exists")
+  (model, stand_ins) = configuration.model_in(state, seat)
+  lost = state.rooms.read(
+    room,
+    plan => translation.losses(plan.positions[position], model, stand_ins.value),
+  ) else panic("a seat's room exists")
 
   if lost.is_empty() { return none }
   Review { id: id_of(seat.serial, lost), room, position, serial: seat.serial, lost }
@@ -58,7 +66,7 @@ fn Review.is_accepted(self, seat: Seat) -> Bool {
   seat.accepted is some(accepted) and (accepted == @id or accepted == fingerprint(@serial, @lost))
 }
 
-// Returns none if every setting carried over, or a technician has accepted the losses.
+// Returns none if there are no losses, or a technician has accepted them.
 fn open_review(state: State, room: Name, position: Name, seat: Seat) -> Review? {
   claim if seat.accepted is none and seat.accepted_losses is none {
     result == review_of(state, room, position, seat)

@@ -110,7 +110,7 @@ test "a review stays accepted when the plan lists the same settings in another o
 test "an acceptance that was saved when ids followed the plan's order still counts" {
   settings = json.decode<translation.Intents>(`{"b": 2, "a": 1}`)
   planned = Position { kind: :camera, wall_port: "oak/1", settings }
-  lost = translation.losses(planned, catalog.Model { kind: :camera, controls: Map() })
+  lost = translation.losses(planned, catalog.Model { kind: :camera, controls: Map() }, [])
 
   review = Review { id: id_of("c1", lost), room: "oak", position: "front", serial: "c1", lost }
   var seat = Seat { serial: "c1", replaced: none, placed_at: Moment.epoch() }

@@ -10,6 +10,28 @@ pub data StandIn is Json { setting: Name, intended: Intent?, use: Intent? }
 
 pub type StandIns = List<StandIn> where it.size <= 256, "must have at most 256 items"
 
+// Returns the item that covers this value of the setting.
+pub fn covering(items: [StandIn], setting: Name, intended: Intent) -> StandIn? {
+  claim (result is not none) == is_covered(items, setting, intended)
+
+  // An item for any value only counts if this value has none of its own.
+  claim if result is some(found) {
+    has_its_own = any it in items { it.setting == setting and it.intended == intended }
+    items.has(found)
+      and found.setting == setting
+      and if has_its_own { found.intended == intended } else { found.intended is none }
+  }
+
+  items.first_where(it => it.setting == setting and it.intended == intended)
+    else items.first_where(it => it.setting == setting and it.intended is none)
+}
+
+pub spec fn is_covered(items: [StandIn], setting: Name, intended: Intent) -> Bool {
+  any it in items {
+    it.setting == setting and (it.intended is none or it.intended == intended)
+  }
+}
+
 // Returns the index of an item that covers the same as an earlier one.
 pub fn find_repeat(items: [StandIn]) -> Int? {
   for at, item in items {

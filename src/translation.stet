@@ -5,6 +5,7 @@ import json { Json }
 import ./catalog { Amount, Code, Control, Model, Range }
 import ./names { Name }
 import ./plan { Position }
+import ./stand_in { StandIns }
 
 // What a room wants of one setting, in terms that no model owns.
 pub type Intent = amount(Amount) | option(Name)
@@ -19,65 +20,77 @@ pub type Tolerance = Decimal(3) where 0 <= it <= 1_000_000
 pub type Value = code(Code) | word(Text)
 pub Value is Json { tag = :untagged }
 
-pub table Outcome | carries_over: Bool {
-  exact           | true
-  rounded         | true   // The value is the model's nearest step.
-  too_coarse      | false  // So is this, but it's further off than the tolerance.
-  out_of_range    | false  // The value is the nearer end of the model's range.
-  missing_option  | false
-  missing_control | false
-  wrong_type      | false  // An amount is intended and the model has options, or the reverse.
+pub table Outcome | is_loss: Bool {
+  exact           | false
+  rounded         | false  // The value is the model's nearest step.
+  too_coarse      | true   // So is this, but it's further off than the tolerance.
+  out_of_range    | true   // The value is the nearer end of the model's range.
+  missing_option  | true
+  missing_control | true
+  wrong_type      | true   // An amount is intended and the model has options, or the reverse.
+  stand_in        | false  // It would be a loss, and the value is the translation of `use`.
+  waived          | false  // It would be a loss, and has the value that it would have had.
 }
 
-pub data Translation is Json { setting: Name, intended: Intent, outcome: Outcome, value: Value? }
+pub data Translation is Json {
+  setting: Name,
+  intended: Intent,
+  outcome: Outcome,
+  use: Intent? = none,
+  value: Value?,
+}
 
 // Returns a translation of each intended setting, in the same order.
-pub fn translate_all(planned: Position, model: Model) -> List<Translation> {
+pub fn translate_all(planned: Position, model: Model, stand_ins: StandIns) -> List<Translation> {
   // No setting is dropped, and none depends on another.
   claim result.size == planned.settings.size
   claim every at, entry in planned.settings.entry_list() {
-    result[at] == translate_setting(entry.key, entry.value, planned.tolerance(entry.key), model)
+    result[at]
+      == translate_setting(entry.key, entry.value, planned.tolerance(entry.key), model, stand_ins)
   }
 
   planned.settings.entry_list().map(entry => {
-    translate_setting(entry.key, entry.value, planned.tolerance(entry.key), model)
+    translate_setting(entry.key, entry.value, planned.tolerance(entry.key), model, stand_ins)
   })
 }
 
-// The settings that couldn't carry over.
-pub fn losses(planned: Position, model: Model) -> List<Translation> {
-  claim are_losses(result, planned, model)
+// The settings that couldn't carry over, and that no stand-in applies to.
+pub fn losses(planned: Position, model: Model, stand_ins: StandIns) -> List<Translation> {
+  claim are_losses(result, planned, model, stand_ins)
 
-  translate_all(planned, model).filter(it => not it.outcome.carries_over)
+  translate_all(planned, model, stand_ins).filter(it => it.outcome.is_loss)
 }
 
 // Whether these are all the intended settings that are lost on the model, and no others.
-pub spec fn are_losses(listed: [Translation], planned: Position, model: Model) -> Bool {
+pub spec fn are_losses(
+  listed: [Translation],
+  planned: Position,
+  model: Model,
+  stand_ins: StandIns,
+) -> Bool {
   (every entry in planned.settings.entry_list() {
-    is_met(entry.value, model.controls.get(entry.key), planned.tolerance(entry.key))
-      or any lost in listed { lost.setting == entry.key and lost.intended == entry.value }
+    if is_lost(entry.key, entry.value, planned.tolerance(entry.key), model, stand_ins) {
+      any lost in listed { lost.setting == entry.key and lost.intended == entry.value }
+    }
   })
     and every lost in listed {
       planned.settings.get(lost.setting) == lost.intended
-        and not is_met(
-          lost.intended,
-          model.controls.get(lost.setting),
-          planned.tolerance(lost.setting),
-        )
+        and is_lost(lost.setting, lost.intended, planned.tolerance(lost.setting), model, stand_ins)
     }
 }
 
 // The settings to send to a device, which are those that have a value on its model.
-pub fn values_to_send(planned: Position, model: Model) -> Map<Name, Value> {
-  claim is_translated(result, planned, model)
+pub fn values_to_send(planned: Position, model: Model, stand_ins: StandIns) -> Map<Name, Value> {
+  claim is_translated(result, planned, model, stand_ins)
 
   var values = Map<Name, Value>()
   for setting, intent in planned.settings {
     invariant every name: Name {
-      values.get(name) == if _rest.has(name) { none } else { value_of(name, planned, model) }
+      values.get(name)
+        == if _rest.has(name) { none } else { value_of(name, planned, model, stand_ins) }
     }
 
-    translated = translate_setting(setting, intent, planned.tolerance(setting), model)
+    translated = translate_setting(setting, intent, planned.tolerance(setting), model, stand_ins)
     if translated.value is some(value) { values[setting] = value }
   }
 
@@ -85,20 +98,27 @@ pub fn values_to_send(planned: Position, model: Model) -> Map<Name, Value> {
 }
 
 // Whether `values` has the translation of each intended setting that has one, and nothing else.
-pub spec fn is_translated(values: Map<Name, Value>, planned: Position, model: Model) -> Bool {
-  every setting: Name { values.get(setting) == value_of(setting, planned, model) }
+pub spec fn is_translated(
+  values: Map<Name, Value>,
+  planned: Position,
+  model: Model,
+  stand_ins: StandIns,
+) -> Bool {
+  every setting: Name {
+    values.get(setting) == value_of(setting, planned, model, stand_ins)
+  }
 }
 
-spec fn value_of(setting: Name, planned: Position, model: Model) -> Value? {
+spec fn value_of(setting: Name, planned: Position, model: Model, stand_ins: StandIns) -> Value? {
   intent = try planned.settings.get(setting)
-  translate_setting(setting, intent, planned.tolerance(setting), model).value
+  translate_setting(setting, intent, planned.tolerance(setting), model, stand_ins).value
 }
 
 // Whether the model has this as an option of the setting, or within its range.
 pub fn is_offered(model: Model, setting: Name, intent: Intent) -> Bool {
   claim result == (model.controls.get(setting) is some(control) and offers(control, intent))
 
-  translate(intent, model.controls.get(setting), none).0.carries_over
+  not translate(intent, model.controls.get(setting), none).0.is_loss
 }
 
 fn translate_setting(
@@ -106,9 +126,37 @@ fn translate_setting(
   intended: Intent,
   tolerance: Tolerance?,
   model: Model,
+  stand_ins: StandIns,
 ) -> Translation {
-  (outcome, value) = translate(intended, model.controls.get(setting), tolerance)
-  Translation { setting, intended, outcome, value }
+  claim result.setting == setting and result.intended == intended
+  claim result.outcome.is_loss == is_lost(setting, intended, tolerance, model, stand_ins)
+
+  // Whatever the stand-ins say, a device is never sent a value that its model doesn't take.
+  claim if result.value is some(sent) {
+    model.controls.get(setting) is some(found) and takes(found, sent)
+  }
+
+  // A stand-in only changes a setting that would be a loss, and has no tolerance.
+  spec plain = translate(intended, model.controls.get(setting), tolerance)
+  claim if plain.0.is_loss
+      and tolerance is none
+      and stand_in.covering(stand_ins, setting, intended) is some(chosen) {
+    result.use == chosen.use and match chosen.use {
+      none => result.outcome is :waived and result.value == plain.1
+      some(used) => result.outcome is :stand_in
+        and result.value == translate(used, model.controls.get(setting), none).1
+    }
+  } else {
+    (result.outcome, result.value) == plain and result.use is none
+  }
+
+  control = model.controls.get(setting)
+  (outcome, value) = translate(intended, control, tolerance)
+  own = Translation { setting, intended, outcome, value }
+  if not outcome.is_loss or tolerance is not none { return own }
+  item = stand_in.covering(stand_ins, setting, intended) else return own
+  use = item.use else return Translation { ..own, outcome: :waived }
+  Translation { ..own, outcome: :stand_in, use, value: translate(use, control, none).1 }
 }
 
 fn translate(intent: Intent, control: read Control?, tolerance: Tolerance?) -> (Outcome, Value?) {
@@ -116,11 +164,11 @@ fn translate(intent: Intent, control: read Control?, tolerance: Tolerance?) -> (
   claim if result.1 is some(value) { control is some(found) and takes(found, value) }
 
   // A setting counts as carried over exactly when the model meets it, and then it's sent.
-  claim result.0.carries_over == is_met(intent, control, tolerance)
-  claim if result.0.carries_over { result.1 is not none }
+  claim result.0.is_loss != is_met(intent, control, tolerance)
+  claim if not result.0.is_loss { result.1 is not none }
 
-  // Nothing stands in for a lost setting, apart from the end of a range.
-  claim if not result.0.carries_over and result.1 is not none {
+  // By itself, a lost setting gets no value but the end of a range.
+  claim if result.0.is_loss and result.1 is not none {
     intent is :amount(_) and control is some(:range(_))
   }
 
@@ -134,7 +182,7 @@ fn translate(intent: Intent, control: read Control?, tolerance: Tolerance?) -> (
       and is_nearest(range, amount, code)
       and is_lower_of_a_tie(range, amount, code)
       and (result.0 is :exact) == (distance(range, amount, code) == 0)
-      and if not result.0.carries_over {
+      and if result.0.is_loss {
         if range.min <= amount <= range.max {
           result.0 is :too_coarse
         } else {
@@ -161,7 +209,7 @@ fn translate(intent: Intent, control: read Control?, tolerance: Tolerance?) -> (
 fn nearest_code(range: Range, amount: Amount) -> (Outcome, Code) {
   claim range.device_min <= result.1 <= range.device_max
   claim is_nearest(range, amount, result.1) and is_lower_of_a_tie(range, amount, result.1)
-  claim result.0.carries_over == (range.min <= amount <= range.max)
+  claim result.0.is_loss != (range.min <= amount <= range.max)
   claim (result.0 is :exact) == (distance(range, amount, result.1) == 0)
 
   if amount < range.min { return (:out_of_range, range.device_min) }
@@ -195,6 +243,17 @@ spec fn takes(control: Control, value: Value) -> Bool {
     (:options(options), :word(word)) => any _, known in options { known == word }
     else => false
   }
+}
+
+spec fn is_lost(
+  setting: Name,
+  intent: Intent,
+  tolerance: Tolerance?,
+  model: Model,
+  stand_ins: StandIns,
+) -> Bool {
+  not is_met(intent, model.controls.get(setting), tolerance)
+    and (tolerance is not none or not stand_in.is_covered(stand_ins, setting, intent))
 }
 
 // A number with a tolerance needs a step that's so close. Anything else only has to be offered.

@@ -36,7 +36,7 @@ test "each setting is translated, or says why it couldn't be" {
   )
 
   planned = Position { kind: :microphone, wall_port: "oak/1", settings: intents }
-  expect translate_all(planned, model)
+  expect translate_all(planned, model, [])
       .map(it => "{it.setting} {it.outcome.name} {json.encode(it.value)}")
     == [
       "gain rounded 31",
