@@ -3,14 +3,12 @@ import json
 import server/scenarios { Reply, TestClient, as_user, wait }
 import ./main
 
-pub fn with_server(scene: fn()) {
-  tokens = [
-    "TECHNICIAN_TOKENS=tess:[REDACTED]",
-    "DEVICE_TOKENS=fleet:[REDACTED]",
-  ]
+pub const tokens = [
+  "TECHNICIAN_TOKENS=tess:[REDACTED]",
+  "DEVICE_TOKENS=fleet:[REDACTED]",
+]
 
-  scenarios.run(main.main, settings: tokens, scene)
-}
+pub fn with_server(scene: fn()) { scenarios.run(main.main, settings: tokens, scene) }
 
 pub fn fleet() -> TestClient {
   as_user("fleet").with_header("authorization", "Bearer [REDACTED]")

@@ -37,12 +37,16 @@ pub fn intend(settings: Str, tolerances: Str = "\{}") {
 pub fn mic(serial: Str, model: Str = "basic") -> Unit { unit(serial, model, "oak/1") }
 
 // A, which is a basic, holds oak's mic, which intends the usual settings.
+pub fn set_up() {
+  expect technician().put("/models/fine", fine).status() == 201
+  expect technician().put("/models/basic", basic).status() == 201
+  expect put_plan(usual).status() == 201
+  expect mic("A").outcome() == "mic"
+}
+
 pub fn with_microphone(scene: fn()) {
   with_server(() => {
-    expect technician().put("/models/fine", fine).status() == 201
-    expect technician().put("/models/basic", basic).status() == 201
-    expect put_plan(usual).status() == 201
-    expect mic("A").outcome() == "mic"
+    set_up()
     scene()
   })
 }

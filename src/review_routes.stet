@@ -7,6 +7,7 @@ import ./access { Technician }
 import ./configuration
 import ./names { Label, Name }
 import ./paging { Listing, Wanted }
+import ./plan { Position }
 import ./state { database, Seat, State }
 import ./translation { Translation }
 
@@ -59,11 +60,51 @@ fn fingerprint(serial: Name, lost: [Translation]) -> Text {
   configuration.fingerprint("{serial}\n{json.encode(lost)}")
 }
 
-fn Review.is_accepted(self, seat: Seat) -> Bool {
-  if seat.accepted_losses is some(losses) { return @lost.all(it => losses.value.has(it)) }
+fn Review.is_accepted(self, state: State, seat: Seat) -> Bool {
+  @last_accepted(state, seat) is some(losses) and @lost.all(it => losses.value.has(it))
+}
 
-  // Ids used to follow the plan's order, and acceptances of those may still be saved.
-  seat.accepted is some(accepted) and (accepted == @id or accepted == fingerprint(@serial, @lost))
+// The losses in the review that was last accepted for this one's device, if they can be told.
+//
+// An older acceptance has only that review's id. It may stand for today's losses, or for those that
+// there would be with no tolerances or stand-ins, as there were none then. The oldest ids followed
+// the plan's order.
+fn Review.last_accepted(self, state: State, seat: Seat) -> Frozen<List<Translation>>? {
+  if seat.accepted_losses is some(losses) { return losses }
+  id = try seat.accepted
+  if id == @id or id == fingerprint(@serial, @lost) { return Frozen.of(@lost) }
+
+  (model, _) = configuration.model_in(state, seat)
+  plain = state.rooms.read(@room, plan => {
+    translation.losses(Position { ..plan.positions[@position], tolerances: none }, model, [])
+  }) else panic("a seat's room exists")
+
+  if id != id_of(@serial, plain) and id != fingerprint(@serial, plain) { return none }
+  Frozen.of(plain)
+}
+
+const batch_size = 100
+
+// Saves the losses of the older acceptances of this model's occupants, since an id alone may not
+// tell them once its stand-ins have changed. It goes in batches, so as not to hold up check-ins.
+pub fn complete_older_acceptances(technician: Technician, request: Request, model: Name) {
+  places = database.read(request, state => {
+    state.devices.all_with_key(it => it.model, model).keys().filter_map(serial => {
+      (place, seat) = try state.seats.find(it => it.serial, serial)
+      if seat.accepted is not none and seat.accepted_losses is none { some(place) } else { none }
+    })
+  })
+
+  for batch in places.chunks(batch_size) {
+    database.change(technician, (state, _) => {
+      for (room, position) in batch {
+        var seat = state.seats.get((room, position)) else continue
+        review = review_of(state, room, position, seat) else continue
+        seat.accepted_losses = review.last_accepted(state, seat) else continue
+        state.seats.put((room, position), seat)
+      }
+    })
+  }
 }
 
 // Returns none if there are no losses, or a technician has accepted them.
@@ -83,7 +124,7 @@ fn open_review(state: State, room: Name, position: Name, seat: Seat) -> Review? 
   }
 
   review = try review_of(state, room, position, seat)
-  if review.is_accepted(seat) { none } else { some(review) }
+  if review.is_accepted(state, seat) { none } else { some(review) }
 }
 
 fn list(_: Technician, request: Request, wanted: Wanted) -> Listing<Review> {

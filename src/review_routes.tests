@@ -114,9 +114,9 @@ test "an acceptance that was saved when ids followed the plan's order still coun
 
   review = Review { id: id_of("c1", lost), room: "oak", position: "front", serial: "c1", lost }
   var seat = Seat { serial: "c1", replaced: none, placed_at: Moment.epoch() }
-  expect not review.is_accepted(seat)
+  expect not review.is_accepted(State {}, seat)
   seat.accepted = "700016c80563290645923e7a"
-  expect review.is_accepted(seat)
+  expect review.is_accepted(State {}, seat)
 }
 
 test "a review stays accepted when a loss goes or comes back, and lists them all when it opens" {

@@ -1,0 +1,119 @@
+// Acceptances that were saved before there were stand-ins, which have only a review's id.
+import server/http
+import server/saved_state
+import server/scenarios { kill, start }
+import server/verbs { Verbs }
+import ./access { Technician }
+import ./campus { technician }
+import ./main
+import ./microphones {
+  basic, for_low_cut, for_pattern, in_review, intend, mic, save_stand_ins, usual, usual_losses,
+}
+import ./state { database }
+
+with scenarios
+
+// The older build gave these for A and its usual losses. Before that, ids followed the plan's
+// order.
+const older_revision: Str = "d39bf63f0ad974cc2eba0bb8"
+const older_ids = ["96ecfa0ca589ead9997618cc", "a210d4e454902ee82447014b"]
+
+fn accept_by_id(caller: Technician, id: Str) {
+  database.change(caller, (saved, _) => {
+    _ = saved.seats.update(("oak", "mic"), seat => { seat.accepted = id })
+  })
+}
+
+// All that it does is save an acceptance as the older build did.
+fn older_build() {
+  tokens = access.tokens_from_env()
+  with saved_state.Store = database.open() {
+    http.serve(
+      "127.0.0.1",
+      scenarios.port,
+      http.Config { staff_role: access.technician_role },
+      request => access.sign_in(tokens, request),
+      http.coded_errors,
+      router => router.write("POST /accept/:id", accept_by_id),
+      store: database.upkeep(),
+    )
+  }
+}
+
+fn either_build() -> u8 {
+  if Env.get("BUILD") != "older" { return main.main() }
+  older_build() catch _ { return 1 }
+  0
+}
+
+fn with_older_acceptance(scene: fn()) {
+  scenarios.run(either_build, settings: campus.tokens, () => {
+    microphones.set_up()
+    kill()
+    start(["BUILD=older"])
+    expect technician().post("/accept/{older_ids[each(0, 1)]}", "").status() == 204
+    kill()
+    start(["BUILD=this"])
+    expect in_review().is_empty() and mic("A").check_in().text_at("revision") == older_revision
+    scene()
+  })
+}
+
+test "saving stand-ins doesn't reopen an older acceptance" {
+  with_older_acceptance(() => {
+    save_stand_ins([for_pattern])
+    expect in_review().is_empty()
+    save_stand_ins([for_low_cut])
+    expect in_review().is_empty()
+    save_stand_ins([])
+    expect in_review().is_empty()
+    intend(`{"gain": 3, "pattern": "cardioid"}`)
+    expect in_review().is_empty()
+    intend(usual.replace("80", "90"))
+    expect in_review() == usual_losses
+  })
+}
+
+test "an older acceptance counts again when its losses come back, whatever was saved meanwhile" {
+  with_older_acceptance(() => {
+    intend(usual.replace("80", "90"))
+    save_stand_ins([for_pattern])
+    expect in_review() == ["low_cut wrong_type"]
+    intend(usual)
+    expect in_review().is_empty()
+  })
+}
+
+test "a second stand-in doesn't reopen an older acceptance, once the first has covered a new loss" {
+  with_older_acceptance(() => {
+    // While the plan differs, nothing can tell which losses the id stands for.
+    if each(false, true) { intend(usual.replace("80", "90")) }
+    save_stand_ins([`{"setting": "gain"}`])
+    intend(usual)
+    expect technician().put("/models/basic", basic.replace("gain", "level")).status() == 200
+    expect in_review().is_empty()
+    save_stand_ins([`{"setting": "gain"}`, for_pattern])
+    expect in_review().is_empty()
+    save_stand_ins([for_pattern])
+    expect in_review() == ["gain missing_control", "low_cut wrong_type"]
+  })
+}
+
+test "an older acceptance doesn't cover a step that a new tolerance makes too coarse" {
+  with_older_acceptance(() => {
+    intend(usual, `{"gain": 1}`)
+    expect in_review().size == 3
+    save_stand_ins([for_pattern])
+    expect in_review() == ["gain too_coarse", "low_cut wrong_type"]
+    intend(usual, `{"gain": 3}`)
+    expect in_review().is_empty()
+  })
+}
+
+test "whatever fails while stand-ins are saved, an older acceptance is kept" {
+  with_older_acceptance(() => {
+    reply = simulate(() => microphones.put_stand_ins([for_pattern]))
+    if reply.end is :status(200) { expect microphones.sent_to(mic("A")).contains("SC") }
+    expect in_review().is_empty()
+  })
+}
