@@ -12,6 +12,7 @@ const places = [("elm", "left"), ("elm", "right"), ("oak", "left"), ("oak", "rig
 type At = Int where 0 <= it <= 3
 type Zoom = Int where 0 <= it <= 9
 type Steps = Int where 1 <= it <= 12
+type Tenths = Int where 0 <= it <= 20
 type Make = wide | narrow
 type Light = day | night
 
@@ -21,10 +22,38 @@ fn Make.top(self) -> Int {
   if self is :wide { 8 } else { 4 }
 }
 
+// A stand-in has what's intended, and what to use. Both makes offer each of those uses.
+type ShortZoom = Int where 0 <= it <= 4
+type StandIn = for_zoom(Zoom?, ShortZoom?) | for_light(intended: Light?, uses_day: Bool)
+
+fn StandIn.covers_the_same(self, other: StandIn) -> Bool {
+  match (self, other) {
+    (:for_zoom(one, _), :for_zoom(another, _)) => one == another
+    (:for_light(one, _), :for_light(another, _)) => one == another
+    else => false
+  }
+}
+
+fn StandIn.item(self) -> Text {
+  match self {
+    :for_zoom(intended, use) =>
+      json.object().put("setting", "zoom").put("intended", intended).put("use", use).finish()
+    :for_light(intended, uses_day) => {
+      var members: List<Text> = [`"setting":"light"`]
+      if intended is some(light) { members.push("\"intended\":\"{light}\"") }
+      if uses_day { members.push(`"use":"day"`) }
+      braced(members)
+    }
+  }
+}
+
 type Action =
   | swap(At, Make)
   | unplug(At)
   | intend(At, Zoom, Light)
+  | tolerate(At, Tenths?)
+  | add_stand_in(Make, StandIn)
+  | clear_stand_ins(Make)
   | reorder
   | recalibrate(Make, Steps)
   | accept(At)
@@ -40,7 +69,7 @@ data Camera {
   revision: Text = "",
 }
 
-data Spot { zoom: Int, light: Light, camera: Camera? = none }
+data Spot { zoom: Int, light: Light, tolerance: Tenths? = none, camera: Camera? = none }
 
 type PlainCampus {
   spots: List<Spot> = [
@@ -49,7 +78,8 @@ type PlainCampus {
     Spot { zoom: 5, light: :night },
     Spot { zoom: 9, light: :day },
   ],
-  steps: List<Int> = [12, 2],  // by make
+  steps: List<Int> = [12, 2],                 // by make
+  stand_ins: List<List<StandIn>> = [[], []],  // by make
   is_reversed: Bool = false,
   cameras_made: Int = 0,
 }
@@ -80,7 +110,11 @@ fn PlainCampus.save_plans(self) {
   for left in [0, 2] {
     positions = [left, left + 1].map(at => {
       spot = @spots[at]
-      settings = @in_order(["\"zoom\":{spot.zoom}", "\"light\":\"{spot.light}\""])
+      var settings = @in_order(["\"zoom\":{spot.zoom}", "\"light\":\"{spot.light}\""])
+      if spot.tolerance is some(tenths) {
+        settings.add(`,"tolerances":{"zoom":LIMIT}`.replace("LIMIT", "{tenths / 10}.{tenths % 10}"))
+      }
+
       position = `{"kind":"camera","wall_port":"PORT","pairs_with":LINKS,"settings":SETTINGS}`
         .replace("PORT", "{at}")
         .replace("LINKS", if at == left { `["right"]` } else { "[]" })
@@ -91,6 +125,12 @@ fn PlainCampus.save_plans(self) {
     plan = braced(["\"positions\":{@in_order(positions)}"])
     expect technician().put("/rooms/{places[left].0}", plan).status() < 300
   }
+}
+
+fn PlainCampus.save_stand_ins(self, make: Make) {
+  items = @stand_ins[Int(make)].map(it => it.item()).join(",")
+  expect technician().put("/models/{make}/stand-ins", braced(["\"items\":[{items}]"])).status()
+    == 200
 }
 
 fn Camera.unit(self, at: Int) -> Unit { campus.unit(@serial, @make.name, "{at}") }
@@ -111,6 +151,19 @@ fn PlainCampus.apply(edit self, action: Action) {
       @spots[at].zoom = zoom
       @spots[at].light = light
       @save_plans()
+    }
+    :tolerate(at, tenths) => {
+      @spots[at].tolerance = tenths
+      @save_plans()
+    }
+    :add_stand_in(make, added) => {
+      @stand_ins[Int(make)].retain(it => not it.covers_the_same(added))
+      @stand_ins[Int(make)].push(added)
+      @save_stand_ins(make)
+    }
+    :clear_stand_ins(make) => {
+      @stand_ins[Int(make)].clear()
+      @save_stand_ins(make)
     }
     :reorder => {
       @is_reversed = not @is_reversed
@@ -147,20 +200,49 @@ fn PlainCampus.zoom_code(self, zoom: Int, make: Make) -> Int {
   best
 }
 
+fn PlainCampus.zoom_carries_over(self, spot: Spot, make: Make) -> Bool {
+  tenths = spot.tolerance else return spot.zoom <= make.top()
+  steps = @steps[Int(make)]
+  10 * (@zoom_code(spot.zoom, make) * make.top() - spot.zoom * steps).abs() <= tenths * steps
+}
+
+fn PlainCampus.zoom_stand_in(self, spot: Spot, make: Make) -> StandIn? {
+  if @zoom_carries_over(spot, make) or spot.tolerance is not none { return none }
+  var for_any: StandIn? = none
+  for item in @stand_ins[Int(make)] {
+    if item is :for_zoom(some(intended), _) and intended == spot.zoom { return item }
+    if item is :for_zoom(none, _) { for_any = item }
+  }
+
+  for_any
+}
+
+// The only light that can be lost is the night, on a narrow camera.
+fn PlainCampus.night_stand_in(self) -> StandIn? {
+  var for_any: StandIn? = none
+  for item in @stand_ins[Int(Make.narrow)] {
+    if item is :for_light(some(:night), _) { return item }
+    if item is :for_light(none, _) { for_any = item }
+  }
+
+  for_any
+}
+
 // Each is its JSON in a review, and they're sorted.
 fn PlainCampus.losses(self, at: Int) -> List<Text> {
   spot = @spots[at]
   camera = spot.camera else return []
   var lost = List<Text>()
-  if spot.light is :night and camera.make is :narrow {
+  if spot.light is :night and camera.make is :narrow and @night_stand_in() is none {
     lost.push(`{"setting":"light","intended":"night","outcome":"missing_option"}`)
   }
 
-  if spot.zoom > camera.make.top() {
+  if not @zoom_carries_over(spot, camera.make) and @zoom_stand_in(spot, camera.make) is none {
     lost.push(
-      `{"setting":"zoom","intended":ZOOM.000,"outcome":"out_of_range","value":CODE}`
+      `{"setting":"zoom","intended":ZOOM.000,"outcome":"WHY","value":CODE}`
         .replace("ZOOM", "{spot.zoom}")
-        .replace("CODE", "{@steps[Int(camera.make)]}")
+        .replace("WHY", if spot.zoom > camera.make.top() { "out_of_range" } else { "too_coarse" })
+        .replace("CODE", "{@zoom_code(spot.zoom, camera.make)}")
     )
   }
 
@@ -176,9 +258,17 @@ fn PlainCampus.in_review(self) -> List<Int> {
 fn PlainCampus.check_configuration(edit self, at: Int) {
   spot = @spots[at]
   camera = spot.camera else return
-  var settings: List<Text> = ["\"zoom\":{@zoom_code(spot.zoom, camera.make)}"]
+  zoom = if @zoom_stand_in(spot, camera.make) is some(:for_zoom(_, some(use))) {
+    Int(use)
+  } else {
+    spot.zoom
+  }
+
+  var settings: List<Text> = ["\"zoom\":{@zoom_code(zoom, camera.make)}"]
   if spot.light is :day or camera.make is :wide {
     settings.push("\"light\":\"{camera.make}-{spot.light}\"")
+  } else if @night_stand_in() is some(:for_light(_, true)) {
+    settings.push(`"light":"narrow-day"`)
   }
 
   var companion = ""
@@ -252,5 +342,21 @@ test "an acceptance lasts through everything but a swap or a new loss of its own
     :intend(2, 6, :night),
     :accept(2),
     :swap(2, :narrow),
+  ])
+}
+
+test "tolerances, stand-ins and acceptances work together across rooms" {
+  compare_with_model([
+    :accept(2),
+    :add_stand_in(:narrow, :for_zoom(none, 1)),
+    :add_stand_in(:narrow, :for_light(:night, true)),
+    :add_stand_in(:narrow, :for_light(none, false)),
+    :add_stand_in(:wide, :for_zoom(9, none)),
+    :tolerate(1, 9),
+    :tolerate(2, 9),
+    :tolerate(2, 10),
+    :swap(3, :narrow),
+    :power_cut,
+    :clear_stand_ins(:narrow),
   ])
 }
