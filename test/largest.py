@@ -84,6 +84,32 @@ try:
     assert [len(review["lost"]) for review in reviews] == [64] * 64
     accept = f"/rooms/hall/positions/{reviews[0]['position']}/accept"
     call("POST", accept, {"id": reviews[0]["id"]}, 204)
+
+    # The longest list of stand-ins, with the items that apply at its end.
+    stand_ins = {"items": [
+        {"setting": control, "intended": intended, "use": options[0]}
+        for intended in options[-4:] for control in controls[:64]
+    ]}
+    assert call("PUT", "/models/lacking/stand-ins", stand_ins) == stand_ins
+    assert call("GET", "/models/lacking/stand-ins") == stand_ins
+    sent = check_in(winners[2], "lacking", ports[2])["configuration"]["settings"]
+    assert sent == {control: options[0].upper() for control in controls[:64]}
+    for item in call("GET", "/rooms/hall/positions")["items"]:
+        assert [it["outcome"] for it in item["occupant"]["settings"]] == ["stand_in"] * 64
+    assert len(all_pages("/reviews/settings")) == 0
+    call("PUT", "/models/lacking", model_with(options[1:]), 409)
+    call("PUT", "/models/lacking", model_with(options[:-1]))
+
+    # Every setting has a tolerance, so none of these stand-ins applies.
+    call("PUT", "/models/lacking/stand-ins", {"items": [{"setting": it} for it in controls]})
+    numbers = {control: 1_000_000 for control in controls[:64]}
+    strict = {**crossed, "positions": {
+        name: {**planned, "settings": numbers, "tolerances": numbers}
+        for name, planned in crossed["positions"].items()
+    }}
+    assert call("PUT", "/rooms/hall", strict) == strict
+    assert [len(review["lost"]) for review in all_pages("/reviews/settings")] == [64] * 64
+
     assignment = {"serial": winners[1], "replaces": winners[0]}
     call("PUT", f"/rooms/hall/positions/{positions[0]}/device", assignment)
     call("PUT", "/rooms/hall", plan)
