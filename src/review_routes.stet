@@ -96,14 +96,24 @@ pub fn complete_older_acceptances(technician: Technician, request: Request, mode
   })
 
   for batch in places.chunks(batch_size) {
-    database.change(technician, (state, _) => {
-      for (room, position) in batch {
-        var seat = state.seats.get((room, position)) else continue
-        review = review_of(state, room, position, seat) else continue
-        seat.accepted_losses = review.last_accepted(state, seat) else continue
-        state.seats.put((room, position), seat)
-      }
-    })
+    database.change(technician, (state, _) => complete_acceptances(edit state, batch))
+  }
+}
+
+fn complete_acceptances(edit state: State, places: [(Name, Name)]) {
+  claim every at: (Name, Name) {
+    state.seats.row(at)?.serial == (old state).seats.row(at)?.serial
+  }
+
+  for (room, position) in places {
+    invariant every at: (Name, Name) {
+      state.seats.row(at)?.serial == (old state).seats.row(at)?.serial
+    }
+
+    var seat = state.seats.get((room, position)) else continue
+    review = review_of(state, room, position, seat) else continue
+    seat.accepted_losses = review.last_accepted(state, seat) else continue
+    state.seats.put((room, position), seat)
   }
 }
 

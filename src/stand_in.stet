@@ -45,5 +45,9 @@ pub fn find_repeat(items: [StandIn]) -> Int? {
 
 // Returns the index of an item whose `use` the model doesn't offer.
 pub fn find_unoffered(items: [StandIn], model: Model) -> Int? {
+  claim (result is none) == every it in items {
+    if it.use is some(used) { translation.is_offered(model, it.setting, used) }
+  }
+
   items.find_where(it => it.use is some(use) and not translation.is_offered(model, it.setting, use))
 }

@@ -183,6 +183,8 @@ pub fn State.is_suited(self, serial: Name) -> Bool {
 }
 
 pub fn State.stand_ins_of(self, model: Name) -> Frozen<StandIns> {
+  claim if @stand_ins.row(model) is some(saved) { result == saved } else { result.value.is_empty() }
+
   @stand_ins.get(model) else Frozen.of(StandIns([]))
 }
 

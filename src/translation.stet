@@ -114,6 +114,31 @@ spec fn value_of(setting: Name, planned: Position, model: Model, stand_ins: Stan
   translate_setting(setting, intent, planned.tolerance(setting), model, stand_ins).value
 }
 
+// A number that's sent further from the intended one than its tolerance is always a loss.
+pub proof fn no_stray_number_is_hidden(
+  planned: Position,
+  model: Model,
+  stand_ins: StandIns,
+  setting: Name,
+) {
+  claim if values_to_send(planned, model, stand_ins).get(setting) is some(:code(code))
+      and planned.settings.get(setting) is some(:amount(amount))
+      and planned.tolerances?.get(setting) is some(:number(limit))
+      and model.controls.get(setting) is some(:range(range))
+      and distance(range, amount, code) > limit.units * (range.device_max - range.device_min) {
+    any lost in losses(planned, model, stand_ins) { lost.setting == setting }
+  }
+
+  if planned.settings.get(setting) is some(intent) {
+    prove any entry in planned.settings.entry_list() {
+      entry.key == setting and entry.value == intent
+    }
+
+    prove values_to_send(planned, model, stand_ins).get(setting)
+      == value_of(setting, planned, model, stand_ins)
+  }
+}
+
 // Whether the model has this as an option of the setting, or within its range.
 pub fn is_offered(model: Model, setting: Name, intent: Intent) -> Bool {
   claim result == (model.controls.get(setting) is some(control) and offers(control, intent))
@@ -165,7 +190,7 @@ fn translate(intent: Intent, control: read Control?, tolerance: Tolerance?) -> (
 
   // A setting counts as carried over exactly when the model meets it, and then it's sent.
   claim result.0.is_loss != is_met(intent, control, tolerance)
-  claim if not result.0.is_loss { result.1 is not none }
+  claim if not result.0.is_loss { result.1 is not none and result.0 is :exact | :rounded }
 
   // By itself, a lost setting gets no value but the end of a range.
   claim if result.0.is_loss and result.1 is not none {
