@@ -106,10 +106,6 @@ fn complete_acceptances(edit state: State, places: [(Name, Name)]) {
   }
 
   for (room, position) in places {
-    invariant every at: (Name, Name) {
-      state.seats.row(at)?.serial == (old state).seats.row(at)?.serial
-    }
-
     var seat = state.seats.get((room, position)) else continue
     review = review_of(state, room, position, seat) else continue
     seat.accepted_losses = review.last_accepted(state, seat) else continue

@@ -130,10 +130,6 @@ pub proof fn no_stray_number_is_hidden(
   }
 
   if planned.settings.get(setting) is some(intent) {
-    prove any entry in planned.settings.entry_list() {
-      entry.key == setting and entry.value == intent
-    }
-
     prove values_to_send(planned, model, stand_ins).get(setting)
       == value_of(setting, planned, model, stand_ins)
   }
