@@ -12,8 +12,11 @@ import ./state { database }
 pub fn add_routes(edit router: http.Router<Text>) {
   router.read("GET /models/:name/stand-ins", show)
 
-  // allow(mass-assignment): a technician writes the whole of a list.
-  router.write("PUT /models/:name/stand-ins", save)
+  // Saving a list may first have to complete an older acceptance for every device on the campus.
+  router.with(http.Options { cpu: 60s, time_limit: 2m }, group => {
+    // allow(mass-assignment): a technician writes the whole of a list.
+    group.write("PUT /models/:name/stand-ins", save)
+  })
 }
 
 data StandInList is Json { items: StandIns }
