@@ -56,8 +56,13 @@ None.
 - A review's `id` stands for one device and exactly the losses listed. Accepting it replaces that
   position's last acceptance, and doesn't change the plan.
 - The order of a plan's settings and positions changes neither a review's `id` nor a `revision`.
-- An acceptance that was saved before there were stand-ins lasts at least as long as it did then, and
-  saving stand-ins doesn't reopen it.
+- An acceptance that was saved before there were stand-ins has only its review's `id`. It holds while the
+  losses are the same, or would be with no tolerances or stand-ins. If its `id` followed the plan's order,
+  that has to be the same too. If it holds when a list of stand-ins is sent for its model, even one that the
+  model then refuses, it follows rule 8 from then on. So saving stand-ins doesn't reopen it.
+- Changing a tolerance doesn't reopen an accepted loss whose `intended`, `outcome` and `value` are the same.
+- A plan shows a position's `tolerances` only if it was saved with them. A number in quotes isn't a tolerance.
+- A stand-in's `intended` or `use` that's null counts as left out.
 - A waiting device leaves the review list after two silent minutes. A deleted device that's still
   plugged in comes back as a newcomer at its next check-in.
 - Silent devices are forgotten in batches, so a request that's cut short may have forgotten only some.

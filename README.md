@@ -46,6 +46,35 @@ Either end may list a link. Positions in a chain share a `wall_port`, and a port
 A position's name goes in a path, percent-encoded. So a plan gets 400 `bad_name` if splitting a name at
 each `;` and `\` leaves a part that's `.` or `..`, as in `..;x` or `a\..\b`.
 
+## Tolerances
+A device gets the nearest step to an intended number, or the nearer end of its range. A position's
+`tolerances`, such as `{"gain": 1.5}`, say how far off that may be. Within its tolerance a setting carries
+over, even from outside the range. Beyond it, it's a loss: `out_of_range` outside the range, and `too_coarse`
+inside it. With no tolerance, rounding isn't a loss, and a number outside the range is.
+
+A tolerance is a number from 0 to 1,000,000, with up to three decimal places, for a setting that the position
+intends as a number. Anything else gets 400.
+
+## Stand-ins
+A model's stand-ins say once, for all its occupants, what to do about a setting that would be a loss.
+
+    tech -X PUT 127.0.0.1:8080/models/ptz-12/stand-ins --json '{"items": [
+      {"setting": "white_balance", "intended": "shade", "use": "daylight"}, {"setting": "focus"}]}'
+
+An item with `intended` covers just that value, and one without covers any value that has no item of its own.
+With `use`, the device is sent the translation of that, and the outcome is `stand_in`. Without, it's sent
+whatever it would have been, and the outcome is `waived`. Either way the setting is in no review. A stand-in
+never applies to a setting that carries over, or for which the position has a tolerance.
+
+A list gets 400 if it has over 256 items. It gets 400 `bad_stand_in` if two items have the same `setting` and
+`intended`, or the model doesn't offer a `use`, and the message names the item, counting from `items[0]`.
+Saving a model keeps its stand-ins, and gets 409 `stand_in_conflict` if it would no longer offer some `use`.
+Deleting it deletes them.
+
+## Acceptances
+A review stays accepted while its device is the same and each of its losses was in the review last accepted,
+with the same `intended`, `outcome` and `value`. Any other loss opens it, and it then lists them all.
+
 ## Checking in
 A device sends `POST /devices/:serial/check-in` every 20 seconds, with its `model` and `wall_port`. It
 may add `neighbors` (the serials attached to it), `faulty`, and `applied` (the revision that it runs).
@@ -81,17 +110,19 @@ position, or its wall port stops being such a port.
 | Route | What it does |
 |-|-|
 | `GET /models`, and `GET`, `PUT` or `DELETE /models/:name` | The catalog |
+| `GET` or `PUT /models/:name/stand-ins` | A model's whole list of stand-ins, in the order given |
 | `GET /rooms`, and `GET`, `PUT` or `DELETE /rooms/:room` | The plans |
 | `GET /rooms/:room/positions` | Each occupant, its health, what became of each setting, and whether it has applied its configuration (`in_sync`) |
 | `GET /devices`, and `GET` or `DELETE /devices/:serial` | Every device that has checked in. Deleting one vacates its position at once |
 | `DELETE /silent-devices` | Forgets every device that holds no position and hasn't checked in for two minutes, faulty or not, and answers `{"forgotten": N}`. Nothing is forgotten automatically, so use this if spares get `too_many_devices` |
 | `GET /reviews/swaps` | The devices that are waiting, and why, and the occupants that are misplaced |
 | `PUT /rooms/:room/positions/:position/device` | Places `{"serial": …}`. To displace a healthy occupant, add its serial as `"replaces"` |
-| `GET /reviews/settings` | The settings that couldn't carry over, by position |
+| `GET /reviews/settings` | The settings that couldn't carry over and have no stand-in, by position |
 | `POST /rooms/:room/positions/:position/accept` | Accepts those losses, given the review's `{"id": …}` |
 
-A list has `items`. Apart from a room's positions, it takes `?limit=` (up to 200) and `?from=`, which
-is the previous page's `next`. An error is `{"error": CODE, "message": …}`. `GET /healthz` is public.
+A list has `items`. Apart from a room's positions and a model's stand-ins, it takes `?limit=` (up to 200)
+and `?from=`, which is the previous page's `next`.
+An error is `{"error": CODE, "message": …}`. `GET /healthz` is public.
 
 ## Limits
 - **A fleet shares its token, and no device has a key of its own.** Whoever has the token can check in
@@ -118,7 +149,9 @@ Proved of every route, including any that's added later:
   nothing shows that the caller really is that device (see Limits).
 - Only a technician's request confirms an occupant.
 - Only a technician's request accepts a review, and an acceptance never passes to the next occupant.
-- Only a technician's request changes a plan or a model, so no check-in alters the intended settings.
+- Only a technician's request changes a plan, a model or its stand-ins, so no check-in alters the intended
+  settings.
+- No change to a model or its stand-ins leaves a `use` that the model doesn't offer, or a deleted model's list.
 - Each route needs a technician's role, except for the check-in, which needs a token, and `/healthz`.
   Which tokens get which role is only tested.
 
@@ -134,9 +167,10 @@ Proved of a check-in, from the stored plans, models, positions and devices:
 - An occupant does give up its position by one of the moves above. One that stays keeps its confirmation
   exactly if its wall port is the same.
 - A device that holds a position is answered with that position's intended settings, translated
-  through the model that it reported, and no other settings. Its companions are the present occupants
-  of the positions that it's paired with, and no other device. That holds of a misplaced one too. A
-  device with no position gets no configuration. The proof stops where the answer is turned into JSON.
+  through the model that it reported and that model's stand-ins alone, and no other settings. Its
+  companions are the present occupants of the positions that it's paired with, and no other device. That
+  holds of a misplaced one too. A device with no position gets no configuration. The proof stops where
+  the answer is turned into JSON.
 
 Proved of the functions behind technicians' routes. That the routes call them rightly is only tested:
 - A placement only displaces a healthy occupant, even a late one, if it names it. It confirms the device
@@ -154,22 +188,32 @@ Proved of the functions behind technicians' routes. That the routes call them ri
 Proved of translation and reviews:
 - Translating gives only values that the model takes: the nearest step to a number, or its word for
   an option. A number halfway between two steps gets the lower, and an option that the model lacks
-  isn't replaced by another.
-- A position's review has exactly those of its intended settings that its occupant's model doesn't
-  offer, and is open if that occupant has no acceptance. Listing the open reviews, and which losses
-  an acceptance covers, are only tested.
+  is only replaced by a stand-in.
+- A stand-in applies exactly where it covers a setting that would be a loss and has no tolerance, and a
+  value's own item comes first. The device gets the translation of its `use`, or without one, what it would
+  have got. Every other setting is translated as if there were no stand-ins.
+- A number that's sent further from the intended one than its tolerance is a loss, whatever the stand-ins.
+- A position's review has exactly those of its intended settings that don't carry over to its occupant's
+  model, and that no stand-in applies to. A number with a tolerance carries over exactly if the model has a
+  step that close, and any other setting if the model offers it.
+- A review is open if its occupant has no acceptance. Once accepted losses are saved, it's open, with all
+  its losses, exactly if one of them isn't among those. Saving them, and listing the open reviews, are only
+  tested.
 
 A position holds one device because it's that row's key. Checked on every change: a device holds one
 position, a wall port is in one room, and an occupant is of its position's kind and plugged in in its
 room.
 
 Only tested:
-- Against plain models, on generated steps: the replies' JSON for configurations and reviews, that a
-  `revision` changes just when there's something new to apply, and that an acceptance lasts until the
-  device or its losses change. Also who is listed as misplaced, and how long a confirmation lasts.
+- Against plain models, on generated steps: the replies' JSON for configurations and reviews, with tolerances
+  and stand-ins, that a `revision` changes just when there's something new to apply, and that an acceptance
+  lasts until the device changes or has a new loss. Also who is listed as misplaced, and how long a
+  confirmation lasts.
 - On generated swaps in one room: a spare that takes an old device's cables gets no other position.
 - On generated names: a position is saved exactly if it can be reached by its path.
 - By examples: which devices a technician may place, which positions a new plan empties, the other
-  lists and replies, outages, simultaneous requests, and crashes and disk faults during a swap.
+  lists and replies, outages, simultaneous requests, and crashes and disk faults during a swap. Also which
+  tolerances and lists of stand-ins are refused, that saving stand-ins leaves the plans alone, and how long
+  an acceptance lasts if it was saved before there were stand-ins.
 - By slow/device_limit.py, which is run by hand: one request forgets 99,999 of the largest devices, even
   when they've nearly filled the server's memory.
