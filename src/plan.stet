@@ -26,6 +26,12 @@ pub data Position {
 pub Position is Json { null_is_none = false }
 
 pub fn Position.tolerance(self, setting: Name) -> Tolerance? {
+  claim if @tolerances?.get(setting) is some(:number(given)) {
+    result == given
+  } else {
+    result is none
+  }
+
   :number(tolerance) = try (try @tolerances).get(setting)
   tolerance
 }

@@ -12,8 +12,8 @@ import ./translation { Translation }
 // A device's hold on a position. `replaced` is the serial of the device that it took over from,
 // and `placed_by` is the technician who put it there, if one did. `accepted` is the id of the
 // review of its lost settings that a technician last accepted, and `accepted_losses` is what that
-// listed. Older data has only the id. `is_confirmed` is whether a technician has
-// said that it belongs here, though its wall port is planned for another position.
+// listed. Older data has only the id. `is_confirmed` is whether a technician has said that it
+// belongs here, though its wall port is planned for another position.
 pub data Seat {
   serial: Name,
   replaced: Name?,
