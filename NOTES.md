@@ -1,7 +1,9 @@
 # Notes
 
 ## Open questions
-None.
+- Should a spare of the same model also inherit the acceptance of a number that's sent beyond its tolerance?
+  The ticket on like-for-like swaps lets every accepted loss pass on, but doesn't mention tolerances, and
+  rule 12 wants such a number accepted for each device. Rule 12 is kept, so that review comes back after a swap.
 
 ## What must always hold
 1. A position holds at most one device, and a device holds at most one position.
@@ -15,8 +17,9 @@ None.
 6. Companions are told to pair with the device that holds the position now, and not with one that
    has been replaced.
 7. A device's request changes no other device's record, and places no other device.
-8. Only a technician accepts a review. It stays accepted while its device is the same and each of its
-   losses was in the review last accepted, with the same `intended`, `outcome` and `value`.
+8. Only a technician accepts a review. A device that takes over from an occupant of the same model inherits
+   the position's last acceptance. A review counts as accepted while each of its losses was in that one, with
+   the same `intended`, `outcome` and `value`, unless rule 12 keeps it open.
 9. Being misplaced never changes a device's position or configuration, and only a technician confirms it.
 10. Forgetting silent devices never touches an occupant, or a device that was heard within two minutes.
 11. A stand-in never changes a plan, a setting that carries over or has a tolerance, or anything that
@@ -24,6 +27,9 @@ None.
 12. A number that's sent further from the intended one than its tolerance is up for review until a
     technician accepts it for that device.
 13. Stand-ins belong to a model in the catalog, and it offers each `use`.
+14. An acceptance never passes to another position, or to a device of another model. It ends when such a
+    device takes over, or the position is emptied.
+15. A swap never hides a loss that no technician has accepted at that position.
 
 ## Other rules
 - An occupant is healthy until it reports a fault or has been quiet for two minutes, even if it has
@@ -59,8 +65,13 @@ None.
 - An acceptance that was saved before there were stand-ins has only its review's `id`. It holds while the
   losses are the same, or would be with no tolerances or stand-ins. If its `id` followed the plan's order,
   that has to be the same too. If it holds when a list of stand-ins is sent for its model, even one that the
-  model then refuses, it follows rule 8 from then on. So saving stand-ins doesn't reopen it.
-- Changing a tolerance doesn't reopen an accepted loss whose `intended`, `outcome` and `value` are the same.
+  model then refuses, it follows rule 8 from then on. So saving stand-ins doesn't reopen it. Until then, it
+  ends at any swap.
+- Changing a tolerance or a model's range doesn't reopen an accepted loss whose `intended`, `outcome` and
+  `value` are the same. But rule 12 goes by today's plan, so giving a tolerance to a number that's out of
+  range reopens it if its acceptance was inherited, and removing the tolerance closes it again.
+- A device that returns to a position counts as accepted there under rule 12, if the acceptance that it
+  inherits was made for that device.
 - A plan shows a position's `tolerances` only if it was saved with them. A number in quotes isn't a tolerance.
 - A stand-in's `intended` or `use` that's null counts as left out.
 - A waiting device leaves the review list after two silent minutes. A deleted device that's still
