@@ -12,8 +12,9 @@ import ./translation { Translation }
 // A device's hold on a position. `replaced` is the serial of the device that it took over from,
 // and `placed_by` is the technician who put it there, if one did. `accepted` is the id of the
 // review of its lost settings that a technician last accepted, and `accepted_losses` is what that
-// listed. Older data has only the id. `is_confirmed` is whether a technician has said that it
-// belongs here, though its wall port is planned for another position.
+// listed. Older data has only the id. An inherited acceptance has only the losses, and
+// `accepted_for` is the occupant whose review that was. `is_confirmed` is whether a technician has
+// said that it belongs here, though its wall port is planned for another position.
 pub data Seat {
   serial: Name,
   replaced: Name?,
@@ -21,6 +22,7 @@ pub data Seat {
   placed_by: Text? = none,
   accepted: Text? = none,
   accepted_losses: Frozen<List<Translation>>? = none,  // Frozen, since check-ins copy many seats.
+  accepted_for: Name? = none,
   is_confirmed: Bool = false,
 }
 
@@ -121,16 +123,25 @@ pub State is saved_state.Stored {
 
     by_hand = seats.all_changes(before.seats, (_, old_seat, new_seat) => {
       seat = new_seat else return true
-      is_same_device = old_seat?.serial == seat.serial
-      is_unchanged = old_seat is some(was)
-        and was.accepted == seat.accepted
-        and was.accepted_losses == seat.accepted_losses
-      seat.accepted is none and seat.accepted_losses is none
-        or is_same_device and (by_technician or is_unchanged)
+      if seat.accepted is none and seat.accepted_losses is none { return true }
+      was = old_seat else return false
+      if was.serial == seat.serial {
+        return by_technician
+          or was.accepted == seat.accepted
+            and was.accepted_losses == seat.accepted_losses
+            and was.accepted_for == seat.accepted_for
+      }
+
+      before.model_of(was.serial) == after.model_of(seat.serial)
+        and seat.accepted is none
+        and seat.accepted_losses == was.accepted_losses
+        and seat.accepted_for == (was.accepted_for else was.serial)
     })
 
-    kept_reviews =
-      tx.keeps_rule("only a technician accepts a review, and for one occupant", by_hand)
+    kept_reviews = tx.keeps_rule(
+      "only a technician accepts a review, and it only passes to the same model in that position",
+      by_hand,
+    )
     proved require kept_reviews
 
     none_confirmed = seats.all_changes(before.seats, (_, _, seat) => seat?.is_confirmed != true)
@@ -192,6 +203,10 @@ pub fn State.stand_ins_of(self, model: Name) -> Frozen<StandIns> {
 fn State.offers_stand_ins(self, model: Name) -> Bool {
   items = @stand_ins.get(model) else return true
   @models.read(model, found => stand_in.find_unoffered(items.value, found) is none) == true
+}
+
+pub fn State.model_of(self, serial: Name) -> Name? {
+  @devices.read(serial, known => copy known.report.model)
 }
 
 pub fn State.kind_of(self, model: Name) -> Kind? { @models.read(model, found => found.kind) }

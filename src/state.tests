@@ -176,7 +176,7 @@ fn accepted_room() -> State {
   state
 }
 
-test "only a technician accepts a review, and it doesn't pass to the next occupant" {
+test "only a technician accepts a review, and its id doesn't pass to the next occupant" {
   expect technician_may(state => state.seats.put(front, accepted_seat("old")))
   expect not device_may(one_room(), state => state.seats.put(front, accepted_seat("old")))
   expect not device_may(
@@ -188,20 +188,55 @@ test "only a technician accepts a review, and it doesn't pass to the next occupa
   })
 }
 
-test "only a technician changes the accepted losses, and they don't pass to the next occupant" {
-  loss = Translation {
-    setting: "zoom",
-    intended: :amount(2),
-    outcome: :missing_control,
-    value: none,
-  }
+fn loss_of(setting: Name) -> Frozen<List<Translation>> {
+  loss = Translation { setting, intended: :amount(2), outcome: :missing_control, value: none }
+  Frozen.of(List.filled(1, loss))
+}
 
-  seat = Seat { ..seat_for("old"), accepted_losses: Frozen.of(List.filled(1, loss)) }
+test "only a technician changes the accepted losses, and a newcomer doesn't bring its own" {
+  seat = Seat { ..seat_for("old"), accepted_losses: loss_of("zoom") }
   expect technician_may(state => state.seats.put(front, seat))
   expect not technician_may(state => state.seats.put(front, Seat { ..seat, serial: "new" }))
   expect not device_may(one_room(), state => state.seats.put(front, seat))
   expect not device_may(two_rooms(), state => {
     state.seats.put(("oak", "back"), Seat { ..seat, serial: "new" })
+  })
+}
+
+test "an acceptance only passes on unchanged, in its position and to the same model" {
+  (role, first) = (each(0, 1), each(none, some(Name("first"))))
+  var before = two_rooms()
+  before.models.put("twin", Model { kind: :camera, controls: Map() })
+  before.hear("old", device.Report { ..camera, faulty: true })
+  before.seats.put(front, Seat {
+    ..accepted_seat("old"),
+    accepted_losses: loss_of("zoom"),
+    accepted_for: first,
+  })
+
+  heir = Seat {
+    ..seat_for("new"),
+    accepted_losses: loss_of("zoom"),
+    accepted_for: first else "old",
+  }
+
+  expect may_seat(role, before, "front", "fine", heir)
+  expect not may_seat(role, before, "front", "twin", heir)
+  expect not may_seat(role, before, "back", "fine", heir)
+  for altered in [
+    Seat { ..heir, accepted_losses: loss_of("focus") },
+    Seat { ..heir, accepted_for: "new" },
+    Seat { ..heir, accepted_for: none },
+    Seat { ..heir, accepted: "an id" },
+  ] {
+    expect not may_seat(role, before, "front", "fine", altered)
+  }
+}
+
+fn may_seat(role: Int, before: State, position: Name, model: Name, seat: Seat) -> Bool {
+  is_allowed(role, Moment.epoch(), before, state => {
+    state.hear(seat.serial, device.Report { ..camera, model })
+    state.seats.put(("oak", position), seat)
   })
 }
 
