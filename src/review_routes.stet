@@ -61,10 +61,21 @@ fn fingerprint(serial: Name, lost: [Translation]) -> Text {
 }
 
 fn Review.is_accepted(self, state: State, seat: Seat) -> Bool {
-  @last_accepted(state, seat) is some(losses) and @lost.all(it => losses.value.has(it))
+  losses = @last_accepted(state, seat) else return false
+  is_for_another = seat.accepted_for is some(serial) and serial != seat.serial
+  @lost.all(it => losses.value.has(it)) and not (is_for_another and @exceeds_a_tolerance(state))
 }
 
-// The losses in the review that was last accepted for this one's device, if they can be told.
+// Whether a number is sent further off than its tolerance, which has to be accepted for each
+// device.
+fn Review.exceeds_a_tolerance(self, state: State) -> Bool {
+  state.rooms.read(@room, plan => {
+    planned = plan.positions[@position]
+    @lost.any(it => it.value is not none and planned.tolerance(it.setting) is not none)
+  }) else panic("a seat's room exists")
+}
+
+// The losses in the review that was last accepted at this one's position, if they can be told.
 //
 // An older acceptance has only that review's id. It may stand for today's losses, or for those that
 // there would be with no tolerances or stand-ins, as there were none then. The oldest ids followed
@@ -161,6 +172,7 @@ fn accept(
 
     seat.accepted = review.id
     seat.accepted_losses = Frozen.of(review.lost)
+    seat.accepted_for = none
     state.seats.put((room, position), seat)
     http.empty(204)
   })

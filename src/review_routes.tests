@@ -35,8 +35,9 @@ test "a setting that couldn't carry over is up for review until it's accepted" {
   })
 }
 
-test "an acceptance doesn't cover the next device, or a new loss" {
+test "an acceptance doesn't cover the next device of another model, or a new loss" {
   with_campus(() => {
+    expect technician().put("/models/twin", campus.coarse_camera).status() == 201
     camera = unit("c1", "coarse", "oak/1")
     _ = camera.check_in()
     id = reviews().text_at("items.0.id")
@@ -44,7 +45,7 @@ test "an acceptance doesn't cover the next device, or a new loss" {
 
     if each(true, false) {
       camera.fail_now()
-      _ = unit("c2", "coarse", "oak/1").check_in()
+      _ = unit("c2", "twin", "oak/1").check_in()
     } else {
       _ = technician().put("/rooms/oak", oak.replace("2.37", "8"))
       expect reviews().json_at("items.0.lost.0")
@@ -64,8 +65,10 @@ test "a review closes when the plan asks only for what the model offers" {
   })
 }
 
-test "an acceptance that races with a swap never covers the newcomer" {
+test "an acceptance that races with a swap only covers the same model, and only if it came first" {
   with_campus(() => {
+    expect technician().put("/models/twin", campus.coarse_camera).status() == 201
+    model = each("coarse", "twin")
     broken = unit("c1", "coarse", "oak/1")
     _ = broken.check_in()
     broken.fail_now()
@@ -74,12 +77,16 @@ test "an acceptance that races with a swap never covers the newcomer" {
       if i == 0 {
         accept_at_front(id).status()
       } else {
-        unit("c2", "coarse", "oak/1").check_in().status()
+        unit("c2", model, "oak/1").check_in().status()
       }
     }))
 
     expect statuses[0] is 204 | 409 and statuses[1] == 200
-    expect reviews().text_at("items.0.serial") == "c2"
+    if model == "coarse" and statuses[0] == 204 {
+      expect reviews().int_at("items.size") == 0
+    } else {
+      expect reviews().text_at("items.0.serial") == "c2"
+    }
   })
 }
 

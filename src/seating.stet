@@ -140,11 +140,24 @@ pub fn check_in(edit state: State, serial: Name, report: Report, now: Moment) ->
     :place(position) => {
       // A device that has just left a position fits another better, so it doesn't take it back.
       prove (old state).seats.row((room, position))?.serial != serial
-      replaced = state.seats.get((room, position))?.serial
-      state.seats.put((room, position), Seat { serial, replaced, placed_at: now })
+      state.seats.put((room, position), next_seat(state, Place { room, position }, serial, now))
       none
     }
   }
+}
+
+// The seat of a device that takes this position now. It inherits the last acceptance from an
+// occupant of the same model, unless that was saved as just an id.
+fn next_seat(state: State, place: Place, serial: Name, now: Moment) -> Seat {
+  var seat = Seat { serial, replaced: none, placed_at: now }
+  was = state.seats.get((place.room, place.position)) else return seat
+  seat.replaced = was.serial
+  if was.accepted_losses is not none and state.model_of(was.serial) == state.model_of(serial) {
+    seat.accepted_losses = was.accepted_losses
+    seat.accepted_for = was.accepted_for else was.serial
+  }
+
+  seat
 }
 
 // The device as it has just checked in, among the others as they were `before`.
@@ -299,8 +312,8 @@ pub fn assign(
     fail error.conflict("to displace a healthy occupant, give its serial as `replaces`", "occupied")
   }
 
+  seat = Seat { ..next_seat(state, place, serial, now), placed_by: technician, is_confirmed }
   release(edit state, serial)
-  seat = Seat { serial, replaced, placed_at: now, placed_by: technician, is_confirmed }
   state.seats.put((place.room, place.position), seat)
 }
 

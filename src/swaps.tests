@@ -61,15 +61,27 @@ type Action =
 
 type Actions = List<Action> where it.size <= 12
 
-data Camera {
-  serial: Text,
-  make: Make,
-  accepted: List<Text> = [],
-  told: Text = "",
-  revision: Text = "",
+data Camera { serial: Text, make: Make, told: Text = "", revision: Text = "" }
+
+data Accepted { serial: Text, lost: List<Text> }
+
+data Spot {
+  zoom: Int,
+  light: Light,
+  tolerance: Tenths? = none,
+  camera: Camera? = none,
+  accepted: Accepted? = none,
 }
 
-data Spot { zoom: Int, light: Light, tolerance: Tenths? = none, camera: Camera? = none }
+fn Spot.take_over(edit self, camera: Camera) {
+  if @camera?.make != camera.make { @accepted = none }
+  @camera = camera
+}
+
+fn Spot.empty(edit self) -> Camera? {
+  @accepted = none
+  @camera.take()
+}
 
 type PlainCampus {
   spots: List<Spot> = [
@@ -142,9 +154,9 @@ fn PlainCampus.apply(edit self, action: Action) {
       @cameras_made += 1
       spare = Camera { serial: "c{@cameras_made}", make }
       expect spare.unit(at).outcome() == places[at].1
-      @spots[at].camera = spare
+      @spots[at].take_over(spare)
     }
-    :unplug(at) => if @spots[at].camera.take() is some(gone) {
+    :unplug(at) => if @spots[at].empty() is some(gone) {
       expect technician().delete("/devices/{gone.serial}").status() == 204
     }
     :intend(at, zoom, light) => {
@@ -177,8 +189,8 @@ fn PlainCampus.apply(edit self, action: Action) {
       id = technician().get("/reviews/settings").text_at("items.{item}.id")
       path = "/rooms/{places[at].0}/positions/{places[at].1}/accept"
       expect technician().post(path, json.object().put("id", id).finish()).status() == 204
-      accepted = @losses(at)
-      if edit @spots[at].camera is some(camera) { camera.accepted = accepted }
+      camera = @spots[at].camera else panic("a review has a device")
+      @spots[at].accepted = Accepted { serial: camera.serial, lost: @losses(at) }
     }
     :power_cut => {
       power_loss()
@@ -251,7 +263,12 @@ fn PlainCampus.losses(self, at: Int) -> List<Text> {
 
 fn PlainCampus.in_review(self) -> List<Int> {
   [0, 1, 2, 3].filter(at => {
-    @spots[at].camera is some(camera) and @losses(at).any(loss => not camera.accepted.has(loss))
+    spot = @spots[at]
+    camera = spot.camera else return false
+    accepted = spot.accepted else return not @losses(at).is_empty()
+    is_beyond_tolerance = spot.tolerance is not none and not @zoom_carries_over(spot, camera.make)
+    @losses(at).any(loss => not accepted.lost.has(loss))
+      or is_beyond_tolerance and accepted.serial != camera.serial
   })
 }
 
@@ -330,7 +347,7 @@ test "configurations, revisions and reviews are as in a plain model" (actions: A
   compare_with_model(actions)
 }
 
-test "an acceptance lasts through everything but a swap or a new loss of its own" {
+test "an acceptance lasts through everything but another model or a new loss of its own" {
   compare_with_model([
     :accept(2),
     :reorder,
@@ -341,6 +358,8 @@ test "an acceptance lasts through everything but a swap or a new loss of its own
     :intend(0, 9, :night),
     :intend(2, 6, :night),
     :accept(2),
+    :swap(2, :narrow),
+    :swap(2, :wide),
     :swap(2, :narrow),
   ])
 }

@@ -1,0 +1,129 @@
+// An acceptance passes on to a spare of the same model.
+import json
+import server/scenarios { Reply, kill, start }
+import ./campus { Unit, assign, save_oak, technician, unit, with_server }
+import ./microphones { in_review, mic, review_id, sent_to, usual, usual_losses }
+
+with scenarios
+
+const basic: Str = `
+  {"kind": "microphone", "controls": {
+    "gain": {"range": {"min": -20, "max": 20, "device_min": 0, "device_max": 4}},
+    "pattern": {"options": {"omni": "O"}},
+    "low_cut": {"options": {"off": "OFF", "on": "ON"}}}}
+  `
+
+fn oak_with(left: Str, tolerances: Str = "\{}") -> Text {
+  plan = `
+    {"positions": {
+      "left": {"kind": "microphone", "wall_port": "oak/1", "settings": LEFT, "tolerances": LIMITS},
+      "right": {"kind": "microphone", "wall_port": "oak/2", "settings": RIGHT}}}
+    `
+
+  plan.replace("LEFT", left).replace("LIMITS", tolerances).replace("RIGHT", usual)
+}
+
+fn accept(id: Str, position: Str = "left") -> Reply {
+  technician().post("/rooms/oak/positions/{position}/accept", json.object().put("id", id).finish())
+}
+
+// A holds left, and its review of the usual losses is accepted. Right is empty.
+fn with_acceptance(scene: fn()) {
+  with_server(() => {
+    expect technician().put("/models/basic", basic).status() == 201
+    expect technician().put("/models/twin", basic).status() == 201
+    expect technician().put("/rooms/oak", oak_with(usual)).status() == 201
+    expect mic("A").outcome() == "left" and in_review() == usual_losses
+    expect accept(review_id()).status() == 204 and in_review().is_empty()
+    scene()
+  })
+}
+
+fn swap_left(broken: Unit, spare: Unit) {
+  broken.fail_now()
+  expect spare.outcome() == "left"
+}
+
+test "an acceptance passes on at each swap for the same model, and the losses are still shown" {
+  with_acceptance(() => {
+    swap_left(mic("A"), mic("B"))
+    expect sent_to(mic("B")) == `{"gain":2}` and in_review().is_empty()
+    kill()
+    start([])
+    expect in_review().is_empty()
+    positions = technician().get("/rooms/oak/positions")
+    expect positions.text_at("items.0.occupant.settings.1.outcome") == "missing_option"
+    expect positions.text_at("items.0.occupant.settings.2.outcome") == "wrong_type"
+
+    swap_left(mic("B"), mic("C"))
+    expect in_review().is_empty()
+  })
+}
+
+test "a device that a technician places inherits an acceptance if it's the same model" {
+  with_acceptance(() => {
+    model = each("basic", "twin")
+    expect mic("B", model).outcome() == "occupied"
+    expect assign("left", "B", "A").status() == 200
+    expect in_review() == if model == "basic" { [] } else { usual_losses }
+  })
+}
+
+test "another model inherits nothing, and ends the acceptance" {
+  with_acceptance(() => {
+    swap_left(mic("A"), mic("T", "twin"))
+    expect in_review() == usual_losses
+    swap_left(mic("T", "twin"), mic("B"))
+    expect in_review() == usual_losses
+  })
+}
+
+test "a new loss opens an inherited review until it goes" {
+  with_acceptance(() => {
+    swap_left(mic("A"), mic("B"))
+    save_oak(oak_with(usual.replace("80", "90")))
+    expect in_review() == usual_losses
+    save_oak(oak_with(usual))
+    expect in_review().is_empty()
+  })
+}
+
+test "an open review stays open through a swap, and its predecessor's id is stale" {
+  with_acceptance(() => {
+    save_oak(oak_with(usual.replace("80", "90")))
+    id = review_id()
+    swap_left(mic("A"), mic("B"))
+    expect in_review() == usual_losses
+    stale = accept(id)
+    expect stale.status() == 409 and stale.text_at("error") == "stale_review"
+    expect accept(review_id()).status() == 204
+    swap_left(mic("B"), mic("C"))
+    expect in_review().is_empty()
+  })
+}
+
+test "an acceptance ends when its occupant is deleted or moves away, or the plan drops it" {
+  with_acceptance(() => {
+    match each(0..3) {
+      0 => expect technician().delete("/devices/A").status() == 204
+      1 => expect unit("A", "basic", "bench").outcome() == "unknown_port"
+      else => {
+        save_oak(`{"positions": {}}`)
+        save_oak(oak_with(usual))
+      }
+    }
+
+    expect mic("B").outcome() == "left" and in_review() == usual_losses
+  })
+}
+
+test "a device doesn't take an acceptance to another position, or leave it behind" {
+  with_acceptance(() => {
+    expect unit("D", "basic", "oak/2").outcome() == "right" and in_review() == usual_losses
+    expect assign("right", "A", "D").status() == 200
+    expect mic("B").outcome() == "left"
+    reviews = technician().get("/reviews/settings")
+    expect reviews.text_at("items.0.serial") == "B" and reviews.text_at("items.1.serial") == "A"
+    expect in_review() == usual_losses + usual_losses
+  })
+}
