@@ -127,3 +127,91 @@ test "a device doesn't take an acceptance to another position, or leave it behin
     expect in_review() == usual_losses + usual_losses
   })
 }
+
+test "a device that moves inherits the acceptance of the position that it takes over" {
+  with_acceptance(() => {
+    save_oak(oak_with(usual.replace("80", "90")))
+    expect accept(review_id()).status() == 204
+    right = unit("D", "basic", "oak/2")
+    expect right.outcome() == "right" and accept(review_id(), "right").status() == 204
+    right.fail_now()
+    if each(true, false) {
+      expect unit("A", "basic", "oak/2").outcome() == "right"
+    } else {
+      expect assign("right", "A").status() == 200
+    }
+
+    expect in_review().is_empty()
+  })
+}
+
+test "an acceptance passes on through a device whose review was open" {
+  with_acceptance(() => {
+    save_oak(oak_with(usual.replace("80", "90")))
+    swap_left(mic("A"), mic("B"))
+    swap_left(mic("B"), mic("C"))
+    save_oak(oak_with(usual))
+    expect in_review().is_empty()
+  })
+}
+
+const too_loud: Str = `{"gain": 25}`
+
+test "correcting a range doesn't reopen an inherited loss that stays the same" {
+  with_acceptance(() => {
+    save_oak(oak_with(too_loud))
+    expect accept(review_id()).status() == 204
+    swap_left(mic("A"), mic("B"))
+    expect technician().put("/models/basic", basic.replace(`"max": 20`, `"max": 10`)).status()
+      == 200
+    expect in_review().is_empty()
+    expect technician().put("/models/basic", basic.replace("4", "5")).status() == 200
+    expect in_review() == ["gain out_of_range"]
+  })
+}
+
+test "a number beyond its tolerance has to be accepted for each device" {
+  with_acceptance(() => {
+    (settings, loss) = each((usual, "gain too_coarse"), (too_loud, "gain out_of_range"))
+    save_oak(oak_with(settings, `{"gain": 1}`))
+    losses = in_review()
+    expect losses.has(loss) and accept(review_id()).status() == 204
+    swap_left(mic("A"), mic("B"))
+    expect in_review() == losses
+
+    // The last acceptance is still A's.
+    swap_left(mic("B"), mic("A"))
+    expect in_review().is_empty()
+
+    swap_left(mic("A"), mic("C"))
+    expect in_review() == losses
+    expect accept(review_id()).status() == 204 and in_review().is_empty()
+  })
+}
+
+test "a tolerance reopens an inherited loss only while a number is sent beyond it" {
+  with_acceptance(() => {
+    settings = usual.replace("3", "25")
+    save_oak(oak_with(settings))
+    expect accept(review_id()).status() == 204
+    swap_left(mic("A"), mic("B"))
+    expect in_review().is_empty()
+    save_oak(oak_with(settings, `{"gain": 4.999}`))
+    expect in_review().size == 3
+
+    // The gain is within its tolerance, and the low cut isn't sent at all.
+    save_oak(oak_with(settings, `{"gain": 5, "low_cut": 1}`))
+    expect in_review().is_empty()
+    save_oak(oak_with(settings))
+    expect in_review().is_empty()
+  })
+}
+
+test "whatever fails during a swap, the review doesn't come back" {
+  with_acceptance(() => {
+    mic("A").fail_now()
+    _ = simulate(() => mic("B").check_in())
+    expect in_review().is_empty()
+    expect mic("B").outcome() == "left" and in_review().is_empty()
+  })
+}

@@ -1,4 +1,4 @@
-// Acceptances that were saved before there were stand-ins, which have only a review's id.
+// Acceptances that older builds saved. Before there were stand-ins, those had only a review's id.
 import server/http
 import server/saved_state
 import server/scenarios { kill, start }
@@ -10,6 +10,7 @@ import ./microphones {
   basic, for_low_cut, for_pattern, in_review, intend, mic, save_stand_ins, usual, usual_losses,
 }
 import ./state { database }
+import ./translation { Translation }
 
 with scenarios
 
@@ -24,7 +25,24 @@ fn accept_by_id(caller: Technician, id: Str) {
   })
 }
 
-// All that it does is save an acceptance as the older build did.
+// The build that brought stand-ins also saved the losses, and nothing about whose they were.
+fn add_losses(caller: Technician) {
+  lost: List<Translation> = [
+    Translation {
+      setting: "pattern",
+      intended: :option("cardioid"),
+      outcome: :missing_option,
+      value: none,
+    },
+    Translation { setting: "low_cut", intended: :amount(80), outcome: :wrong_type, value: none },
+  ]
+
+  database.change(caller, (saved, _) => {
+    _ = saved.seats.update(("oak", "mic"), seat => { seat.accepted_losses = Frozen.of(lost) })
+  })
+}
+
+// All that it does is save an acceptance as the older builds did.
 fn older_build() {
   tokens = access.tokens_from_env()
   with saved_state.Store = database.open() {
@@ -34,7 +52,10 @@ fn older_build() {
       http.Config { staff_role: access.technician_role },
       request => access.sign_in(tokens, request),
       http.coded_errors,
-      router => router.write("POST /accept/:id", accept_by_id),
+      router => {
+        router.write("POST /accept/:id", accept_by_id)
+        router.write("POST /losses", add_losses)
+      },
       store: database.upkeep(),
     )
   }
@@ -46,12 +67,13 @@ fn either_build() -> u8 {
   0
 }
 
-fn with_older_acceptance(scene: fn()) {
+fn with_older_acceptance(has_losses: Bool = false, scene: fn()) {
   scenarios.run(either_build, settings: campus.tokens, () => {
     microphones.set_up()
     kill()
     start(["BUILD=older"])
     expect technician().post("/accept/{older_ids[each(0, 1)]}", "").status() == 204
+    if has_losses { expect technician().post("/losses", "").status() == 204 }
     kill()
     start(["BUILD=this"])
     expect in_review().is_empty() and mic("A").check_in().text_at("revision") == older_revision
@@ -115,5 +137,15 @@ test "whatever fails while stand-ins are saved, an older acceptance is kept" {
     reply = simulate(() => microphones.put_stand_ins([for_pattern]))
     if reply.end is :status(200) { expect microphones.sent_to(mic("A")).contains("SC") }
     expect in_review().is_empty()
+  })
+}
+
+test "an older acceptance passes on to the same model once its losses are saved" {
+  (has_losses, is_completed) = (each(true, false), each(true, false))
+  with_older_acceptance(has_losses, () => {
+    if is_completed { save_stand_ins([]) }
+    mic("A").fail_now()
+    expect mic("B").outcome() == "mic"
+    expect in_review() == if has_losses or is_completed { [] } else { usual_losses }
   })
 }

@@ -49,6 +49,8 @@ fn StandIn.item(self) -> Text {
 
 type Action =
   | swap(At, Make)
+  | place(At, Make)
+  | move_across(At)
   | unplug(At)
   | intend(At, Zoom, Light)
   | tolerate(At, Tenths?)
@@ -155,6 +157,22 @@ fn PlainCampus.apply(edit self, action: Action) {
       spare = Camera { serial: "c{@cameras_made}", make }
       expect spare.unit(at).outcome() == places[at].1
       @spots[at].take_over(spare)
+    }
+    :place(at, make) => {
+      @cameras_made += 1
+      spare = Camera { serial: "c{@cameras_made}", make }
+      expect spare.unit(at).check_in().status() == 200
+      replaces = @spots[at].camera?.serial
+      body = json.object().put("serial", spare.serial).put("replaces", replaces).finish()
+      path = "/rooms/{places[at].0}/positions/{places[at].1}/device"
+      expect technician().put(path, body).status() == 200
+      @spots[at].take_over(spare)
+    }
+    :move_across(from) => if @spots[from].empty() is some(moved) {
+      at = from ^ 1
+      if @spots[at].camera is some(broken) { broken.unit(at).fail_now() }
+      expect moved.unit(at).outcome() == places[at].1
+      @spots[at].take_over(moved)
     }
     :unplug(at) => if @spots[at].empty() is some(gone) {
       expect technician().delete("/devices/{gone.serial}").status() == 204
@@ -300,7 +318,7 @@ fn PlainCampus.check_configuration(edit self, at: Int) {
   expect reply.json_at("configuration.pair_with") == "[{companion}]"
 
   // The revision changes exactly when there's something new to apply.
-  (told, revision) = ("{settings} {companion}", reply.text_at("revision"))
+  (told, revision) = ("{at} {settings} {companion}", reply.text_at("revision"))
   expect (revision == camera.revision) == (told == camera.told)
   @spots[at].camera = Camera { ..camera, told, revision }
 }
@@ -378,4 +396,19 @@ test "tolerances, stand-ins and acceptances work together across rooms" {
     :power_cut,
     :clear_stand_ins(:narrow),
   ])
+}
+
+// Steps that are drawn at random seldom swap an accepted camera, so these begin with some.
+test "inherited acceptances are as in a plain model" (actions: Actions) {
+  set_time_limit(120s)
+  first: List<Action> = [
+    :swap(0, :narrow),
+    :intend(0, 9, :night),
+    :accept(0),
+    :accept(1),
+    :accept(2),
+    :swap(0, :narrow),
+    :place(2, :narrow),
+  ]
+  compare_with_model(first + actions)
 }
