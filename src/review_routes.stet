@@ -130,13 +130,55 @@ fn open_review(state: State, room: Name, position: Name, seat: Seat) -> Review? 
     result == review_of(state, room, position, seat)
   }
 
-  // Any loss that wasn't accepted opens the whole review, and nothing else does.
+  // Any loss that wasn't accepted opens the whole review. So does one that's sent though it has a
+  // tolerance, if it was accepted for another device. Nothing else does.
   claim if seat.accepted_losses is some(accepted)
       and review_of(state, room, position, seat) is some(whole) {
-    if (every it in whole.lost { accepted.value.has(it) }) {
-      result is none
-    } else {
-      result == whole
+    is_own = seat.accepted_for is none or seat.accepted_for == seat.serial
+    state.rooms.row(room) is some(plan)
+      and plan.positions.get(position) is some(planned)
+      and if (every it in whole.lost {
+        accepted.value.has(it)
+          and (is_own or it.value is none or planned.tolerance(it.setting) is none)
+      }) {
+        result is none
+      } else {
+        result == whole
+      }
+  }
+
+  // Another device's acceptance never hides a number that's sent beyond its tolerance.
+  claim if seat.accepted_for is some(other)
+      and other != seat.serial
+      and state.rooms.row(room) is some(plan)
+      and plan.positions.get(position) is some(planned)
+      and state.devices.row(seat.serial) is some(known)
+      and state.models.row(known.report.model) is some(its_model) {
+    every setting: Name {
+      if translation.is_stray(
+        planned,
+        its_model,
+        state.stand_ins_of(known.report.model).value,
+        setting,
+      ) {
+        result is some(open) and any it in open.lost { it.setting == setting }
+      }
+    }
+  }
+
+  proof if state.rooms.row(room) is some(plan)
+      and plan.positions.get(position) is some(planned)
+      and state.devices.row(seat.serial) is some(known)
+      and state.models.row(known.report.model) is some(its_model) {
+    items = state.stand_ins_of(known.report.model).value
+    prove every setting: Name {
+      if translation.is_stray(planned, its_model, items, setting) {
+        any it in translation.losses(planned, its_model, items) {
+          it.setting == setting and it.value is not none
+        }
+      }
+    } by {
+      translation.no_stray_number_is_hidden(planned, its_model, items, setting)
     }
   }
 

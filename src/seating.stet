@@ -42,6 +42,11 @@ pub fn check_in(edit state: State, serial: Name, report: Report, now: Moment) ->
     }
   }
 
+  // An occupant never becomes another model.
+  claim if succeeds and place_of(old state, serial) is not none {
+    (old state).devices.row(serial)?.report.model == report.model
+  }
+
   // It records this device's report, and leaves every other device's record alone.
   claim if succeeds {
     state.devices.differs_only_at(old state.devices, serial)
@@ -61,6 +66,16 @@ pub fn check_in(edit state: State, serial: Name, report: Report, now: Moment) ->
           and arrival_of(old state, state, room, serial, now) is some(arrival)
           and arrival.may_take(position)
           and not arrival.is_tied(position)
+      }
+    }
+  }
+
+  // A new occupant inherits its position's acceptance, if that was for the same model.
+  claim if succeeds {
+    every place: (Name, Name) {
+      if state.seats.row(place) is some(seat)
+          and (old state).seats.row(place)?.serial != seat.serial {
+        inherits_rightly(old state, place, report.model, seat)
       }
     }
   }
@@ -158,6 +173,20 @@ fn next_seat(state: State, place: Place, serial: Name, now: Moment) -> Seat {
   }
 
   seat
+}
+
+// Whether this seat of a newcomer of `model` has the losses that were last accepted at its place
+// if it took over from the same model, and otherwise has no acceptance.
+spec fn inherits_rightly(before: State, place: (Name, Name), model: Name, seat: Seat) -> Bool {
+  seat.accepted is none
+    and if before.seats.row(place) is some(was)
+        and before.devices.row(was.serial)?.report.model == model
+        and was.accepted_losses is not none {
+          seat.accepted_losses == was.accepted_losses
+            and seat.accepted_for == (was.accepted_for else was.serial)
+        } else {
+          seat.accepted_losses is none and seat.accepted_for is none
+        }
 }
 
 // The device as it has just checked in, among the others as they were `before`.
@@ -268,6 +297,13 @@ pub fn assign(
       and was.serial != assignment.serial
       and (old state).devices.row(was.serial) is some(known) {
     assignment.replaces == was.serial or known.report.faulty or now - known.last_seen >= 2m
+  }
+
+  // A new occupant inherits its position's acceptance, if that was for the same model.
+  claim if succeeds and (old state).seats.row(key)?.serial != assignment.serial {
+    state.seats.row(key) is some(seat)
+      and state.devices.row(seat.serial) is some(known)
+      and inherits_rightly(old state, key, known.report.model, seat)
   }
 
   // No other position changes, except one that this device leaves.

@@ -114,19 +114,26 @@ spec fn value_of(setting: Name, planned: Position, model: Model, stand_ins: Stan
   translate_setting(setting, intent, planned.tolerance(setting), model, stand_ins).value
 }
 
-// A number that's sent further from the intended one than its tolerance is always a loss.
+// Whether this setting is a number that's sent further from the intended one than its tolerance.
+pub spec fn is_stray(planned: Position, model: Model, stand_ins: StandIns, setting: Name) -> Bool {
+  values_to_send(planned, model, stand_ins).get(setting) is some(:code(code))
+    and planned.settings.get(setting) is some(:amount(amount))
+    and planned.tolerances?.get(setting) is some(:number(limit))
+    and model.controls.get(setting) is some(:range(range))
+    and distance(range, amount, code) > limit.units * (range.device_max - range.device_min)
+}
+
+// Such a number is always a loss.
 pub proof fn no_stray_number_is_hidden(
   planned: Position,
   model: Model,
   stand_ins: StandIns,
   setting: Name,
 ) {
-  claim if values_to_send(planned, model, stand_ins).get(setting) is some(:code(code))
-      and planned.settings.get(setting) is some(:amount(amount))
-      and planned.tolerances?.get(setting) is some(:number(limit))
-      and model.controls.get(setting) is some(:range(range))
-      and distance(range, amount, code) > limit.units * (range.device_max - range.device_min) {
-    any lost in losses(planned, model, stand_ins) { lost.setting == setting }
+  claim if is_stray(planned, model, stand_ins, setting) {
+    any lost in losses(planned, model, stand_ins) {
+      lost.setting == setting and lost.value is not none
+    }
   }
 
   if planned.settings.get(setting) is some(intent) {
