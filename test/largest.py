@@ -114,6 +114,20 @@ try:
     call("PUT", f"/rooms/hall/positions/{positions[0]}/device", assignment)
     call("PUT", "/rooms/hall", plan)
     call("DELETE", f"/devices/{winners[1]}", status=204)
+
+    # Each acceptance of 64 losses passes to one of four racing spares, and then to a placed one.
+    call("PUT", "/models/lacking/stand-ins", {"items": []})
+    for review in all_pages("/reviews/settings"):
+        call("POST", f"/rooms/hall/positions/{review['position']}/accept", {"id": review["id"]}, 204)
+    with ThreadPoolExecutor(16) as pool:
+        list(pool.map(lambda at: check_in(winners[at], "lacking", ports[at], True), range(2, 64)))
+        heirs = list(pool.map(lambda n: check_in(f"heir{n}", "lacking", ports[n // 4]), range(8, 256)))
+    heirs = [f"heir{n}" for n, reply in enumerate(heirs, 8) if "configuration" in reply]
+    assert len(heirs) == 62, heirs
+    check_in("placed", "lacking", ports[2])
+    call("PUT", f"/rooms/hall/positions/{positions[2]}/device", {"serial": "placed", "replaces": heirs[0]})
+    assert len(all_pages("/reviews/settings")) == 0
+
     call("DELETE", "/rooms/hall", status=204)
     call("DELETE", "/models/lacking", status=204)
 
