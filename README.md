@@ -72,8 +72,15 @@ Saving a model keeps its stand-ins, and gets 409 `stand_in_conflict` if it would
 Deleting it deletes them.
 
 ## Acceptances
-A review stays accepted while its device is the same and each of its losses was in the review last accepted,
-with the same `intended`, `outcome` and `value`. Any other loss opens it, and it then lists them all.
+A review counts as accepted while each of its losses was in the review last accepted at its position, with the
+same `intended`, `outcome` and `value`. Any other loss opens it, and it then lists them all.
+
+A device that takes over from an occupant of the same model inherits that acceptance, whether it checks in or a
+technician places it. The acceptance ends when another model takes over or the position is emptied, and never
+follows a device to another position. A review's `id` is for one device, so a predecessor's gets 409 `stale_review`.
+
+A number that's sent further off than its tolerance has to be accepted for each device, so it opens the review
+again after any swap, unless the last acceptance was for that very device.
 
 ## Checking in
 A device sends `POST /devices/:serial/check-in` every 20 seconds, with its `model` and `wall_port`. It
@@ -148,7 +155,8 @@ Proved of every route, including any that's added later:
   device's confirmation. That the device is the one in the path is proved just of the check-in, and
   nothing shows that the caller really is that device (see Limits).
 - Only a technician's request confirms an occupant.
-- Only a technician's request accepts a review, and an acceptance never passes to the next occupant.
+- Only a technician's request accepts a review. A new occupant has no acceptance, unless it takes over that very
+  position from a device of the same model. Then it can only get that one's accepted losses, unchanged.
 - Only a technician's request changes a plan, a model or its stand-ins, so no check-in alters the intended
   settings.
 - No change to a model or its stand-ins leaves a `use` that the model doesn't offer, or a deleted model's list.
@@ -166,6 +174,8 @@ Proved of a check-in, from the stored plans, models, positions and devices:
   The other reasons, and its place in the review list, are only tested.
 - An occupant does give up its position by one of the moves above. One that stays keeps its confirmation
   exactly if its wall port is the same.
+- A device that takes over from the same model does inherit any accepted losses that were saved there, and an
+  occupant can't check in as another model.
 - A device that holds a position is answered with that position's intended settings, translated
   through the model that it reported and that model's stand-ins alone, and no other settings. Its
   companions are the present occupants of the positions that it's paired with, and no other device. That
@@ -175,7 +185,7 @@ Proved of a check-in, from the stored plans, models, positions and devices:
 Proved of the functions behind technicians' routes. That the routes call them rightly is only tested:
 - A placement only displaces a healthy occupant, even a late one, if it names it. It confirms the device
   exactly when its wall port is planned for another position of its kind and not for its own. Placing a
-  device where it already is changes nothing else.
+  device where it already is changes nothing else. A newcomer inherits accepted losses as it would by checking in.
 - Bringing occupants into line with a new plan places nobody. Each one that still suits its position
   keeps its hold on it, misplaced or not, and at most loses its confirmation. Which occupants still
   suit, and which confirmations end, are only tested.
@@ -197,8 +207,9 @@ Proved of translation and reviews:
   model, and that no stand-in applies to. A number with a tolerance carries over exactly if the model has a
   step that close, and any other setting if the model offers it.
 - A review is open if its occupant has no acceptance. Once accepted losses are saved, it's open, with all
-  its losses, exactly if one of them isn't among those. Saving them, and listing the open reviews, are only
-  tested.
+  its losses, exactly if one of them isn't among those, or if they were accepted for another device and one is a
+  number that's sent though it has a tolerance. So another device's acceptance never hides a number that's
+  beyond its tolerance. Saving what a technician accepts, and listing the open reviews, are only tested.
 
 A position holds one device because it's that row's key. Checked on every change: a device holds one
 position, a wall port is in one room, and an occupant is of its position's kind and plugged in in its
@@ -207,8 +218,8 @@ room.
 Only tested:
 - Against plain models, on generated steps: the replies' JSON for configurations and reviews, with tolerances
   and stand-ins, that a `revision` changes just when there's something new to apply, and that an acceptance
-  lasts until the device changes or has a new loss. Also who is listed as misplaced, and how long a
-  confirmation lasts.
+  lasts as described above through swaps, placements, moves and new losses. Also who is listed as misplaced,
+  and how long a confirmation lasts.
 - On generated swaps in one room: a spare that takes an old device's cables gets no other position.
 - On generated names: a position is saved exactly if it can be reached by its path.
 - By examples: which devices a technician may place, which positions a new plan empties, the other
