@@ -144,16 +144,16 @@ An error is `{"error": CODE, "message": …}`. `GET /healthz` is public.
 
 ## What's proved, and what's tested
 The proofs take the store's word for its tables and indexes, and say nothing of a request that
-panics, which gets a 500 and saves nothing.
+panics, which gets a 500 and saves nothing. They go by what devices report, so they don't show that a
+caller really is the device that it names, or where it's really plugged in (see Limits).
 
 Proved of every route, including any that's added later:
 - No device's request takes a position from a healthy occupant, unless that occupant has itself just
   moved out of the room, or to a wall port that's planned for another position of its kind and not
   for its own. One that's faulty or silent stays until it's replaced or makes such a move.
 - A device's request writes the record of at most one device, deletes none, and places only that
-  device. It doesn't edit what's recorded of an occupant's hold on its position, except to end that
-  device's confirmation. That the device is the one in the path is proved just of the check-in, and
-  nothing shows that the caller really is that device (see Limits).
+  device. An occupant that stays keeps its acceptance and the record of how it was placed, and no other
+  device can end its confirmation. That the device is the one in the path is proved just of the check-in.
 - Only a technician's request confirms an occupant.
 - Only a technician's request accepts a review. A new occupant has no acceptance, unless it takes over that very
   position from a device of the same model. Then it can only get that one's accepted losses, unchanged.
@@ -165,17 +165,20 @@ Proved of every route, including any that's added later:
 
 Proved of a check-in, from the stored plans, models, positions and devices:
 - A device never takes one of two vacancies that it fits equally, by wall port and neighbors. Here a
-  position also counts as a vacancy if its occupant hasn't been heard since the device arrived.
-- It takes a position exactly when it isn't faulty, nothing of its kind in its wall port's room fits
-  better, the position is vacant, and each that fits as well has a healthy occupant that was heard
-  within a minute and since the device arrived. To replace one that's only silent, it also needs two
-  minutes of steady check-ins.
+  position also counts as a vacancy if its occupant hasn't been heard since the device *arrived*, which is
+  when it began checking in from this wall port with no gap of a minute. Moving along a chain isn't arriving.
+  So a waiting spare that's given an occupant's cables can take the wrong position (see REVIEWS.md).
+- A device with no position takes a vacancy of its kind in its room exactly when all of these hold:
+  - The device isn't faulty, and no position of its kind there fits it better.
+  - Each one that fits as well has a healthy occupant, heard within a minute and since the device arrived.
+  - If the vacancy's occupant is only silent, the device arrived at least two minutes ago.
 - A waiting device counts as `ready` exactly when those rules would place it if it checked in now.
   The other reasons, and its place in the review list, are only tested.
 - An occupant does give up its position by one of the moves above. One that stays keeps its confirmation
   exactly if its wall port is the same.
-- A device that takes over from the same model does inherit any accepted losses that were saved there, and an
-  occupant can't check in as another model.
+- A device that takes over from the same model inherits the position's acceptance, though one from before
+  there were stand-ins may end instead.
+- An occupant can't check in as another model.
 - A device that holds a position is answered with that position's intended settings, translated
   through the model that it reported and that model's stand-ins alone, and no other settings. Its
   companions are the present occupants of the positions that it's paired with, and no other device. That
@@ -186,11 +189,11 @@ Proved of the functions behind technicians' routes. That the routes call them ri
 - A placement only displaces a healthy occupant, even a late one, if it names it. It confirms the device
   exactly when its wall port is planned for another position of its kind and not for its own. Placing a
   device where it already is changes nothing else. A newcomer inherits accepted losses as it would by checking in.
-- Bringing occupants into line with a new plan places nobody. Each one that still suits its position
-  keeps its hold on it, misplaced or not, and at most loses its confirmation. Which occupants still
-  suit, and which confirmations end, are only tested.
-- A device has `misplaced` exactly when it's an unconfirmed occupant on such a wall port, and that has
-  just those other positions, sorted. It has `waiting` exactly when it holds no position and was heard
+- A new plan places nobody. An occupant that still suits its position keeps it and its acceptance,
+  misplaced or not, and at most loses its confirmation. Which occupants still suit, by their kind and
+  room, and which confirmations end, are only tested.
+- A device has `misplaced` exactly when it's misplaced (see Misplaced occupants), and that lists just
+  the positions described there, sorted. It has `waiting` exactly when it holds no position and was heard
   within two minutes. Putting them in the replies and lists is only tested.
 - Forgetting a batch of devices removes and counts exactly those that hold no position and weren't heard
   within two minutes, and changes nothing else. That the batches cover every device is only tested.
@@ -205,11 +208,12 @@ Proved of translation and reviews:
 - A number that's sent further from the intended one than its tolerance is a loss, whatever the stand-ins.
 - A position's review has exactly those of its intended settings that don't carry over to its occupant's
   model, and that no stand-in applies to. A number with a tolerance carries over exactly if the model has a
-  step that close, and any other setting if the model offers it.
-- A review is open if its occupant has no acceptance. Once accepted losses are saved, it's open, with all
-  its losses, exactly if one of them isn't among those, or if they were accepted for another device and one is a
-  number that's sent though it has a tolerance. So another device's acceptance never hides a number that's
-  beyond its tolerance. Saving what a technician accepts, and listing the open reviews, are only tested.
+  step that close, and any other setting if the model offers it. That the review gives each loss the right
+  `outcome` and `value` is only tested, and so is that a change in either reopens an accepted review.
+- A review stays open, with all its losses, until the position's acceptance has every one of them. Then it's
+  closed, with one exception: another device's acceptance never hides a number that's sent beyond its
+  tolerance. This isn't proved of acceptances from before there were stand-ins. That an acceptance has just
+  the losses that the technician saw, and that every open review is listed, are only tested.
 
 A position holds one device because it's that row's key. Checked on every change: a device holds one
 position, a wall port is in one room, and an occupant is of its position's kind and plugged in in its
@@ -220,7 +224,8 @@ Only tested:
   and stand-ins, that a `revision` changes just when there's something new to apply, and that an acceptance
   lasts as described above through swaps, placements, moves and new losses. Also who is listed as misplaced,
   and how long a confirmation lasts.
-- On generated swaps in one room: a spare that takes an old device's cables gets no other position.
+- On generated swaps in one room: a spare that's first plugged in with an old device's cables gets no other
+  position.
 - On generated names: a position is saved exactly if it can be reached by its path.
 - By examples: which devices a technician may place, which positions a new plan empties, the other
   lists and replies, outages, simultaneous requests, and crashes and disk faults during a swap. Also which
