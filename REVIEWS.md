@@ -63,3 +63,53 @@ device with the same serial and model empties the first's position, and occupant
   misspelled fields.
 - Each data file cut short, the folder reached by a link, and a second server on the same data.
 - 100,000 occupants of an ordinary model, with about 4,900 check-ins a second, while reviews were listed.
+
+## 2027-01-08, second review, of 387400a
+One small bug. It and each case for the owner were seen on the built server. The code hasn't changed since the review
+above, so that one's bug is still open, and matters more. `basic` is the model given there.
+
+### Bug: a position named U+FFFD is saved, and can't be reached
+**Input.** The name is that one character, which is what a bad import may make of a one-letter name such as `Ä`.
+
+    PUT /rooms/oak  {"positions": {"\ufffd": {"kind": "microphone", "wall_port": "p", "settings": {"pattern": "cardioid"}}}}
+    POST /devices/A/check-in  {"model": "basic", "wall_port": "p"}
+    POST /rooms/oak/positions/%EF%BF%BD/accept  {"id": the id of A's review}
+    PUT /rooms/oak/positions/%EF%BF%BD/device  {"serial": "A"}
+
+**The right answer.** Either the plan gets 400 `bad_name`, or the last two get 204 and 200. README.md says that "a
+position is saved exactly if it can be reached by its path", which the owner asked for in the ticket of 8d0e7f5.
+
+**What the program did.** The plan got 201, and A took the position. The last two got 404 `not_found`, so the review
+stays open and nobody can be placed there until the position is renamed. Longer names with that character work.
+
+### For the owner to decide
+1. **Should a neighbor's bad serial cost a healthy occupant its position?** A checks in every 20 s, and begins to report
+   the neighbor `AB/123`. Serials can't have a slash, so each check-in gets 400, and A counts as silent. After two
+   minutes, a spare on the room's spare port took its position. A was `occupied` once it dropped that neighbor.
+2. **Should the spare on a position's own wall port come before one that's standing by?** X has long been on the spare
+   port. The occupant is unplugged, and S gets its cable. Two minutes after the occupant's last check-in, S checked in
+   first but was still `settling`. X then took the position, and S stayed `occupied`. X was on no review list.
+3. **Should a confirmation count when its device is replaced?** A is confirmed in `left` on `right`'s wall port, and B in
+   `right` on `left`'s. Both report faults, and spares get their cables. Each spare took the other position, with a gain
+   40 dB from its predecessor's, and neither was listed for review.
+4. **Should a device that a technician has just displaced take another position by itself?** A holds `left` from the
+   spare port, and `right` is empty. A technician places S in `left`, replacing A. At its next check-in, A took `right`.
+5. **Should an occupant on a spare port keep its place in a chain?** In the chain of the first bug above, N is faulty.
+   F is moved to the spare port to be tested, and a new spare S gets its cable. S took `near` once F had checked in,
+   though M was reporting both N and S as its neighbors. S was on no review list.
+6. **Should an occupant that begins to report another model's name be shown to a technician?** New firmware could do
+   that. It got 409 `serial_taken` at every check-in, even once it counted as silent, and was on no review list.
+
+### Tried, with nothing wrong
+- A campus of 900 rooms in real time for ten minutes, against where each device was really plugged in. It had chains
+  and trees of mixed kinds, faults, deaths, several swaps at once, power cuts, lost check-ins, neighbors found late, and
+  two outages by SIGKILL. Only new spares were plugged in, each at an old device's cables. All 1,241 automatic
+  placements were right, and so were the final pairings and the waiting devices in `GET /reviews/swaps`.
+- A journal that couldn't grow, at 11 points in a run of swaps. Each gave 507, and no swap or acceptance was lost.
+- Full memory. The occupant's check-ins went on, and `DELETE /silent-devices` made room for a spare.
+- 99,600 devices with about 8,000 check-ins a second, while devices were listed and models changed or deleted. Then three
+  `DELETE /silent-devices` at once while 1,200 silent devices came back, and a restart.
+- Each character up to U+FFFF as a position's name, and 6,000 odd names as a position, serial, neighbor and setting.
+- 7,500 damaged cursors, cursors from another list, and options that look like numbers, such as `"1080"` and `"1e3"`.
+
+Not tried: a clock that's set back or forward, and backups.
