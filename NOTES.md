@@ -30,6 +30,8 @@
 14. An acceptance never passes to another position, or to a device of another model. It ends when such a
     device takes over, or the position is emptied.
 15. A swap never hides a loss that no technician has accepted at that position.
+16. A spare never takes a vacancy over an equally fitting position unless that position's occupant has checked
+    in since the spare's wall port or neighbors last changed.
 
 ## Other rules
 - An occupant is healthy until it reports a fault or has been quiet for two minutes, even if it has
@@ -40,7 +42,9 @@
 - A spare waits while any of its best fits has an occupant that has been quiet for one to two minutes,
   since that position may be about to become an equal vacancy.
 - A spare that fits a vacancy and an occupied position equally waits until that occupant has checked in
-  since the spare's run of check-ins began, since it may be the one that was unplugged for the spare.
+  both since the spare's run of check-ins began and since its neighbors last changed, as it may be the one
+  that was unplugged for the spare. Their order and repeats are no change, and a change doesn't restart the
+  two minutes above. In data that was saved before this rule, they count as unchanged since it arrived.
 - A spare whose best fit has a healthy occupant doesn't take a vacancy that it fits worse.
 - When several spares fit one vacancy, the first to check in gets it.
 - A faulty or silent occupant keeps its position, and stays paired, until it's replaced. One that

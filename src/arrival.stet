@@ -25,7 +25,7 @@ pub spec fn Arrival.may_take(self, position: Name) -> Bool {
     and (not @is_only_silent(position) or @newcomer.last_seen - @newcomer.online_since >= 2m)
     and every other in @plan.positions.keys() {
       if other != position and @is_best_fit(other) {
-        @is_heard_within(other, 1m) and @is_heard_since_arrival(other)
+        @is_heard_within(other, 1m) and @is_heard_since_cabling(other)
       }
     }
 }
@@ -36,7 +36,7 @@ pub spec fn Arrival.is_tied(self, position: Name) -> Bool {
   any other in @plan.positions.keys() {
     other != position
       and @suits(other)
-      and (@is_vacant(other) or not @is_heard_since_arrival(other))
+      and (@is_vacant(other) or not @is_heard_since_cabling(other))
       and @is_on_port(other) == @is_on_port(position)
       and @neighbors(other) == @neighbors(position)
   }
@@ -83,9 +83,12 @@ pub spec fn Arrival.is_heard_within(self, position: Name, time: Duration) -> Boo
   @occupant(position) is some(known) and not known.report.faulty and @now - known.last_seen < time
 }
 
-// Whether its occupant has checked in since the newcomer began to.
-pub spec fn Arrival.is_heard_since_arrival(self, position: Name) -> Bool {
-  @occupant(position) is some(known) and known.last_seen >= @newcomer.online_since
+// Whether its occupant has checked in since the newcomer began to, and since the newcomer's
+// neighbors last changed.
+pub spec fn Arrival.is_heard_since_cabling(self, position: Name) -> Bool {
+  @occupant(position) is some(known)
+    and known.last_seen >= @newcomer.online_since
+    and if @newcomer.neighbors_changed_at is some(changed) { known.last_seen >= changed }
 }
 
 pub spec fn Arrival.is_only_silent(self, position: Name) -> Bool {

@@ -22,8 +22,14 @@ pub data Report {
 
 pub Report is Json
 
-// `online_since` is when its unbroken run of check-ins from this wall port began.
-pub data Device { report: Report, last_seen: Moment, online_since: Moment }
+// `online_since` is when its unbroken run of check-ins from this wall port began, and
+// `neighbors_changed_at` is the last check-in of that run to report other neighbors, if one has.
+pub data Device {
+  report: Report,
+  last_seen: Moment,
+  online_since: Moment,
+  neighbors_changed_at: Moment? = none,
+}
 
 // A device that's late has missed check-ins, but still counts as healthy.
 pub table Health | is_healthy: Bool {
@@ -48,14 +54,45 @@ pub fn after_check_in(previous: Device?, take report: Report, now: Moment) -> De
           now
         }
 
+  // Within a run, its neighbors change when one comes or goes, whatever their order or repeats.
+  claim if previous is some(was)
+      and was.report.wall_port == (old report).wall_port
+      and 0s <= now - was.last_seen < 1m {
+    if every it: Name {
+      was.report.neighbors.has(it) == (old report).neighbors.has(it)
+    } {
+      result.neighbors_changed_at == was.neighbors_changed_at
+    } else {
+      result.neighbors_changed_at == now
+    }
+  } else {
+    result.neighbors_changed_at is none
+  }
+
   if previous is some(was)
       and was.report.wall_port == report.wall_port
       and was.last_seen <= now
       and now - was.last_seen < late_after {
-    return Device { report, last_seen: now, online_since: was.online_since }
+    neighbors_changed_at = if are_same(was.report.neighbors, report.neighbors) {
+      was.neighbors_changed_at
+    } else {
+      some(now)
+    }
+
+    return Device { report, last_seen: now, online_since: was.online_since, neighbors_changed_at }
   }
 
   Device { report, last_seen: now, online_since: now }
+}
+
+// The first test is only for speed, since a device seldom changes even their order.
+fn are_same(serials: [Name], others: [Name]) -> Bool {
+  serials == others or serials.all(it => others.has(it)) and others.all(it => serials.has(it))
+}
+
+// When it was first heard with the cables that it has now, as far as its reports can tell.
+pub fn Device.cabled_since(self) -> Moment {
+  max(@online_since, @neighbors_changed_at else @online_since)
 }
 
 pub fn Device.health(self, now: Moment) -> Health {

@@ -27,3 +27,9 @@ test "a device that's plugged in elsewhere starts a new run" {
 test "a clock that's set back starts a new run" {
   expect not seen_at([0, 50, 100, 150, 140]).is_steady()
 }
+
+test "a change of neighbors doesn't start a new run" {
+  moved = after_check_in(seen_at([0, 50, 100]), Report { ..camera, neighbors: ["M"] }, at(120))
+  expect moved.is_steady() and moved.cabled_since() == at(120)
+  expect after_check_in(moved, moved.report, at(140)).cabled_since() == at(120)
+}

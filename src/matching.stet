@@ -8,7 +8,8 @@ import ./names { Name }
 pub data Fit { on_wall_port: Bool, neighbors: Size }
 
 // A position in the newcomer's room that takes its kind of device. `occupant` is none if it's
-// empty, and `is_heard_since` is whether that occupant has checked in since the newcomer began to.
+// empty, and `is_heard_since` is whether that occupant has checked in since the newcomer got the
+// cables that it has.
 pub data Candidate { position: Name, fit: Fit, occupant: Health?, is_heard_since: Bool }
 
 pub type Reason =
@@ -85,7 +86,7 @@ pub spec fn is_vacancy(candidate: Candidate) -> Bool {
 }
 
 // Whether this is a vacancy that nothing fits better, and each one that fits as well has an
-// occupant that's checking in on time, and has done so since the newcomer arrived.
+// occupant that's checking in on time, and has done so since the newcomer got its cables.
 pub spec fn is_clear(candidates: [Candidate], at: Int, is_steady: Bool) -> Bool {
   candidates.get(at) is some(chosen)
     and is_vacancy(chosen)

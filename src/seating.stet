@@ -545,7 +545,7 @@ fn candidates_for(
       position: name,
       fit,
       occupant: holder?.health(now),
-      is_heard_since: holder is some(known) and known.last_seen >= newcomer.online_since,
+      is_heard_since: holder is some(known) and known.last_seen >= newcomer.cabled_since(),
     })
   }
 
@@ -564,7 +564,7 @@ spec fn describes(candidate: Candidate, arrival: Arrival) -> Bool {
     and matching.is_vacancy(candidate) == arrival.is_vacant(position)
     and (candidate.occupant == :silent) == arrival.is_only_silent(position)
     and (candidate.occupant == :ok) == arrival.is_heard_within(position, 1m)
-    and candidate.is_heard_since == arrival.is_heard_since_arrival(position)
+    and candidate.is_heard_since == arrival.is_heard_since_cabling(position)
     and if matching.is_vacancy(candidate) {
       is_vacant(arrival.state, arrival.room, position, arrival.now)
     }

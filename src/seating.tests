@@ -53,7 +53,8 @@ fn is_panel(serial: Int) -> Bool { slots.get(serial)?.is_panel else (serial == 1
 // minutes. `sees` says which serials it reports as its neighbors.
 data Step { pause: Few, serial: Serial, port: Port, sees: [Bool; 11], faulty: Bool, minutes: Few }
 
-data Heard { port: Int, faulty: Bool, last: Int, since: Int }
+// It arrived at `since`, and the neighbors that it `sees` last changed at `changed`.
+data Heard { port: Int, faulty: Bool, last: Int, since: Int, sees: [Bool; 11], changed: Int }
 
 type PlainCampus { holders: List<Int?> = List.filled(8, none), heard: Map<Int, Heard> = Map() }
 
@@ -64,7 +65,20 @@ fn PlainCampus.check_in(edit self, step: Step, now: Int) {
     since = earlier.since
   }
 
-  @heard[step.serial] = Heard { port: step.port, faulty: step.faulty, last: now, since }
+  var changed = now
+  if @heard.get(step.serial) is some(earlier) and earlier.sees == step.sees {
+    changed = earlier.changed
+  }
+
+  @heard[step.serial] = Heard {
+    port: step.port,
+    faulty: step.faulty,
+    last: now,
+    since,
+    sees: step.sees,
+    changed,
+  }
+
   if @holders.find(step.serial) is some(held) {
     own = slots[held]
     if was == step.port or step.port == own.port { return }
@@ -81,7 +95,7 @@ fn PlainCampus.check_in(edit self, step: Step, now: Int) {
     if @holders[at] is some(serial) and not @heard[serial].faulty {
       quiet = now - @heard[serial].last
       if quiet >= 60 and (quiet < 120 or now - since < 120) { is_too_soon = true }
-      if quiet < 120 and @heard[serial].last < since { is_too_soon = true }
+      if quiet < 120 and @heard[serial].last < max(since, changed) { is_too_soon = true }
       if quiet < 120 { continue }
     }
 
@@ -122,7 +136,15 @@ fn campus_with(is_filled: [Bool; 8]) -> (State, PlainCampus) {
     if not is_filled[at] { continue }
     state.devices.put("{at}", device.after_check_in(none, report_from(at, slot.port), now))
     state.seats.put((slot.room, slot.name), Seat { serial: "{at}", replaced: none, placed_at: now })
-    model.heard[at] = Heard { port: slot.port, faulty: false, last: 0, since: 0 }
+    model.heard[at] = Heard {
+      port: slot.port,
+      faulty: false,
+      last: 0,
+      since: 0,
+      sees: [false; 11],
+      changed: 0,
+    }
+
     model.holders[at] = at
   }
 
@@ -174,6 +196,18 @@ test "a spare in the chain is placed as in the plain model, whoever is there and
       compare_with_model(is_filled, [step])
     }
   }
+}
+
+test "a waiting spare whose neighbors change is placed as in the plain model" {
+  var first = Step { pause: 0, serial: 8, port: 1, sees: [false; 11], faulty: false, minutes: 0 }
+  var second = first
+  occupant = Step { ..first, serial: 2 }
+  first.sees[each(0..4)] = true
+  second.sees[each(0..4)] = true
+  compare_with_model(
+    [false, true, true, true, false, false, false, false],
+    [first, occupant, second, occupant, second],
+  )
 }
 
 // What happens at one of oak's slots. Whatever is plugged in there afterwards checks in.
