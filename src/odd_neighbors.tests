@@ -1,0 +1,54 @@
+// Check-ins whose neighbors have names that couldn't be serials.
+import json
+import server/scenarios { Reply }
+import ./campus { fleet, technician, unit }
+import ./chain { on_b, round, told, with_chain }
+
+with scenarios
+
+// M checks in with this JSON as its neighbors.
+fn report(neighbors: Str) -> Reply {
+  body = `{"model": "basic", "wall_port": "b", "neighbors": NEIGHBORS}`
+  fleet().post("/devices/M/check-in", body.replace("NEIGHBORS", neighbors))
+}
+
+fn shown() -> Text { technician().get("/devices/M").json_at("report.neighbors") }
+
+test "an occupant whose neighbor has an odd serial keeps its position" {
+  with_chain(() => {
+    devices = [
+      on_b("N", ["M"]),
+      on_b("M", ["N", "AB/123", "", "F"]),
+      on_b("F", ["M"]),
+      unit("X", "basic", "s"),
+    ]
+
+    for _ in 0..=9 {
+      expect round(devices) == ["near", "mid", "far", "occupied: near mid far"]
+    }
+
+    expect shown() == `["N","F"]`
+  })
+}
+
+test "a neighbor that's left out is no change of neighbors" {
+  with_chain(() => {
+    on_b("N", ["M"]).fail_now()
+    expect told(on_b("S", ["M", "Z"])) == "settling: near far"
+    expect told(on_b("F", ["M"])) == "far"
+    expect told(on_b("S", ["Z", "AB/123", "M"])) == "near"
+  })
+}
+
+test "neighbors are refused if one isn't text, or more than 64 are sent" {
+  with_chain(() => {
+    for neighbors in [`[7]`, `["N", null]`, `[["N"]]`, `[{}]`, `[true]`, `"N"`, "null"] {
+      expect report(neighbors).status() == 400
+    }
+
+    name = each("a", "a/b")
+    expect report(json.encode(List.filled(65, "{name}"))).status() == 400
+    expect shown() == `["N","F"]`
+    expect report(json.encode(List.filled(64, "{name}"))).status() == 200
+  })
+}
