@@ -52,3 +52,39 @@ test "neighbors are refused if one isn't text, or more than 64 are sent" {
     expect report(json.encode(List.filled(64, "{name}"))).status() == 200
   })
 }
+
+// Whether a device can check in under this serial, which the server's own router decides.
+fn is_serial(text: Str) -> Bool {
+  unit(text.percent_encode(), "basic", "bench").check_in().status() == 200
+}
+
+// M is answered as it was, and is shown with just those of these that a device could be called.
+fn expect_harmless(neighbors: [Text]) {
+  with_chain(() => {
+    before = report(`["N", "F"]`).body
+    expect report(json.encode(neighbors)).body == before
+    kept = json.decode<List<Text>>(shown())
+    expect kept == neighbors.filter(it => is_serial(it))
+  })
+}
+
+type Texts = List<Text> where it.size <= 64
+
+test "whatever its neighbors are called, an occupant is answered as before" (neighbors: Texts) {
+  expect_harmless(neighbors)
+}
+
+const pieces: List<Text> = ["", "a", ".", "..", "/", ";", `\`, " ", "\n", "\0", "é", "x".repeat(63)]
+
+test "a neighbor named by any two pieces is kept exactly if it could be a serial" {
+  first = pieces[each(0..pieces.size)]
+  expect_harmless(pieces.map(second => first + second))
+}
+
+// JavaScript writes one of these if it cuts a name inside an emoji.
+test "a neighbor with half of a surrogate pair is left out" {
+  with_chain(() => {
+    expect report(`["N", "a\ud83d", "\ude00", "\ud83d\ude00"]`).status() == 200
+    expect shown() == `["N","😀"]`
+  })
+}
