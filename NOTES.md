@@ -4,6 +4,8 @@
 - Should a spare of the same model also inherit the acceptance of a number that's sent beyond its tolerance?
   The ticket on like-for-like swaps lets every accepted loss pass on, but doesn't mention tolerances, and
   rule 12 wants such a number accepted for each device. Rule 12 is kept, so that review comes back after a swap.
+- Is 64 KiB still enough for a check-in? A larger one gets 413, as it always has, so rule 17 stops at neighbors'
+  names that add up to about that much. That's 64 names of 1,000 bytes.
 
 ## What must always hold
 1. A position holds at most one device, and a device holds at most one position.
@@ -32,6 +34,7 @@
 15. A swap never hides a loss that no technician has accepted at that position.
 16. A spare never takes a vacancy over an equally fitting position unless that position's occupant has checked
     in since the spare's wall port or neighbors last changed.
+17. What its neighbors are called never costs a healthy device its position.
 
 ## Other rules
 - An occupant is healthy until it reports a fault or has been quiet for two minutes, even if it has
@@ -84,6 +87,8 @@
   Sending it again does the rest. It ignores an `idempotency-key`, so a repeat counts only its own.
 - Names, serials and wall ports have 1 to 64 bytes and are compared exactly, including case. Only a wall
   port, or a device's word for an option, may have a slash.
+- A neighbor couldn't be a serial if it isn't such a name, can't be used in a path, or has half of a
+  surrogate pair.
 - A position that was saved with a name that can't be used in a path still works for devices. Its plan
   can only be saved again with that position renamed or removed, which empties it.
 - A room has at most 64 positions and 64 spare ports, a position 64 settings, a model 128 controls, a

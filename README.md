@@ -85,6 +85,8 @@ again after any swap, unless the last acceptance was for that very device.
 ## Checking in
 A device sends `POST /devices/:serial/check-in` every 20 seconds, with its `model` and `wall_port`. It
 may add `neighbors` (the serials attached to it), `faulty`, and `applied` (the revision that it runs).
+Any text in `neighbors` that couldn't be a serial is left out, as if it hadn't been sent. More than 64 entries
+as sent, or one that isn't text, gets 400.
 
 An occupant gets a `configuration`, with its `room`, `position`, `settings` and `pair_with`, and a
 `revision` that changes whenever that does, other than in order. That's how a companion hears of a swap.

@@ -22,6 +22,37 @@ pub data Report {
 
 pub Report is Json
 
+// It's kept as JSON, since reading it as a Text would refuse half of a surrogate pair.
+pub type SentName = json.RawJson where it.text().starts_with(`"`), "must be a string"
+pub type SentNames = List<SentName> where it.size <= 64, "must have at most 64 names"
+
+// A report as it's sent. A device can't help what its neighbors are called, so they may be any
+// text.
+pub data SentReport {
+  model: Name,
+  wall_port: Label,
+  neighbors: SentNames = [],
+  faulty: Bool = false,
+  applied: Label? = none,
+}
+
+pub SentReport is Json
+
+// Leaves out each neighbor that couldn't be a serial.
+pub fn SentReport.cleaned(self) -> Report {
+  claim (result.model, result.wall_port, result.faulty, result.applied)
+    == (@model, @wall_port, @faulty, @applied)
+
+  neighbors = @neighbors.filter_map(it => serial_in(it))
+  Report { model: @model, wall_port: @wall_port, neighbors, faulty: @faulty, applied: @applied }
+}
+
+fn serial_in(sent: SentName) -> Name? {
+  if json.has_lone_surrogate(sent.text()) { return none }
+  name = try Name.of(json.unquote(sent.text()) else panic("it's a JSON string"))
+  if names.fits_in_path(name) { some(name) } else { none }
+}
+
 // `online_since` is when its unbroken run of check-ins from this wall port began, and
 // `neighbors_changed_at` is the last check-in of that run to report other neighbors, if one has.
 pub data Device {

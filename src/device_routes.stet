@@ -6,7 +6,7 @@ import server/rules
 import server/verbs { Verbs }
 import ./access { Technician }
 import ./configuration { Configuration }
-import ./device { Device, Health, Report }
+import ./device { Device, Health, Report, SentReport }
 import ./matching { Waiting }
 import ./names { Name }
 import ./paging { Listing, Wanted }
@@ -34,8 +34,9 @@ data CheckedIn is Json {
   waiting: Waiting? = none,
 }
 
-fn check_in(caller: SignedIn<Text>, request: Request, serial: Name, report: Report) -> Response {
+fn check_in(caller: SignedIn<Text>, request: Request, serial: Name, sent: SentReport) -> Response {
   if caller.role != access.device_role { fail error.forbidden("only a device can check in") }
+  report = sent.cleaned()
 
   // Each check-in is a sign of life, so none is skipped as a repeat.
   database.write(request, rules.caller(caller).ignore_idempotency_key(), (state, tx) => {
@@ -44,8 +45,8 @@ fn check_in(caller: SignedIn<Text>, request: Request, serial: Name, report: Repo
       checked_in == serial and said == report and at == (old tx).now
     }
 
-    claim before http.json_of<CheckedIn>(_, sent) {
-      last answer returned reply and identical(sent, reply)
+    claim before http.json_of<CheckedIn>(_, body) {
+      last answer returned reply and identical(body, reply)
     }
 
     http.json_of(200, answer(edit state, serial, report, tx.now))

@@ -88,3 +88,10 @@ test "a neighbor with half of a surrogate pair is left out" {
     expect shown() == `["N","😀"]`
   })
 }
+
+test "a serial is kept however its JSON is spaced or escaped" {
+  with_chain(() => {
+    expect report(`[ "\u004e" , "\\ud83d" , "a\/b" ]`).status() == 200
+    expect shown() == `["N","\\ud83d"]`
+  })
+}
