@@ -1,5 +1,6 @@
 // Spares that are given the cables of another device, whose position may not be the vacant one.
 import server/scenarios { kill, start }
+import ./campus { assign, unit }
 import ./chain { chain, on_b, round, told, waiting_list, with_chain }
 import ./microphones { sent_to }
 
@@ -50,5 +51,41 @@ test "the order of a spare's neighbors, and repeats, are no change" {
     expect told(on_b("S", ["M", "Z"])) == settling
     expect told(on_b("F", ["M"])) == "far"
     expect told(on_b("S", if each(true, false) { ["Z", "M"] } else { ["M", "Z", "M"] })) == "near"
+  })
+}
+
+test "a spare that has the cable of an occupant on the spare port waits for a technician" {
+  with_chain(() => {
+    expect round(chain("NMS", faulty: "N")) == ["near", "mid", settling]
+    expect told(unit("F", "basic", "s")) == "far"
+    expect waiting_list() == ["S {ambiguous_json}"]
+    expect told(on_b("S", ["M"])) == ambiguous
+    expect waiting_list() == ["S {ambiguous_json}"]
+
+    expect assign("far", "S", "F").status() == 200
+    expect sent_to(on_b("S", ["M"])) == `{"gain":4}`
+  })
+}
+
+test "a spare is placed once the occupant that was on the spare port is back" {
+  with_chain(() => {
+    expect told(on_b("S", ["M"])) == "occupied: near far"
+    expect told(unit("F", "basic", "s")) == "far"
+    expect told(on_b("S", ["M"])) == "occupied: near far"
+    on_b("N", ["M"]).fail_now()
+    expect told(on_b("S", ["M"])) == ambiguous
+    expect told(on_b("F", ["M"])) == "far"
+    expect told(on_b("S", ["M"])) == "near"
+  })
+}
+
+test "an occupant on the spare port doesn't hold back a spare that can't have its cable" {
+  with_chain(() => {
+    // One spare fits mid worse than near, and the other isn't on mid's wall port.
+    spare = each(on_b("S", ["M"]), unit("S", "basic", "s"))
+    expect told(spare).starts_with("occupied")
+    on_b("N", []).fail_now()
+    expect told(unit("M", "basic", "s")) == "mid" and told(on_b("F", [])) == "far"
+    expect told(spare) == "near"
   })
 }
