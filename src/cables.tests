@@ -9,12 +9,13 @@ import ./plan { Plan }
 import ./seating
 import ./state { Seat, State }
 
-// Where a device can be plugged in. One at the chain's end is only standing by.
+// Where a device can be plugged in. One at the chain's end or on the bench is only standing by.
 table Socket | port: Str | is_position: Bool {
   near       | "b"       | true
   mid        | "b"       | true
   far        | "b"       | true
   end        | "b"       | false
+  bench      | "s"       | false
 }
 
 const cables: List<(Socket, Socket)> = [(:near, :mid), (:mid, :far), (:far, :end)]
@@ -95,7 +96,10 @@ fn Room.apply(edit self, work: Work) {
   match work {
     :plug(serial, socket) => {
       // An occupant that's moved along its chain isn't flagged.
-      if @position_of(serial) is some(held) and held != socket.name { return }
+      if @position_of(serial) is some(held) and held != socket.name and socket.port == "b" {
+        return
+      }
+
       for edit other in @microphones {
         if other.socket == socket { other.socket = none }
       }
