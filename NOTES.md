@@ -48,6 +48,8 @@
   both since the spare's run of check-ins began and since its neighbors last changed, as it may be the one
   that was unplugged for the spare. Their order and repeats are no change, and a change doesn't restart the
   two minutes above. In data that was saved before this rule, they count as unchanged since it arrived.
+- A spare is only `ambiguous` over an occupant's wall port (see README.md) if it would otherwise be placed,
+  so `settling` and `occupied` come first.
 - A spare whose best fit has a healthy occupant doesn't take a vacancy that it fits worse.
 - When several spares fit one vacancy, the first to check in gets it.
 - A faulty or silent occupant keeps its position, and stays paired, until it's replaced. One that

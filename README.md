@@ -98,12 +98,16 @@ silent for two minutes. Otherwise the device gets `waiting`, with the `positions
 
 | Reason | Meaning |
 |-|-|
-| `ambiguous` | It fits several vacancies equally |
+| `ambiguous` | It fits several vacancies equally, or may have the cable of another position (see below) |
 | `occupied` | Its best fits have healthy occupants |
 | `settling` | It's too soon to tell whether an occupant has gone |
 | `ready` | It would be placed if it checked in now. Only technicians see this |
 | `faulty` | It reports a fault itself |
 | `no_position`, `unknown_port`, `unknown_model` | The plans or the catalog have nothing for it |
+
+A device that would take a vacancy is `ambiguous` instead, with the vacancy and each such position, if:
+- It fits another position equally, is on that position's planned wall port, and that position's occupant
+  last checked in from a different one.
 
 ## Misplaced occupants
 An occupant is *misplaced* while its wall port is planned for another position of its kind and not for

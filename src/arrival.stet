@@ -25,7 +25,9 @@ pub spec fn Arrival.may_take(self, position: Name) -> Bool {
     and (not @is_only_silent(position) or @newcomer.last_seen - @newcomer.online_since >= 2m)
     and every other in @plan.positions.keys() {
       if other != position and @is_best_fit(other) {
-        @is_heard_within(other, 1m) and @is_heard_since_cabling(other)
+        @is_heard_within(other, 1m)
+          and @is_heard_since_cabling(other)
+          and not @has_left_its_port(other)
       }
     }
 }
@@ -36,7 +38,7 @@ pub spec fn Arrival.is_tied(self, position: Name) -> Bool {
   any other in @plan.positions.keys() {
     other != position
       and @suits(other)
-      and (@is_vacant(other) or not @is_heard_since_cabling(other))
+      and (@is_vacant(other) or not @is_heard_since_cabling(other) or @has_left_its_port(other))
       and @is_on_port(other) == @is_on_port(position)
       and @neighbors(other) == @neighbors(position)
   }
@@ -89,6 +91,16 @@ pub spec fn Arrival.is_heard_since_cabling(self, position: Name) -> Bool {
   @occupant(position) is some(known)
     and known.last_seen >= @newcomer.online_since
     and if @newcomer.neighbors_changed_at is some(changed) { known.last_seen >= changed }
+}
+
+// Whether its occupant last checked in from the newcomer's wall port.
+pub spec fn Arrival.is_on_same_port(self, position: Name) -> Bool {
+  @occupant(position) is some(known) and known.report.wall_port == @newcomer.report.wall_port
+}
+
+// Whether the newcomer is on its planned wall port, and its occupant isn't.
+pub spec fn Arrival.has_left_its_port(self, position: Name) -> Bool {
+  @is_on_port(position) and not @is_on_same_port(position)
 }
 
 pub spec fn Arrival.is_only_silent(self, position: Name) -> Bool {

@@ -9,11 +9,17 @@ pub data Fit { on_wall_port: Bool, neighbors: Size }
 
 // A position in the newcomer's room that takes its kind of device. `occupant` is none if it's
 // empty, and `is_heard_since` is whether that occupant has checked in since the newcomer got the
-// cables that it has.
-pub data Candidate { position: Name, fit: Fit, occupant: Health?, is_heard_since: Bool }
+// cables that it has. `is_on_same_port` is whether it last did so from the newcomer's wall port.
+pub data Candidate {
+  position: Name,
+  fit: Fit,
+  occupant: Health?,
+  is_heard_since: Bool,
+  is_on_same_port: Bool,
+}
 
 pub type Reason =
-  | ambiguous    // It fits several vacancies equally.
+  | ambiguous    // It fits several vacancies equally, or may have another position's cable.
   | occupied     // Each position that it fits best has a healthy occupant.
   | settling     // It's too soon to tell whether an occupant has gone.
   | ready        // It would be placed if it checked in now.
@@ -70,7 +76,16 @@ pub fn choose(candidates: [Candidate], is_steady: Bool) -> Verdict {
   // An occupant that was unplugged to make way for the newcomer still looks healthy for a while.
   if best.any(it => it.occupant == :ok and not it.is_heard_since) { return wait(:settling, best) }
   if vacancy.occupant == :silent and not is_steady { return wait(:settling, vacancies) }
+
+  possible = candidates.filter(it => it == vacancy or it.may_have_lost_its_cable(vacancy))
+  if possible.any(it => it != vacancy) { return wait(:ambiguous, possible) }
   :place(vacancy.position)
+}
+
+// Whether the newcomer may have this occupant's cable, though `vacancy` fits it at least as well.
+fn Candidate.may_have_lost_its_cable(self, vacancy: Candidate) -> Bool {
+  // It's checking in from somewhere else, so that says nothing of its own cable.
+  @fit == vacancy.fit and @fit.on_wall_port and not @is_on_same_port
 }
 
 fn Fit.beats(self, other: Fit) -> Bool {
@@ -86,7 +101,8 @@ pub spec fn is_vacancy(candidate: Candidate) -> Bool {
 }
 
 // Whether this is a vacancy that nothing fits better, and each one that fits as well has an
-// occupant that's checking in on time, and has done so since the newcomer got its cables.
+// occupant that's checking in on time, and has done so since the newcomer got its cables. If
+// the newcomer is on that position's wall port, so is its occupant.
 pub spec fn is_clear(candidates: [Candidate], at: Int, is_steady: Bool) -> Bool {
   candidates.get(at) is some(chosen)
     and is_vacancy(chosen)
@@ -94,7 +110,10 @@ pub spec fn is_clear(candidates: [Candidate], at: Int, is_steady: Bool) -> Bool 
     and every other_at, other in candidates {
       other_at == at
         or fits_better(chosen, other)
-        or other.fit == chosen.fit and other.occupant == :ok and other.is_heard_since
+        or other.fit == chosen.fit
+          and other.occupant == :ok
+          and other.is_heard_since
+          and (other.is_on_same_port or not other.fit.on_wall_port)
     }
 }
 

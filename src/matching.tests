@@ -1,5 +1,11 @@
 fn candidate(position: Name, on_wall_port: Bool, neighbors: Size, occupant: Health?) -> Candidate {
-  Candidate { position, fit: Fit { on_wall_port, neighbors }, occupant, is_heard_since: true }
+  Candidate {
+    position,
+    fit: Fit { on_wall_port, neighbors },
+    occupant,
+    is_heard_since: true,
+    is_on_same_port: on_wall_port and occupant is not none,
+  }
 }
 
 // The verdict on two positions that fit equally.
@@ -28,6 +34,14 @@ test "a newcomer waits for an equal position's occupant to be heard, but not for
   expect choose([vacancy, Candidate { ..equal, is_heard_since: false }], true)
     == waits(:settling, ["left", "right"])
   expect choose([vacancy, Candidate { ..worse, is_heard_since: false }], true) == :place("left")
+}
+
+test "an equal position's occupant on another wall port only turns a placement into an ambiguity" {
+  away = Candidate { ..candidate("right", true, 1, :ok), is_on_same_port: false }
+  (vacancy, present) = (candidate("left", true, 1, :silent), candidate("back", true, 1, :ok))
+  expect choose([away, present, vacancy], true) == waits(:ambiguous, ["right", "left"])
+  expect choose([away, present, vacancy], false) == waits(:settling, ["left"])
+  expect choose([away, present], true) == waits(:occupied, ["right", "back"])
 }
 
 test "only a steady newcomer trusts an occupant's silence" {

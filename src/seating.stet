@@ -546,6 +546,7 @@ fn candidates_for(
       fit,
       occupant: holder?.health(now),
       is_heard_since: holder is some(known) and known.last_seen >= newcomer.cabled_since(),
+      is_on_same_port: holder is some(known) and known.report.wall_port == report.wall_port,
     })
   }
 
@@ -565,6 +566,7 @@ spec fn describes(candidate: Candidate, arrival: Arrival) -> Bool {
     and (candidate.occupant == :silent) == arrival.is_only_silent(position)
     and (candidate.occupant == :ok) == arrival.is_heard_within(position, 1m)
     and candidate.is_heard_since == arrival.is_heard_since_cabling(position)
+    and candidate.is_on_same_port == arrival.is_on_same_port(position)
     and if matching.is_vacancy(candidate) {
       is_vacant(arrival.state, arrival.room, position, arrival.now)
     }

@@ -89,20 +89,26 @@ fn PlainCampus.check_in(edit self, step: Step, now: Int) {
 
   if step.faulty { return }
   scores = List.filled_by(slots.size, at => @score(step, at))
-  var vacancies = List<Int>(), is_too_soon = false
+  var vacancies = List<Int>(), is_too_soon = false, is_in_doubt = false
   for at, score in scores {
     if score < 0 or scores.max() != score { continue }
     if @holders[at] is some(serial) and not @heard[serial].faulty {
       quiet = now - @heard[serial].last
       if quiet >= 60 and (quiet < 120 or now - since < 120) { is_too_soon = true }
       if quiet < 120 and @heard[serial].last < max(since, changed) { is_too_soon = true }
+      if quiet < 120 and slots[at].port == step.port and @heard[serial].port != step.port {
+        is_in_doubt = true
+      }
+
       if quiet < 120 { continue }
     }
 
     vacancies.push(at)
   }
 
-  if vacancies.size == 1 and not is_too_soon { @holders[vacancies[0]] = step.serial }
+  if vacancies.size == 1 and not is_too_soon and not is_in_doubt {
+    @holders[vacancies[0]] = step.serial
+  }
 }
 
 // It's negative for a slot in another room, or for another kind of device.
@@ -198,10 +204,10 @@ test "a spare in the chain is placed as in the plain model, whoever is there and
   }
 }
 
-test "a waiting spare whose neighbors change is placed as in the plain model" {
+test "a waiting spare is placed as in the plain model when its neighbors change or an occupant moves" {
   var first = Step { pause: 0, serial: 8, port: 1, sees: [false; 11], faulty: false, minutes: 0 }
   var second = first
-  occupant = Step { ..first, serial: 2 }
+  occupant = Step { ..first, serial: 2, port: each(1, 3) }
   first.sees[each(0..4)] = true
   second.sees[each(0..4)] = true
   compare_with_model(
