@@ -1,4 +1,4 @@
-// What the scenes about a chain of microphones share: a room, and its devices' check-ins.
+// What the scenes about microphones' cables share: two plans, and their devices' check-ins.
 import server/scenarios { wait }
 import ./campus { Unit, technician, unit, with_server }
 import ./microphones
@@ -8,6 +8,12 @@ pub const chain_plan: Str = `
     "near": {"kind": "microphone", "wall_port": "b", "settings": {"gain": -20}},
     "mid": {"kind": "microphone", "wall_port": "b", "neighbors": ["near", "far"]},
     "far": {"kind": "microphone", "wall_port": "b", "settings": {"gain": 20}}}}
+  `
+
+pub const pair_plan: Str = `
+  {"positions": {
+    "left": {"kind": "microphone", "wall_port": "l", "settings": {"gain": -20}},
+    "right": {"kind": "microphone", "wall_port": "r", "settings": {"gain": 20}}}}
   `
 
 pub fn add_oak(plan: Str) {

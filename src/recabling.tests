@@ -1,7 +1,7 @@
 // Spares that are given the cables of another device, whose position may not be the vacant one.
-import server/scenarios { kill, start }
-import ./campus { assign, unit }
-import ./chain { chain, on_b, round, told, waiting_list, with_chain }
+import server/scenarios { kill, start, wait }
+import ./campus { Unit, assign, save_oak, technician, unit, with_server }
+import ./chain { add_oak, chain, on_b, pair_plan, round, told, waiting_list, with_chain }
 import ./microphones { sent_to }
 
 with scenarios
@@ -87,5 +87,59 @@ test "an occupant on the spare port doesn't hold back a spare that can't have it
     on_b("N", []).fail_now()
     expect told(unit("M", "basic", "s")) == "mid" and told(on_b("F", [])) == "far"
     expect told(spare) == "near"
+  })
+}
+
+fn on(serial: Str, wall_port: Str) -> Unit { unit(serial, "basic", wall_port) }
+
+// A is confirmed in left while it's on r, and right is empty.
+fn with_confirmed(scene: fn()) {
+  with_server(() => {
+    add_oak(pair_plan)
+    expect told(on("A", "r")) == "right" and assign("left", "A").status() == 200
+    scene()
+  })
+}
+
+test "spares for confirmed occupants don't get each other's positions" {
+  with_confirmed(() => {
+    expect told(on("B", "l")) == "occupied: left" and assign("right", "B").status() == 200
+    expect told(on("S", "r")) == "occupied: right"
+    on("A", "r").fail_now()
+    on("B", "l").fail_now()
+    expect waiting_list() == [`S {"reason":"ambiguous","positions":["left","right"]}`]
+    expect round([on("S", "r"), on("T", "l")]) == ["ambiguous: left right", "ambiguous: left right"]
+
+    expect assign("left", "S").status() == 200
+    expect sent_to(on("S", "r")) == `{"gain":0}`
+    expect told(on("T", "l")) == "occupied: left"
+  })
+}
+
+test "a spare on a confirmed occupant's wall port waits whatever that one's health" {
+  with_confirmed(() => {
+    wait(each(0s, 1m, 2m))
+    expect told(on("S", "r")) == "ambiguous: left right"
+    expect technician().delete("/devices/A").status() == 204
+    expect told(on("S", "r")) == "right"
+  })
+}
+
+test "a confirmed occupant holds back no spare of another kind, or on another wall port" {
+  with_confirmed(() => {
+    save_oak(pair_plan.replace(`"left"`, `"door": {"kind": "panel", "wall_port": "r"}, "left"`))
+    expect technician().put("/models/tap", `{"kind": "panel", "controls": {}}`).status() == 201
+    expect told(unit("P", "tap", "r")) == "door"
+    on("A", "r").fail_now()
+    expect told(on("T", "l")) == "left"
+  })
+}
+
+test "a misplaced occupant that nobody has confirmed doesn't hold back a spare" {
+  with_server(() => {
+    add_oak(pair_plan.replace(`"l"`, `"x"`).replace(`"r"`, `"l"`).replace(`"x"`, `"r"`))
+    expect told(on("A", "r")) == "left"
+    save_oak(pair_plan)
+    expect told(on("S", "r")) == "right" and sent_to(on("S", "r")) == `{"gain":4}`
   })
 }
