@@ -1,4 +1,4 @@
-// Moves devices among a chain's cables, and expects each one that's placed to get the position
+// Moves devices among a room's cables, and expects each one that's placed to get the position
 // whose cables it really has. It knows nothing of the rules for matching.
 import json
 import ./catalog { Model }
@@ -7,20 +7,25 @@ import ./device { Report }
 import ./names { Name }
 import ./plan { Plan }
 import ./seating
-import ./state { Seat, State }
+import ./state { State }
+
+// In a crossed pair, each position is really cabled to the wall port that's planned for the other.
+type Layout = chain | crossed_pair
 
 // Where a device can be plugged in. One at the chain's end or on the bench is only standing by.
-table Socket | port: Str | is_position: Bool {
-  near       | "b"       | true
-  mid        | "b"       | true
-  far        | "b"       | true
-  end        | "b"       | false
-  bench      | "s"       | false
+table Socket | layout: Layout | port: Str | is_position: Bool {
+  near       | :chain         | "b"       | true
+  mid        | :chain         | "b"       | true
+  far        | :chain         | "b"       | true
+  end        | :chain         | "b"       | false
+  bench      | :chain         | "s"       | false
+  left       | :crossed_pair  | "r"       | true
+  right      | :crossed_pair  | "l"       | true
 }
 
 const cables: List<(Socket, Socket)> = [(:near, :mid), (:mid, :far), (:far, :end)]
 
-// The first three are installed, and the others are spares.
+// The first two or three are installed, and the others are spares.
 type Serial = Int where 0 <= it <= 4
 
 // Plugging a device in unplugs whichever had those cables.
@@ -31,23 +36,28 @@ data Microphone { socket: Socket?, faulty: Bool = false, was_moved: Bool = false
 
 // `is_past_limits` is set by what README.md's limits say can't be told. Nothing is expected after.
 type Room {
+  sockets: List<Socket>,
   state: State = State {},
-  microphones: List<Microphone> = [],
+  microphones: List<Microphone> = List.filled(5, Microphone { socket: none }),
   now: Moment = Moment.epoch(),
   is_past_limits: Bool = false,
 }
 
-fn installed() -> Room {
-  var room = Room {}
+// A technician has placed a device in each position, where it's really plugged in.
+fn installed(layout: Layout) -> Room {
+  var room = Room { sockets: Socket.all.filter(it => it.layout == layout) }
+  plan = if layout is :chain { chain.chain_plan } else { chain.pair_plan }
   room.state.models.put("basic", Model { kind: :microphone, controls: Map() })
-  room.state.rooms.put("oak", json.decode<Plan>(chain.chain_plan))
-  room.microphones =
-    List.filled_by(5, at => Microphone { socket: if at < 3 { some(Socket.all[at]) } else { none } })
+  room.state.rooms.put("oak", json.decode<Plan>(plan))
+  positions = room.sockets.filter(it => it.is_position)
+  for serial, socket in positions { room.microphones[serial] = Microphone { socket } }
 
-  for serial in 0..3 {
-    room.check_in(serial)
-    seat = Seat { serial: "{serial}", replaced: none, placed_at: room.now }
-    room.state.seats.put(("oak", Name(Socket.all[serial].name)), seat)
+  for serial, socket in positions {
+    report = room.report_of(room.microphones[serial], socket)
+    room.state.devices.put("{serial}", device.after_check_in(none, report, room.now))
+    place = seating.Place { room: "oak", position: Name(socket.name) }
+    assignment = seating.Assignment { serial: "{serial}", replaces: none }
+    seating.assign(edit room.state, place, :microphone, assignment, "tess", room.now)
   }
 
   room
@@ -95,8 +105,10 @@ fn Room.check_in(edit self, serial: Int) {
 fn Room.apply(edit self, work: Work) {
   match work {
     :plug(serial, socket) => {
-      // An occupant that's moved along its chain isn't flagged.
-      if @position_of(serial) is some(held) and held != socket.name and socket.port == "b" {
+      if not @sockets.has(socket) { return }
+
+      // Only a technician can say that an occupant has moved along its chain, or across the pair.
+      if @position_of(serial) is some(held) and held != socket.name and socket is not :bench {
         return
       }
 
@@ -119,7 +131,7 @@ type Pause = Int where 0 <= it <= 70
 data Visit { work: Work, pause: Pause, heard: List<Serial> }
 
 test "a device only takes the position whose cables it has" (visits: List<Visit>) {
-  var room = installed()
+  var room = installed(each(Layout.all))
   for visit in visits {
     room.apply(visit.work)
     room.now += Duration.from_seconds(visit.pause)
@@ -133,7 +145,7 @@ fn try_every_job(room: Room, jobs_left: Int) {
   var jobs = List<Work>()
   for serial in 0..4 {
     jobs.extend([:unplug(serial), :fault(serial)])
-    for socket in Socket.all { jobs.push(:plug(serial, socket)) }
+    for socket in room.sockets { jobs.push(:plug(serial, socket)) }
   }
 
   for job in jobs {
@@ -150,5 +162,5 @@ fn try_every_job(room: Room, jobs_left: Int) {
 
 // Generated visits seldom bring a fault, a waiting spare and a move together.
 test "after any three jobs, a device only takes the position whose cables it has" {
-  try_every_job(installed(), 3)
+  try_every_job(installed(each(Layout.all)), 3)
 }
