@@ -4,6 +4,8 @@
 - Should a spare of the same model also inherit the acceptance of a number that's sent beyond its tolerance?
   The ticket on like-for-like swaps lets every accepted loss pass on, but doesn't mention tolerances, and
   rule 12 wants such a number accepted for each device. Rule 12 is kept, so that review comes back after a swap.
+- Should a confirmation outlast its occupant's move? It ends when the occupant checks in from a spare port, or
+  is deleted. A spare that then gets its cable goes by the plan, and can take the other position with no review.
 - Is 64 KiB still enough for a check-in? A larger one gets 413, as it always has, so rule 17 stops at neighbors'
   names that add up to about that much. That's 64 names of 1,000 bytes.
 

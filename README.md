@@ -108,6 +108,7 @@ silent for two minutes. Otherwise the device gets `waiting`, with the `positions
 A device that would take a vacancy is `ambiguous` instead, with the vacancy and each such position, if:
 - It fits another position equally, is on that position's planned wall port, and that position's occupant
   last checked in from a different one.
+- A confirmed occupant of its kind (see below), whatever its health, last checked in from its wall port.
 
 ## Misplaced occupants
 An occupant is *misplaced* while its wall port is planned for another position of its kind and not for

@@ -17,11 +17,13 @@ pub spec data Arrival {
 }
 
 // It may take a vacancy of its kind, if no position fits it better and no other vacancy as well. An
-// occupant that may yet turn out to be there, or to have gone too, holds it back.
+// occupant that may yet turn out to be there, or to have gone too, holds it back. So does one
+// whose cable it may have.
 pub spec fn Arrival.may_take(self, position: Name) -> Bool {
   not @newcomer.report.faulty
     and @is_best_fit(position)
     and @is_vacant(position)
+    and not @is_overruled(position)
     and (not @is_only_silent(position) or @newcomer.last_seen - @newcomer.online_since >= 2m)
     and every other in @plan.positions.keys() {
       if other != position and @is_best_fit(other) {
@@ -41,6 +43,13 @@ pub spec fn Arrival.is_tied(self, position: Name) -> Bool {
       and (@is_vacant(other) or not @is_heard_since_cabling(other) or @has_left_its_port(other))
       and @is_on_port(other) == @is_on_port(position)
       and @neighbors(other) == @neighbors(position)
+  }
+}
+
+// Whether a technician has said that its wall port leads to another position of its kind.
+pub spec fn Arrival.is_overruled(self, position: Name) -> Bool {
+  any other in @plan.positions.keys() {
+    other != position and @suits(other) and @is_confirmed_on_port(other)
   }
 }
 
@@ -101,6 +110,10 @@ pub spec fn Arrival.is_on_same_port(self, position: Name) -> Bool {
 // Whether the newcomer is on its planned wall port, and its occupant isn't.
 pub spec fn Arrival.has_left_its_port(self, position: Name) -> Bool {
   @is_on_port(position) and not @is_on_same_port(position)
+}
+
+pub spec fn Arrival.is_confirmed_on_port(self, position: Name) -> Bool {
+  @is_on_same_port(position) and @state.seats.row((@room, position))?.is_confirmed == true
 }
 
 pub spec fn Arrival.is_only_silent(self, position: Name) -> Bool {

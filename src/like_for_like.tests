@@ -121,6 +121,10 @@ test "a device doesn't take an acceptance to another position, or leave it behin
   with_acceptance(() => {
     expect unit("D", "basic", "oak/2").outcome() == "right" and in_review() == usual_losses
     expect assign("right", "A", "D").status() == 200
+
+    // A is now confirmed on left's wall port, so B waits until A is plugged in at right's.
+    expect mic("B").outcome() == "ambiguous"
+    expect unit("A", "basic", "oak/2").outcome() == "right"
     expect mic("B").outcome() == "left"
     reviews = technician().get("/reviews/settings")
     expect reviews.text_at("items.0.serial") == "B" and reviews.text_at("items.1.serial") == "A"

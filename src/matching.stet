@@ -10,12 +10,14 @@ pub data Fit { on_wall_port: Bool, neighbors: Size }
 // A position in the newcomer's room that takes its kind of device. `occupant` is none if it's
 // empty, and `is_heard_since` is whether that occupant has checked in since the newcomer got the
 // cables that it has. `is_on_same_port` is whether it last did so from the newcomer's wall port.
+// `is_confirmed` is whether a technician has said that it belongs here, on that wall port.
 pub data Candidate {
   position: Name,
   fit: Fit,
   occupant: Health?,
   is_heard_since: Bool,
   is_on_same_port: Bool,
+  is_confirmed: Bool,
 }
 
 pub type Reason =
@@ -28,7 +30,7 @@ pub type Reason =
   | unknown_model
   | faulty
 
-// `positions` are the ones that it fits best.
+// `positions` are the ones that it fits best, or whose cable it may have.
 pub data Waiting { reason: Reason, positions: List<Name> = [] }
 pub Waiting is Json
 
@@ -46,10 +48,13 @@ pub fn choose(candidates: [Candidate], is_steady: Bool) -> Verdict {
     }
   }
 
-  // It does take an empty position that it fits better than all the others.
+  // It does take an empty position that it fits better than all the others, unless it's on a
+  // confirmed occupant's wall port.
   claim every at, chosen in candidates {
-    if chosen.occupant is none
-        and every other_at, other in candidates { other_at == at or fits_better(chosen, other) } {
+    if chosen.occupant is none and every other_at, other in candidates {
+      other_at == at
+        or fits_better(chosen, other) and not (other.is_confirmed and other.is_on_same_port)
+    } {
       result == :place(chosen.position)
     }
   }
@@ -84,7 +89,10 @@ pub fn choose(candidates: [Candidate], is_steady: Bool) -> Verdict {
 
 // Whether the newcomer may have this occupant's cable, though `vacancy` fits it at least as well.
 fn Candidate.may_have_lost_its_cable(self, vacancy: Candidate) -> Bool {
-  // It's checking in from somewhere else, so that says nothing of its own cable.
+  // A technician's word on where a wall port leads counts for more than the plan.
+  if @is_confirmed and @is_on_same_port { return true }
+
+  // Check-ins from somewhere else don't show that it's still plugged in here.
   @fit == vacancy.fit and @fit.on_wall_port and not @is_on_same_port
 }
 
@@ -102,11 +110,15 @@ pub spec fn is_vacancy(candidate: Candidate) -> Bool {
 
 // Whether this is a vacancy that nothing fits better, and each one that fits as well has an
 // occupant that's checking in on time, and has done so since the newcomer got its cables. If
-// the newcomer is on that position's wall port, so is its occupant.
+// the newcomer is on that position's wall port, so is its occupant. No other position's occupant
+// is confirmed on the newcomer's wall port.
 pub spec fn is_clear(candidates: [Candidate], at: Int, is_steady: Bool) -> Bool {
   candidates.get(at) is some(chosen)
     and is_vacancy(chosen)
     and (is_steady or chosen.occupant != :silent)
+    and (every other_at, other in candidates {
+      other_at == at or not (other.is_confirmed and other.is_on_same_port)
+    })
     and every other_at, other in candidates {
       other_at == at
         or fits_better(chosen, other)

@@ -5,6 +5,7 @@ fn candidate(position: Name, on_wall_port: Bool, neighbors: Size, occupant: Heal
     occupant,
     is_heard_since: true,
     is_on_same_port: on_wall_port and occupant is not none,
+    is_confirmed: false,
   }
 }
 
@@ -42,6 +43,26 @@ test "an equal position's occupant on another wall port only turns a placement i
   expect choose([away, present, vacancy], true) == waits(:ambiguous, ["right", "left"])
   expect choose([away, present, vacancy], false) == waits(:settling, ["left"])
   expect choose([away, present], true) == waits(:occupied, ["right", "back"])
+}
+
+test "an ambiguity has the vacancy, and each position whose cable the newcomer may have" {
+  away = Candidate { ..candidate("away", true, 1, :ok), is_on_same_port: false }
+  confirmed = Candidate {
+    ..candidate("here", false, 0, each(Health.all)),
+    is_on_same_port: true,
+    is_confirmed: true,
+  }
+
+  elsewhere = Candidate { ..confirmed, position: "elsewhere", is_on_same_port: false }
+  vacancy = candidate("left", true, 1, none)
+  expect choose([away, confirmed, elsewhere, vacancy], true)
+    == waits(:ambiguous, ["away", "here", "left"])
+
+  // A newcomer that has to wait anyway is told what it would have been.
+  expect choose([confirmed, vacancy, candidate("right", true, 1, none)], true)
+    == waits(:ambiguous, ["left", "right"])
+  expect choose([confirmed, candidate("left", true, 1, :silent)], false)
+    == waits(:settling, ["left"])
 }
 
 test "only a steady newcomer trusts an occupant's silence" {

@@ -547,6 +547,7 @@ fn candidates_for(
       occupant: holder?.health(now),
       is_heard_since: holder is some(known) and known.last_seen >= newcomer.cabled_since(),
       is_on_same_port: holder is some(known) and known.report.wall_port == report.wall_port,
+      is_confirmed: state.seats.read((room, name), seat => seat.is_confirmed) == true,
     })
   }
 
@@ -567,6 +568,8 @@ spec fn describes(candidate: Candidate, arrival: Arrival) -> Bool {
     and (candidate.occupant == :ok) == arrival.is_heard_within(position, 1m)
     and candidate.is_heard_since == arrival.is_heard_since_cabling(position)
     and candidate.is_on_same_port == arrival.is_on_same_port(position)
+    and (candidate.is_confirmed and candidate.is_on_same_port)
+      == arrival.is_confirmed_on_port(position)
     and if matching.is_vacancy(candidate) {
       is_vacant(arrival.state, arrival.room, position, arrival.now)
     }

@@ -56,7 +56,11 @@ data Step { pause: Few, serial: Serial, port: Port, sees: [Bool; 11], faulty: Bo
 // It arrived at `since`, and the neighbors that it `sees` last changed at `changed`.
 data Heard { port: Int, faulty: Bool, last: Int, since: Int, sees: [Bool; 11], changed: Int }
 
-type PlainCampus { holders: List<Int?> = List.filled(8, none), heard: Map<Int, Heard> = Map() }
+type PlainCampus {
+  holders: List<Int?> = List.filled(8, none),
+  is_confirmed: List<Bool> = List.filled(8, false),
+  heard: Map<Int, Heard> = Map(),
+}
 
 fn PlainCampus.check_in(edit self, step: Step, now: Int) {
   was = @heard.get(step.serial)?.port
@@ -81,6 +85,7 @@ fn PlainCampus.check_in(edit self, step: Step, now: Int) {
 
   if @holders.find(step.serial) is some(held) {
     own = slots[held]
+    if was != step.port { @is_confirmed[held] = false }
     if was == step.port or step.port == own.port { return }
     is_anothers_port = slots.any(slot => slot.port == step.port and slot.is_panel == own.is_panel)
     if room_of(step.port) == own.room and not is_anothers_port { return }
@@ -91,6 +96,13 @@ fn PlainCampus.check_in(edit self, step: Step, now: Int) {
   scores = List.filled_by(slots.size, at => @score(step, at))
   var vacancies = List<Int>(), is_too_soon = false, is_in_doubt = false
   for at, score in scores {
+    if score >= 0
+        and @is_confirmed[at]
+        and @holders[at] is some(serial)
+        and @heard[serial].port == step.port {
+      is_in_doubt = true
+    }
+
     if score < 0 or scores.max() != score { continue }
     if @holders[at] is some(serial) and not @heard[serial].faulty {
       quiet = now - @heard[serial].last
@@ -108,6 +120,7 @@ fn PlainCampus.check_in(edit self, step: Step, now: Int) {
 
   if vacancies.size == 1 and not is_too_soon and not is_in_doubt {
     @holders[vacancies[0]] = step.serial
+    @is_confirmed[vacancies[0]] = false
   }
 }
 
@@ -129,8 +142,9 @@ fn report_from(serial: Int, port: Int) -> Report {
   Report { model: if is_panel(serial) { "panel" } else { "mic" }, wall_port: "{port}" }
 }
 
-// The campus at time 0, when each slot that `is_filled` holds the device with its own number.
-fn campus_with(is_filled: [Bool; 8]) -> (State, PlainCampus) {
+// The campus at time 0, when each slot that `is_filled` holds the device with its own number. If
+// `is_crossed`, those in a and d are on each other's wall ports, and are confirmed there.
+fn campus_with(is_filled: [Bool; 8], is_crossed: Bool = false) -> (State, PlainCampus) {
   var state = State {}, model = PlainCampus {}
   state.models.put("mic", Model { kind: :microphone, controls: Map() })
   state.models.put("panel", Model { kind: :panel, controls: Map() })
@@ -140,10 +154,18 @@ fn campus_with(is_filled: [Bool; 8]) -> (State, PlainCampus) {
   now = Moment.epoch()
   for at, slot in slots {
     if not is_filled[at] { continue }
-    state.devices.put("{at}", device.after_check_in(none, report_from(at, slot.port), now))
-    state.seats.put((slot.room, slot.name), Seat { serial: "{at}", replaced: none, placed_at: now })
+    is_confirmed = is_crossed and at is 0 | 3
+    port = if is_confirmed { slots[3 - at].port } else { slot.port }
+    state.devices.put("{at}", device.after_check_in(none, report_from(at, port), now))
+    state.seats.put((slot.room, slot.name), Seat {
+      serial: "{at}",
+      replaced: none,
+      placed_at: now,
+      is_confirmed,
+    })
+
     model.heard[at] = Heard {
-      port: slot.port,
+      port,
       faulty: false,
       last: 0,
       since: 0,
@@ -152,13 +174,14 @@ fn campus_with(is_filled: [Bool; 8]) -> (State, PlainCampus) {
     }
 
     model.holders[at] = at
+    model.is_confirmed[at] = is_confirmed
   }
 
   (state, model)
 }
 
-fn compare_with_model(is_filled: [Bool; 8], steps: [Step]) {
-  var (state, model) = campus_with(is_filled)
+fn compare_with_model(is_filled: [Bool; 8], steps: [Step], is_crossed: Bool = false) {
+  var (state, model) = campus_with(is_filled, is_crossed)
   var now = 0
   for step in steps {
     now += 30 * step.pause
@@ -184,12 +207,12 @@ test "check-ins fill the same positions as in a plain model" (
   is_filled: [Bool; 8],
   steps: List<Step>,
 ) {
-  compare_with_model(is_filled, steps)
+  compare_with_model(is_filled, steps, is_crossed: each(false, true))
 }
 
 // Generated steps seldom bring a spare to a chain while its occupants are still healthy.
 test "a spare in the chain is placed as in the plain model, whoever is there and whoever it sees" {
-  pause = each(0, 1)
+  (pause, is_crossed) = (each(0, 1), each(false, true))
   for filled in 0..32 {
     for seen in 0..32 {
       var is_filled = [false; 8], sees = [false; 11]
@@ -199,7 +222,7 @@ test "a spare in the chain is placed as in the plain model, whoever is there and
       }
 
       step = Step { pause, serial: 8, port: 1, sees, faulty: false, minutes: 0 }
-      compare_with_model(is_filled, [step])
+      compare_with_model(is_filled, [step], is_crossed)
     }
   }
 }
