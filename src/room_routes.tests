@@ -39,10 +39,11 @@ fn rename_rear(name: Str) -> Reply {
 
 test "a position's name is refused if it can't be used in a path" {
   with_two_cameras(() => {
-    name = each("..;", ".;", "..;x", `a\..\b`)
+    name = each("..;", ".;", "..;x", `a\..\b`, "\u{fffd}")
     plan = technician().get("/rooms/oak").body
     reply = rename_rear(name)
     expect reply.status() == 400 and reply.text_at("field") == "positions.{name}"
+    expect reply.text_at("error") == "bad_name"
     expect reply.text_at("message").contains("can't be used in a path")
     expect technician().get("/rooms/oak").body == plan
     expect technician().get("/devices/B").text_at("position") == "rear"
@@ -51,7 +52,7 @@ test "a position's name is refused if it can't be used in a path" {
 
 test "a position with another odd name is saved, and reached by its path" {
   with_two_cameras(() => {
-    name = each("a;b", `a\b`, "...", "%2e%2e", "..?")
+    name = each("a;b", `a\b`, "...", "%2e%2e", "..?", "a\u{fffd}")
     expect rename_rear(name).status() == 200
     expect campus.assign(name.percent_encode(), "B").text_at("position") == name
   })
