@@ -110,6 +110,12 @@ pub fn Unit.outcome(self) -> Text {
   )
 }
 
+// Whether a device can check in under this name. That needs the server's own router to take it in a
+// path, and to hand it on as a name.
+pub fn is_reachable(name: Str) -> Bool {
+  unit(name.percent_encode(), "fine", "bench").check_in().status() == 200
+}
+
 pub fn Unit.fail_now(self) {
   expect Unit { ..self, faulty: true }.check_in().status() == 200
 }

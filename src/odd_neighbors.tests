@@ -53,18 +53,13 @@ test "neighbors are refused if one isn't text, or more than 64 are sent" {
   })
 }
 
-// Whether a device can check in under this serial, which the server's own router decides.
-fn is_serial(text: Str) -> Bool {
-  unit(text.percent_encode(), "basic", "bench").check_in().status() == 200
-}
-
 // M is answered as it was, and is shown with just those of these that a device could be called.
 fn expect_harmless(neighbors: [Text]) {
   with_chain(() => {
     before = report(`["N", "F"]`).body
     expect report(json.encode(neighbors)).body == before
     kept = json.decode<List<Text>>(shown())
-    expect kept == neighbors.filter(it => is_serial(it))
+    expect kept == neighbors.filter(it => campus.is_reachable(it))
   })
 }
 
@@ -74,7 +69,21 @@ test "whatever its neighbors are called, an occupant is answered as before" (nei
   expect_harmless(neighbors)
 }
 
-const pieces: List<Text> = ["", "a", ".", "..", "/", ";", `\`, " ", "\n", "\0", "é", "x".repeat(63)]
+const pieces: List<Text> = [
+  "",
+  "a",
+  ".",
+  "..",
+  "/",
+  ";",
+  `\`,
+  " ",
+  "\n",
+  "\0",
+  "é",
+  "\u{fffd}",
+  "x".repeat(63),
+]
 
 test "a neighbor named by any two pieces is kept exactly if it could be a serial" {
   first = pieces[each(0..pieces.size)]

@@ -64,14 +64,15 @@ type Piece = Int where 0 <= it <= 12
 type Spelling = List<Piece> where 1 <= it.size <= 6
 type Spellings = List<Spelling> where it.size <= 16
 
-// The server's own router says which names can be used in a path.
 fn expect_saved_if_usable(name: Str) {
-  in_path = name.percent_encode()
-  if technician().get("/devices/{in_path}").contains("odd_path") {
-    expect rename_rear(name).status() == 400
-  } else {
+  if campus.is_reachable(name) {
     expect rename_rear(name).status() == 200
-    expect campus.assign(in_path, "B").text_at("position") == name
+
+    // If the name is B, that check-in has taken it to the bench.
+    _ = unit("B", "fine", "o/2").check_in()
+    expect campus.assign(name.percent_encode(), "B").text_at("position") == name
+  } else {
+    expect rename_rear(name).status() == 400
   }
 }
 
@@ -87,6 +88,34 @@ test "a position named by any two pieces is saved exactly if it can be reached" 
   with_two_cameras(() => {
     for first in pieces {
       for second in pieces { expect_saved_if_usable("{first}{second}") }
+    }
+  })
+}
+
+type Texts = List<Text> where it.size <= 16
+
+test "a position named by any text is saved exactly if it can be reached" (texts: Texts) {
+  with_two_cameras(() => {
+    for text in texts {
+      if text != "front" { expect_saved_if_usable(text) }  // The plan has one of those already.
+    }
+  })
+}
+
+// These are where decoders and routers have their special cases: ASCII and Latin-1, the spaces and
+// marks, the edges of the surrogates, and the ends of the first and last planes.
+test "a position named by any one awkward character is saved exactly if it can be reached" {
+  (first, last) = each(
+    (0, 0xff),
+    (0x2000, 0x202f),
+    (0xd7ff, 0xe000),
+    (0xfeff, 0xfeff),
+    (0xfff0, 0x10000),
+    (0x10fffd, 0x10ffff),
+  )
+  with_two_cameras(() => {
+    for code in first..=last {
+      if Char.of(u32(code)) is some(character) { expect_saved_if_usable("{character}") }
     }
   })
 }
