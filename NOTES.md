@@ -37,6 +37,7 @@
 16. A spare never takes a vacancy over an equally fitting position unless that position's occupant has checked
     in since the spare's wall port or neighbors last changed.
 17. What its neighbors are called never costs a healthy device its position.
+18. Every position that can be saved can be reached.
 
 ## Other rules
 - An occupant is healthy until it reports a fault or has been quiet for two minutes, even if it has

@@ -44,7 +44,7 @@ A position's `neighbors` are the positions that it's cabled to, and `pairs_with`
 Either end may list a link. Positions in a chain share a `wall_port`, and a port is in only one room.
 
 A position's name goes in a path, percent-encoded. So a plan gets 400 `bad_name` if splitting a name at
-each `;` and `\` leaves a part that's `.` or `..`, as in `..;x` or `a\..\b`.
+each `;` and `\` leaves a part that's `.` or `..`, as in `..;x` or `a\..\b`, or if the whole name is U+FFFD.
 
 ## Tolerances
 A device gets the nearest step to an intended number, or the nearer end of its range. A position's

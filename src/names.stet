@@ -18,11 +18,12 @@ fn is_label(text: Str) -> Bool {
 const path_separators = ascii_set(`;\`)
 
 // Some proxies split a path at these as they do at a slash. So the HTTP library refuses a path that
-// has . or .. between them, even if they're escaped.
+// has . or .. between them, even if they're escaped. It also takes U+FFFD on its own for a segment
+// that it couldn't decode.
 pub fn fits_in_path(name: Name) -> Bool {
-  name.split_in(path_separators).all(part => part != "." and part != "..")
+  name != "\u{fffd}" and name.split_in(path_separators).all(part => part != "." and part != "..")
 }
 
-expect Name.of("..;") is some(saved) and not fits_in_path(saved)
+expect Name.of(each("..;", "\u{fffd}")) is some(saved) and not fits_in_path(saved)
 expect Name.of("Rally Bar") is not none and Label.of("sw3/0/12") is not none
 expect Name.of(each("", "a/b", "..", " a", "a\nb", "a".repeat(65))) is none

@@ -1,4 +1,5 @@
-// Acceptances that older builds saved. Before there were stand-ins, those had only a review's id.
+// Acceptances and plans that older builds saved. Before there were stand-ins, an acceptance had
+// only a review's id.
 import server/http
 import server/saved_state
 import server/scenarios { kill, start }
@@ -9,6 +10,7 @@ import ./main
 import ./microphones {
   basic, for_low_cut, for_pattern, in_review, intend, mic, save_stand_ins, usual, usual_losses,
 }
+import ./plan { Plan }
 import ./state { database }
 import ./translation { Translation }
 
@@ -42,7 +44,11 @@ fn add_losses(caller: Technician) {
   })
 }
 
-// All that it does is save an acceptance as the older builds did.
+fn save_any_plan(caller: Technician, plan: Plan) {
+  database.change(caller, (saved, _) => saved.rooms.put("elm", plan))
+}
+
+// All that it does is save an acceptance or a plan as the older builds did.
 fn older_build() {
   tokens = access.tokens_from_env()
   with saved_state.Store = database.open() {
@@ -55,6 +61,7 @@ fn older_build() {
       router => {
         router.write("POST /accept/:id", accept_by_id)
         router.write("POST /losses", add_losses)
+        router.write("PUT /elm", save_any_plan)
       },
       store: database.upkeep(),
     )
@@ -147,5 +154,23 @@ test "an older acceptance passes on to the same model once its losses are saved"
     mic("A").fail_now()
     expect mic("B").outcome() == "mic"
     expect in_review() == if has_losses or is_completed { [] } else { usual_losses }
+  })
+}
+
+test "a saved position that can't be reached works for devices, until its plan is saved again" {
+  name = each("..;", "\u{fffd}")
+  plan = `{"positions": {"NAME": {"kind": "microphone", "wall_port": "elm/1"}}}`
+  scenarios.run(either_build, settings: campus.tokens, () => {
+    microphones.set_up()
+    kill()
+    start(["BUILD=older"])
+    expect technician().put("/elm", plan.replace("NAME", name)).status() == 204
+    kill()
+    start(["BUILD=this"])
+
+    device = campus.unit("B", "basic", "elm/1")
+    expect device.outcome() == name
+    expect technician().put("/rooms/elm", plan.replace("NAME", name)).text_at("error") == "bad_name"
+    expect technician().put("/rooms/elm", plan).status() == 200 and device.outcome() == "NAME"
   })
 }

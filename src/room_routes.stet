@@ -32,7 +32,7 @@ fn save(technician: Technician, request: Request, room: Name, plan: Plan) -> Res
   for position, _ in plan.positions {
     if names.fits_in_path(position) { continue }
     bad_name = error.bad_request(
-      "can't be used in a path, since a semicolon or a backslash sets off a . or .. in it",
+      "can't be used in a path, since it's just U+FFFD, or a semicolon or a backslash sets off a . or .. in it",
       "bad_name",
     )
 
