@@ -92,12 +92,12 @@ fn Room.check_in(edit self, serial: Int) {
   @now += 1s
   held = @position_of(serial)
   _ = seating.check_in(edit @state, "{serial}", report, @now)
-  if @position_of(serial) == held or @is_past_limits { return }
+  if @is_past_limits { return }
 
   // The first spare that may take a vacancy gets it, even one that's standing by.
   if socket.is_position {
-    expect @position_of(serial) == socket.name
-  } else {
+    expect @position_of(serial) == held or @position_of(serial) == socket.name
+  } else if @position_of(serial) != held {
     @is_past_limits = true
   }
 }
@@ -127,15 +127,19 @@ fn Room.apply(edit self, work: Work) {
 
 type Pause = Int where 0 <= it <= 70
 
-// After the work and a pause of some seconds, these devices check in.
-data Visit { work: Work, pause: Pause, heard: List<Serial> }
+// After the work and a pause of some seconds, the devices check in in turn from `first`, apart from
+// one that's `missed`.
+data Visit { work: Work, pause: Pause, first: Serial, missed: Serial? }
 
 test "a device only takes the position whose cables it has" (visits: List<Visit>) {
   var room = installed(each(Layout.all))
   for visit in visits {
     room.apply(visit.work)
     room.now += Duration.from_seconds(visit.pause)
-    for serial in visit.heard { room.check_in(serial) }
+    for turn in 0..5 {
+      serial = (visit.first + turn) % 5
+      if visit.missed != serial { room.check_in(serial) }
+    }
   }
 }
 
