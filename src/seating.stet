@@ -203,6 +203,7 @@ proof fn same_rules(one: Arrival, other: Arrival) {
   require every position: Name {
     one.holder(position) == other.holder(position)
       and identical(one.occupant(position), other.occupant(position))
+      and one.is_confirmed_on_port(position) == other.is_confirmed_on_port(position)
   }
 
   claim every position: Name {
