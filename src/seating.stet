@@ -541,14 +541,15 @@ fn candidates_for(
       count_of_reported(arrival, name, attached)
     }
 
-    holder = occupant_at(state, room, name)
+    seat = state.seats.get((room, name))
+    holder = seat.map(it => occupant_of(state, it))
     candidates.push(Candidate {
       position: name,
       fit,
       occupant: holder?.health(now),
       is_heard_since: holder is some(known) and known.last_seen >= newcomer.cabled_since(),
       is_on_same_port: holder is some(known) and known.report.wall_port == report.wall_port,
-      is_confirmed: state.seats.read((room, name), seat => seat.is_confirmed) == true,
+      is_confirmed: seat?.is_confirmed == true,
     })
   }
 
