@@ -6,8 +6,9 @@ from concurrent.futures import ThreadPoolExecutor
 from built_server import DEVICE, call, names, start
 
 
-def check_in(serial, model, wall_port, faulty=False):
-    report = {"model": model, "wall_port": wall_port, "neighbors": first, "faulty": faulty}
+def check_in(serial, model, wall_port, faulty=False, neighbors=None):
+    neighbors = first if neighbors is None else neighbors
+    report = {"model": model, "wall_port": wall_port, "neighbors": neighbors, "faulty": faulty}
     return call("POST", f"/devices/{serial}/check-in", report, token=DEVICE)
 
 
@@ -127,6 +128,26 @@ try:
     check_in("placed", "lacking", ports[2])
     call("PUT", f"/rooms/hall/positions/{positions[2]}/device", {"serial": "placed", "replaces": heirs[0]})
     assert len(all_pages("/reviews/settings")) == 0
+
+    # The most neighbors that are left out, each as long as a check-in has room for.
+    odd = [name.ljust(1000, "/") for name in first]
+    assert "configuration" in check_in("placed", "lacking", ports[2], neighbors=odd)
+    assert call("GET", "/devices/placed")["report"]["neighbors"] == []
+
+    # Every position moves to the first one's wall port, and only that one is vacant. The other
+    # occupants stay on theirs, so a spare may have the cable of any.
+    assert "configuration" in check_in("second", "lacking", ports[1])
+    call("PUT", "/rooms/hall", {"spare_ports": ports[1:], "positions": {
+        name: {**planned, "wall_port": ports[0]} for name, planned in plan["positions"].items()
+    }})
+    strangers = names("stranger")
+    assert check_in("last", "lacking", ports[0], neighbors=strangers)["waiting"]["reason"] == "settling"
+    occupants = call("GET", "/rooms/hall/positions")["items"]
+    for item, port in zip(occupants[1:], ports[1:]):
+        check_in(item["occupant"]["serial"], "lacking", port)
+    reply = check_in("last", "lacking", ports[0], neighbors=strangers[::-1])
+    assert reply["waiting"] == {"reason": "ambiguous", "positions": positions}
+    assert call("GET", "/devices/last")["waiting"] == reply["waiting"]
 
     call("DELETE", "/rooms/hall", status=204)
     call("DELETE", "/models/lacking", status=204)
