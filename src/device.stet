@@ -85,12 +85,13 @@ pub fn after_check_in(previous: Device?, take report: Report, now: Moment) -> De
           now
         }
 
-  // Within a run, its neighbors change when one comes or goes, whatever their order or repeats.
+  // Within a run, its neighbors change when a serial comes or goes, whatever their order or
+  // repeats.
   claim if previous is some(was)
       and was.report.wall_port == (old report).wall_port
       and 0s <= now - was.last_seen < 1m {
     if every it: Name {
-      was.report.neighbors.has(it) == (old report).neighbors.has(it)
+      was.report.neighbors.has(it) == (old report).neighbors.has(it) or not names.fits_in_path(it)
     } {
       result.neighbors_changed_at == was.neighbors_changed_at
     } else {
@@ -118,7 +119,12 @@ pub fn after_check_in(previous: Device?, take report: Report, now: Moment) -> De
 
 // The first test is only for speed, since a device seldom changes even their order.
 fn are_same(serials: [Name], others: [Name]) -> Bool {
-  serials == others or serials.all(it => others.has(it)) and others.all(it => serials.has(it))
+  serials == others or are_among(serials, others) and are_among(others, serials)
+}
+
+// An older record may have a neighbor that's now left out, which is no change.
+fn are_among(serials: [Name], others: [Name]) -> Bool {
+  serials.all(it => others.has(it) or not names.fits_in_path(it))
 }
 
 // When it was first heard with the cables that it has now, as far as its reports can tell.

@@ -33,3 +33,10 @@ test "a change of neighbors doesn't start a new run" {
   expect moved.is_steady() and moved.cabled_since() == at(120)
   expect after_check_in(moved, moved.report, at(140)).cabled_since() == at(120)
 }
+
+test "an older record's neighbor that couldn't be a serial isn't missed" {
+  saved = after_check_in(none, Report { ..camera, neighbors: ["M", "..;x"] }, at(0))
+  expect after_check_in(saved, Report { ..camera, neighbors: ["M"] }, at(20)).cabled_since()
+    == at(0)
+  expect after_check_in(saved, camera, at(20)).cabled_since() == at(20)
+}
