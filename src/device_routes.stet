@@ -36,20 +36,19 @@ data CheckedIn is Json {
 
 fn check_in(caller: SignedIn<Text>, request: Request, serial: Name, sent: SentReport) -> Response {
   if caller.role != access.device_role { fail error.forbidden("only a device can check in") }
-  report = sent.cleaned()
 
   // Each check-in is a sign of life, so none is skipped as a repeat.
   database.write(request, rules.caller(caller).ignore_idempotency_key(), (state, tx) => {
     // The device in the path is the one that checks in, and the reply is the answer to that.
     claim before answer(_, checked_in, said, at) {
-      checked_in == serial and said == report and at == (old tx).now
+      checked_in == serial and said == sent.cleaned() and at == (old tx).now
     }
 
     claim before http.json_of<CheckedIn>(_, body) {
       last answer returned reply and identical(body, reply)
     }
 
-    http.json_of(200, answer(edit state, serial, report, tx.now))
+    http.json_of(200, answer(edit state, serial, sent.cleaned(), tx.now))
   })
 }
 
