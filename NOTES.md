@@ -1,9 +1,6 @@
 # Notes
 
 ## Open questions
-- Should a spare of the same model also inherit the acceptance of a number that's sent beyond its tolerance?
-  The ticket on like-for-like swaps lets every accepted loss pass on, but doesn't mention tolerances, and
-  rule 12 wants such a number accepted for each device. Rule 12 is kept, so that review comes back after a swap.
 - Should a confirmation outlast its occupant's move? It ends when the occupant checks in from a spare port, or
   is deleted. A spare that then gets its cable goes by the plan, and can take the other position with no review.
 - Is 64 KiB still enough for a check-in? A larger one gets 413, as it always has, so rule 17 stops at neighbors'
@@ -51,15 +48,11 @@
   both since the spare's run of check-ins began and since its neighbors last changed, as it may be the one
   that was unplugged for the spare. Their order and repeats are no change, and a change doesn't restart the
   two minutes above. In data that was saved before this rule, they count as unchanged since it arrived.
-- A spare is only `ambiguous` over an occupant's wall port (see README.md) if it would otherwise be placed,
-  so `settling` and `occupied` come first.
 - A spare whose best fit has a healthy occupant doesn't take a vacancy that it fits worse.
-- When several spares fit one vacancy, the first to check in gets it.
 - A faulty or silent occupant keeps its position, and stays paired, until it's replaced. One that
   recovers after that waits like any spare.
 - An occupant gives up its position by checking in from outside its room, or from a wall port that's
   planned for another position of its kind and not for its own. Any other move within the room keeps it.
-- A check-in is refused if its serial holds a position as another model.
 - A technician can only place a healthy device of the position's kind that's plugged in in the room.
   Placing one where it already is works whatever its health, and changes nothing but its confirmation.
 - Occupants in data that was saved before there were confirmations are unconfirmed.

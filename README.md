@@ -86,7 +86,7 @@ again after any swap, unless the last acceptance was for that very device.
 A device sends `POST /devices/:serial/check-in` every 20 seconds, with its `model` and `wall_port`. It
 may add `neighbors` (the serials attached to it), `faulty`, and `applied` (the revision that it runs).
 Any text in `neighbors` that couldn't be a serial is left out, as if it hadn't been sent. More than 64 entries
-as sent, or one that isn't text, gets 400.
+as sent, or one that isn't text, gets 400, and a body of over 64 KiB gets 413.
 
 An occupant gets a `configuration`, with its `room`, `position`, `settings` and `pair_with`, and a
 `revision` that changes whenever that does, other than in order. That's how a companion hears of a swap.
@@ -148,11 +148,20 @@ An error is `{"error": CODE, "message": …}`. `GET /healthz` is public.
   the other's. One can then hide the other's fault, get its settings, or cost it its position.
 - **An occupant that's moved along its chain, on the same wall port, isn't flagged.** It keeps its old
   position's settings and pairings, and is in no review, until a technician places it where it now is.
+- **The first spare that may take a vacancy gets it,** even one that's standing by, at a chain's end, or just
+  displaced. The real replacement then waits for a technician.
+- **A move that changes neither a spare's wall port nor its neighbors can't be seen.**
+- **The last save of a plan wins.**
+- **Correcting a range doesn't reopen an accepted loss** whose `intended`, `outcome` and `value` are the same,
+  however far off it now is.
+- **An occupant that reports another model is refused,** with `serial_taken`, until a technician deletes it or
+  it's replaced.
 
 ## What's proved, and what's tested
 The proofs take the store's word for its tables and indexes, and say nothing of a request that
 panics, which gets a 500 and saves nothing. They go by what devices report, so they don't show that a
-caller really is the device that it names, or where it's really plugged in (see Limits).
+caller really is the device that it names, or where it's really plugged in (see Limits). They go by
+the server's clock for which check-in came first.
 
 Proved of every route, including any that's added later:
 - No device's request takes a position from a healthy occupant, unless that occupant has itself just
@@ -172,20 +181,25 @@ Proved of every route, including any that's added later:
 
 Proved of a check-in, from the stored plans, models, positions and devices:
 - A device never takes one of two vacancies that it fits equally, by wall port and neighbors. Here a
-  position also counts as a vacancy if its occupant hasn't been heard since the device *arrived*, which is
-  when it began checking in from this wall port with no gap of a minute. Moving along a chain isn't arriving.
-  So a waiting spare that's given an occupant's cables can take the wrong position (see REVIEWS.md).
+  position also counts as a vacancy if its occupant hasn't been heard both since the device *arrived* and since
+  the device's neighbors last changed, or if the device is on its planned wall port and its occupant isn't. A
+  device arrived when it began checking in from this wall port with no gap of a minute. The order of its
+  neighbors, and repeats, are no change.
 - A device with no position takes a vacancy of its kind in its room exactly when all of these hold:
   - The device isn't faulty, and no position of its kind there fits it better.
-  - Each one that fits as well has a healthy occupant, heard within a minute and since the device arrived.
+  - Each one that fits as well has a healthy occupant, heard within a minute, since the device arrived and
+    since the device's neighbors last changed. If the device is on that one's planned wall port, so is its occupant.
+  - No other position of its kind there has a confirmed occupant that's on the device's wall port.
   - If the vacancy's occupant is only silent, the device arrived at least two minutes ago.
 - A waiting device counts as `ready` exactly when those rules would place it if it checked in now.
-  The other reasons, and its place in the review list, are only tested.
+  The other reasons, their `positions`, and its place in the review list, are only tested.
 - An occupant does give up its position by one of the moves above. One that stays keeps its confirmation
   exactly if its wall port is the same.
 - A device that takes over from the same model inherits the position's acceptance, though one from before
   there were stand-ins may end instead.
 - An occupant can't check in as another model.
+- Once its request has been read, an occupant's neighbors have no bearing on whether it's refused or keeps its
+  position. That any text can be read as a neighbor, and which are left out, are only tested.
 - A device that holds a position is answered with that position's intended settings, translated
   through the model that it reported and that model's stand-ins alone, and no other settings. Its
   companions are the present occupants of the positions that it's paired with, and no other device. That
@@ -233,7 +247,11 @@ Only tested:
   and how long a confirmation lasts.
 - On generated swaps in one room: a spare that's first plugged in with an old device's cables gets no other
   position.
-- On generated names: a position is saved exactly if it can be reached by its path.
+- On generated jobs, and every sequence of three, in a chain with a spare port and in a confirmed, crossed
+  pair: a spare that's given a position's cables gets no other position, apart from the limits above. The
+  pair's occupants aren't moved (see NOTES.md's open questions).
+- On generated names: a position is saved exactly if it can be reached by its path. An occupant gets the same
+  answer whatever its neighbors are called, and just those that a device could check in under are kept.
 - By examples: which devices a technician may place, which positions a new plan empties, the other
   lists and replies, outages, simultaneous requests, and crashes and disk faults during a swap. Also which
   tolerances and lists of stand-ins are refused, that saving stand-ins leaves the plans alone, and how long
