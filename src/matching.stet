@@ -72,6 +72,12 @@ pub fn choose(candidates: [Candidate], is_steady: Bool) -> Verdict {
   if best.is_empty() { return wait(:no_position, best) }
 
   vacancies = best.filter(it => not (it.occupant?.is_healthy else false))
+
+  // Only a lone vacancy can be the one, so the rest of the proof need look at no other candidate.
+  prove every at, it in candidates {
+    if is_clear(candidates, at, is_steady) { vacancies == [it] }
+  }
+
   if vacancies.size > 1 { return wait(:ambiguous, vacancies) }
 
   // Two devices that are unplugged together don't go silent in the same instant.
