@@ -156,6 +156,9 @@ An error is `{"error": CODE, "message": …}`. `GET /healthz` is public.
   however far off it now is.
 - **An occupant that reports another model is refused,** with `serial_taken`, until a technician deletes it or
   it's replaced.
+- **A confirmation ends when its occupant moves to a spare port or is deleted.** A spare that then gets its cable
+  goes by the plan, so a plan whose wall ports are wrong should be corrected.
+- **A check-in of over 64 KiB is refused,** with 413, whatever makes it so large.
 
 ## What's proved, and what's tested
 The proofs take the store's word for its tables and indexes, and say nothing of a request that
@@ -249,7 +252,7 @@ Only tested:
   position.
 - On generated jobs, and every sequence of three, in a chain with a spare port and in a confirmed, crossed
   pair: a spare that's given a position's cables gets no other position, apart from the limits above. The
-  pair's occupants aren't moved (see NOTES.md's open questions).
+  pair's occupants aren't moved, since that would end their confirmations.
 - On generated names: a position is saved exactly if it can be reached by its path. An occupant gets the same
   answer whatever its neighbors are called, and just those that a device could check in under are kept.
 - By examples: which devices a technician may place, which positions a new plan empties, the other
