@@ -2,7 +2,7 @@
 // whose cables it really has. It knows nothing of the rules for matching.
 import json
 import ./catalog { Model }
-import ./chain
+import ./chain { chain_plan, pair_plan }
 import ./device { Report }
 import ./names { Name }
 import ./plan { Plan }
@@ -46,7 +46,7 @@ type Room {
 // A technician has placed a device in each position, where it's really plugged in.
 fn installed(layout: Layout) -> Room {
   var room = Room { sockets: Socket.all.filter(it => it.layout == layout) }
-  plan = if layout is :chain { chain.chain_plan } else { chain.pair_plan }
+  plan = if layout is :chain { chain_plan } else { pair_plan }
   room.state.models.put("basic", Model { kind: :microphone, controls: Map() })
   room.state.rooms.put("oak", json.decode<Plan>(plan))
   positions = room.sockets.filter(it => it.is_position)

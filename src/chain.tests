@@ -1,7 +1,7 @@
 // What the scenes about microphones' cables share: two plans, and their devices' check-ins.
 import server/scenarios { wait }
-import ./campus { Unit, technician, unit, with_server }
-import ./microphones
+import ./calls { Unit, assign, technician, unit, with_server }
+import ./microphones { basic }
 
 pub const chain_plan: Str = `
   {"spare_ports": ["s"], "positions": {
@@ -17,7 +17,7 @@ pub const pair_plan: Str = `
   `
 
 pub fn add_oak(plan: Str) {
-  expect technician().put("/models/basic", microphones.basic).status() == 201
+  expect technician().put("/models/basic", basic).status() == 201
   expect technician().put("/rooms/oak", plan).status() == 201
 }
 
@@ -39,7 +39,7 @@ pub fn install_chain() {
   add_oak(chain_plan)
   for at, device in chain("NMF") {
     expect device.check_in().status() == 200
-    expect campus.assign(["near", "mid", "far"][at], device.serial).status() == 200
+    expect assign(["near", "mid", "far"][at], device.serial).status() == 200
   }
 }
 
@@ -47,31 +47,5 @@ pub fn with_chain(scene: fn()) {
   with_server(() => {
     install_chain()
     scene()
-  })
-}
-
-// Checks in, and returns its position, or why it waits as in "settling: near far".
-pub fn told(device: Unit) -> Text {
-  reply = device.check_in()
-  if not reply.contains(`"waiting"`) { return reply.text_at("configuration.position") }
-  positions = List.filled_by(reply.int_at("waiting.positions.size"), at => {
-    reply.text_at("waiting.positions.{at}")
-  })
-
-  "{reply.text_at("waiting.reason")}: {positions.join(" ")}"
-}
-
-// What each device is told as they check in in turn. Then 20 s pass.
-pub fn round(devices: [Unit]) -> List<Text> {
-  answers = devices.map(it => told(it))
-  wait(20s)
-  answers
-}
-
-// The serial and `waiting` of each device in the review list.
-pub fn waiting_list() -> List<Text> {
-  reviews = technician().get("/reviews/swaps")
-  List.filled_by(reviews.int_at("items.size"), at => {
-    "{reviews.text_at("items.{at}.serial")} {reviews.json_at("items.{at}.waiting")}"
   })
 }

@@ -1,5 +1,6 @@
 import server/scenarios
-import ./campus { technician, unit, with_campus }
+import ./calls { run_for, save_oak, technician, unit }
+import ./campus { fine_camera, oak, with_campus }
 
 with scenarios
 
@@ -42,9 +43,9 @@ test "a change to the plan or the model reaches the occupant" {
   with_campus(() => {
     camera = unit("c1", "fine", "oak/1")
     _ = camera.check_in()
-    _ = technician().put("/rooms/oak", campus.oak.replace("2.37", "3"))
+    _ = technician().put("/rooms/oak", oak.replace("2.37", "3"))
     expect camera.check_in().int_at("configuration.settings.zoom") == 200
-    _ = technician().put("/models/fine", campus.fine_camera.replace("1100", "11"))
+    _ = technician().put("/models/fine", fine_camera.replace("1100", "11"))
     expect camera.check_in().int_at("configuration.settings.zoom") == 2
   })
 }
@@ -55,20 +56,19 @@ test "the order of a plan's settings and positions doesn't change a revision" {
     front = `"front": {"kind": "camera", "wall_port": "oak/1", "settings": {SETTINGS}}`
     door = `"door": {"kind": "panel", "wall_port": "oak/2", "pairs_with": ["front"]}`
     near = `"near": {"kind": "microphone", "wall_port": "oak/3", "pairs_with": ["front"]}`
-    save_oak([front.replace("SETTINGS", settings), door, near])
-    campus.run_for(20, [unit("p1", "panel", "oak/2"), unit("m1", "mic", "oak/3")])
+    save_oak(plan_of([front.replace("SETTINGS", settings), door, near]))
+    run_for(20, [unit("p1", "panel", "oak/2"), unit("m1", "mic", "oak/3")])
     revision = camera.check_in().text_at("revision")
 
-    save_oak([front.replace("SETTINGS", `"white_balance": "auto", "zoom": 2`), door, near])
+    save_oak(plan_of([front.replace("SETTINGS", `"white_balance": "auto", "zoom": 2`), door, near]))
     expect camera.check_in().text_at("revision") == revision
-    save_oak([near, door, front.replace("SETTINGS", settings)])
+    save_oak(plan_of([near, door, front.replace("SETTINGS", settings)]))
     expect camera.check_in().text_at("revision") == revision
-    save_oak([front.replace("SETTINGS", settings.replace("2", "3")), door, near])
+    save_oak(plan_of([front.replace("SETTINGS", settings.replace("2", "3")), door, near]))
     expect camera.check_in().text_at("revision") != revision
   })
 }
 
-fn save_oak(positions: [Text]) {
-  plan = `{"positions": {POSITIONS}}`.replace("POSITIONS", positions.join(", "))
-  expect technician().put("/rooms/oak", plan).status() == 200
+fn plan_of(positions: [Text]) -> Text {
+  `{"positions": {POSITIONS}}`.replace("POSITIONS", positions.join(", "))
 }

@@ -1,6 +1,7 @@
 import tasks
 import server/scenarios { kill, start, wait }
-import ./campus { Unit, fleet, run_for, technician, unit, with_campus, with_two_cameras }
+import ./calls { Unit, assign, fleet, run_for, technician, unit }
+import ./campus { oak, with_campus, with_two_cameras }
 
 with scenarios
 
@@ -76,7 +77,7 @@ test "a spare beside a vacancy waits to see whether it has replaced the other oc
   with_campus(() => {
     (occupant, spare) = (unit("m1", "mic", "oak/3"), unit("m2", "mic", "oak/3"))
     _ = occupant.check_in()
-    expect campus.assign("far", "m1").status() == 200
+    expect assign("far", "m1").status() == 200
 
     wait(each(1s, 59s))
     expect spare.check_in().json_at("waiting") == `{"reason":"settling","positions":["near","far"]}`
@@ -110,7 +111,7 @@ test "two matching neighbors count for more than one, and one that's listed twic
 
 test "an occupant keeps its position on a spare port, and gives it up by moving" {
   with_campus(() => {
-    two_cameras = campus.oak.replace(`"panel"`, `"camera"`)
+    two_cameras = oak.replace(`"panel"`, `"camera"`)
     expect technician().put("/rooms/oak", two_cameras).status() == 200
     expect unit("c1", "fine", "oak/1").outcome() == "front"
     expect unit("c1", "fine", "oak/4").outcome() == "front"
@@ -154,7 +155,7 @@ test "devices check in, and technicians do the rest" {
   with_campus(() => {
     report = `{"model": "fine", "wall_port": "oak/1"}`
     expect technician().post("/devices/c1/check-in", report).status() == 403
-    expect fleet().put("/rooms/oak", campus.oak).status() == 403
+    expect fleet().put("/rooms/oak", oak).status() == 403
   })
 }
 
@@ -177,7 +178,7 @@ test "a waiting device is up for review until it's placed or unplugged" {
     expect reviews.int_at("items.size") == 2 and reviews.text_at("items.0.room") == "oak"
     expect reviews.json_at("items.0.waiting") == `{"reason":"ambiguous","positions":["near","far"]}`
 
-    _ = campus.assign("near", "m1")
+    _ = assign("near", "m1")
     _ = unit("m1", "mic", "oak/3").check_in()  // This shows that m2 hasn't replaced it.
     remaining = technician().get("/reviews/swaps")
     expect remaining.int_at("items.size") == 1 and remaining.text_at("items.0.serial") == "m2"

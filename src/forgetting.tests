@@ -2,7 +2,8 @@
 import json
 import tasks
 import server/scenarios { Reply, power_loss, start, wait }
-import ./campus { Unit, fleet, technician, unit, with_two_cameras }
+import ./calls { Unit, fleet, run_for, technician, unit }
+import ./campus { with_two_cameras }
 import ./device_routes
 
 with scenarios
@@ -100,7 +101,7 @@ test "just the silent devices with no position are forgotten, and only on reques
 
 test "a device that checks in while two technicians are forgetting is kept, and none counts twice" {
   with_two_cameras(() => {
-    campus.run_for(20, [unit("C", "fine", "bench"), unit("D", "fine", "bench")])
+    run_for(20, [unit("C", "fine", "bench"), unit("D", "fine", "bench")])
     wait(2m)
     replies = simulate(only: [], () => tasks.map_index(3, i => {
       if i < 2 { forget() } else { unit("C", "fine", "bench").check_in() }

@@ -1,8 +1,10 @@
 // An acceptance passes on to a spare of the same model.
-import json
 import server/scenarios { Reply, kill, start }
-import ./campus { Unit, assign, save_oak, technician, unit, with_server }
-import ./microphones { in_review, mic, review_id, sent_to, usual, usual_losses }
+import ./calls {
+  Unit, accept_review, assign, in_review, open_reviews, review_id, save_oak, sent_to, technician,
+  unit, with_server,
+}
+import ./microphones { mic, usual, usual_losses }
 
 with scenarios
 
@@ -23,10 +25,6 @@ fn oak_with(left: Str, tolerances: Str = "\{}") -> Text {
   plan.replace("LEFT", left).replace("LIMITS", tolerances).replace("RIGHT", usual)
 }
 
-fn accept(id: Str, position: Str = "left") -> Reply {
-  technician().post("/rooms/oak/positions/{position}/accept", json.object().put("id", id).finish())
-}
-
 // A holds left, and its review of the usual losses is accepted. Right is empty.
 fn with_acceptance(scene: fn()) {
   with_server(() => {
@@ -34,7 +32,7 @@ fn with_acceptance(scene: fn()) {
     expect technician().put("/models/twin", basic).status() == 201
     expect technician().put("/rooms/oak", oak_with(usual)).status() == 201
     expect mic("A").outcome() == "left" and in_review() == usual_losses
-    expect accept(review_id()).status() == 204 and in_review().is_empty()
+    expect accept_review("left", review_id()).status() == 204 and in_review().is_empty()
     scene()
   })
 }
@@ -94,9 +92,9 @@ test "an open review stays open through a swap, and its predecessor's id is stal
     id = review_id()
     swap_left(mic("A"), mic("B"))
     expect in_review() == usual_losses
-    stale = accept(id)
+    stale = accept_review("left", id)
     expect stale.status() == 409 and stale.text_at("error") == "stale_review"
-    expect accept(review_id()).status() == 204
+    expect accept_review("left", review_id()).status() == 204
     swap_left(mic("B"), mic("C"))
     expect in_review().is_empty()
   })
@@ -126,7 +124,7 @@ test "a device doesn't take an acceptance to another position, or leave it behin
     expect mic("B").outcome() == "ambiguous"
     expect unit("A", "basic", "oak/2").outcome() == "right"
     expect mic("B").outcome() == "left"
-    reviews = technician().get("/reviews/settings")
+    reviews = open_reviews()
     expect reviews.text_at("items.0.serial") == "B" and reviews.text_at("items.1.serial") == "A"
     expect in_review() == usual_losses + usual_losses
   })
@@ -135,9 +133,9 @@ test "a device doesn't take an acceptance to another position, or leave it behin
 test "a device that moves inherits the acceptance of the position that it takes over" {
   with_acceptance(() => {
     save_oak(oak_with(usual.replace("80", "90")))
-    expect accept(review_id()).status() == 204
+    expect accept_review("left", review_id()).status() == 204
     right = unit("D", "basic", "oak/2")
-    expect right.outcome() == "right" and accept(review_id(), "right").status() == 204
+    expect right.outcome() == "right" and accept_review("right", review_id()).status() == 204
     right.fail_now()
     if each(true, false) {
       expect unit("A", "basic", "oak/2").outcome() == "right"
@@ -164,7 +162,7 @@ const too_loud: Str = `{"gain": 25}`
 test "correcting a range doesn't reopen an inherited loss that stays the same" {
   with_acceptance(() => {
     save_oak(oak_with(too_loud))
-    expect accept(review_id()).status() == 204
+    expect accept_review("left", review_id()).status() == 204
     swap_left(mic("A"), mic("B"))
     expect technician().put("/models/basic", basic.replace(`"max": 20`, `"max": 10`)).status()
       == 200
@@ -179,7 +177,7 @@ test "a number beyond its tolerance has to be accepted for each device" {
     (settings, loss) = each((usual, "gain too_coarse"), (too_loud, "gain out_of_range"))
     save_oak(oak_with(settings, `{"gain": 1}`))
     losses = in_review()
-    expect losses.has(loss) and accept(review_id()).status() == 204
+    expect losses.has(loss) and accept_review("left", review_id()).status() == 204
     swap_left(mic("A"), mic("B"))
     expect in_review() == losses
 
@@ -189,7 +187,7 @@ test "a number beyond its tolerance has to be accepted for each device" {
 
     swap_left(mic("A"), mic("C"))
     expect in_review() == losses
-    expect accept(review_id()).status() == 204 and in_review().is_empty()
+    expect accept_review("left", review_id()).status() == 204 and in_review().is_empty()
   })
 }
 
@@ -197,7 +195,7 @@ test "a tolerance reopens an inherited loss only while a number is sent beyond i
   with_acceptance(() => {
     settings = usual.replace("3", "25")
     save_oak(oak_with(settings))
-    expect accept(review_id()).status() == 204
+    expect accept_review("left", review_id()).status() == 204
     swap_left(mic("A"), mic("B"))
     expect in_review().is_empty()
     save_oak(oak_with(settings, `{"gain": 4.999}`))

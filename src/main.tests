@@ -1,9 +1,9 @@
 // Tests of the whole server: who may call it, what survives a failure, and generated requests.
-import json
 import server/access_test { Customer }
 import server/request_search
 import server/scenarios { anonymous }
-import ./campus { fleet, technician, unit, with_campus }
+import ./calls { accept_review, assign, fleet, open_reviews, review_id, technician, unit }
+import ./campus { coarse_camera, oak, with_campus }
 
 with scenarios
 
@@ -65,8 +65,7 @@ test "whatever fails, a swap is made whole or not at all, and one that was answe
     holder = technician().get("/rooms/oak/positions").text_at("items.0.occupant.serial")
     if reply.end is :status(200) { expect holder == "c2" }
     expect panel.check_in().text_at("configuration.pair_with.0.serial") == holder
-    expect technician().get("/reviews/settings").int_at("items.size")
-      == if holder == "c2" { 1 } else { 0 }
+    expect open_reviews().int_at("items.size") == if holder == "c2" { 1 } else { 0 }
     expect spare.outcome() == "front"
   })
 }
@@ -74,20 +73,18 @@ test "whatever fails, a swap is made whole or not at all, and one that was answe
 // Sends each write once, in a room called `name`, for the search to copy and vary.
 fn set_up_room(name: Str) -> Customer {
   room = "/rooms/{name}"
-  _ = technician().put("/models/{name}", campus.coarse_camera)
+  _ = technician().put("/models/{name}", coarse_camera)
   stand_ins = `{"items": [{"setting": "white_balance", "intended": "shade", "use": "auto"}]}`
   _ = technician().put("/models/{name}/stand-ins", stand_ins)
-  plan = campus.oak.replace(`"settings"`, `"tolerances": {"zoom": 0.5}, "settings"`)
+  plan = oak.replace(`"settings"`, `"tolerances": {"zoom": 0.5}, "settings"`)
   _ = technician().put(room, plan.replace("oak", name))
   camera = unit("{name}-c1", name, "{name}/1")
   _ = camera.check_in()
   camera.fail_now()
   _ = unit("{name}-c2", name, "{name}/4").check_in()
   _ = unit("{name}-m1", "mic", "{name}/3").check_in()
-  _ = technician()
-    .put("{room}/positions/near/device", json.object().put("serial", "{name}-m1").finish())
-  id = technician().get("/reviews/settings").text_at("items.0.id")
-  _ = technician().post("{room}/positions/front/accept", json.object().put("id", id).finish())
+  _ = assign("near", "{name}-m1", room: name)
+  _ = accept_review("front", review_id(), room: name)
   _ = technician().delete("/silent-devices")
   Customer { people: [technician(), fleet()] }
 }

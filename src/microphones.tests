@@ -1,8 +1,7 @@
 // What the scenes about tolerances, stand-ins and acceptances share: two models of microphone, and
 // a room with one position.
-import json
 import server/scenarios { Reply }
-import ./campus { Unit, technician, unit, with_server }
+import ./calls { Unit, technician, unit, with_server }
 
 const fine: Str = `
   {"kind": "microphone", "controls": {
@@ -51,40 +50,7 @@ pub fn with_microphone(scene: fn()) {
   })
 }
 
-pub fn sent_to(device: Unit) -> Text { device.check_in().json_at("configuration.settings") }
-
-// What the room's positions show for the setting at this place in the plan.
-pub fn shown(at: Int) -> Text {
-  technician().get("/rooms/oak/positions").json_at("items.0.occupant.settings.{at}")
-}
-
-// The setting and outcome of each loss in the open reviews.
-pub fn in_review() -> List<Text> {
-  reviews = json.parse(technician().get("/reviews/settings").body)
-  var found = List<Text>()
-  for review in reviews.at("items").items() {
-    for loss in review.at("lost").items() {
-      found.push("{loss.at("setting").text()} {loss.at("outcome").text()}")
-    }
-  }
-
-  found
-}
-
 pub const usual_losses: List<Text> = ["pattern missing_option", "low_cut wrong_type"]
-
-pub fn review_id() -> Text { technician().get("/reviews/settings").text_at("items.0.id") }
-
-pub fn accept_review(id: Str) -> Reply {
-  technician().post("/rooms/oak/positions/mic/accept", json.object().put("id", id).finish())
-}
 
 pub const for_pattern: Str = `{"setting":"pattern","intended":"cardioid","use":"supercardioid"}`
 pub const for_low_cut: Str = `{"setting":"low_cut","intended":80.000,"use":"on"}`
-
-pub fn put_stand_ins(items: [Str], model: Str = "basic") -> Reply {
-  technician()
-    .put("/models/{model}/stand-ins", `{"items": [ITEMS]}`.replace("ITEMS", items.join(",")))
-}
-
-pub fn save_stand_ins(items: [Str]) { expect put_stand_ins(items).status() == 200 }

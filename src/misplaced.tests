@@ -1,7 +1,8 @@
 // Occupants whose wall ports are planned for other positions, and how a technician confirms them.
 import json { Json }
 import server/scenarios { kill, power_loss, start, wait }
-import ./campus { Unit, assign, save_oak, technician, two_cameras, unit, with_two_cameras }
+import ./calls { Unit, assign, save_oak, technician, unit }
+import ./campus { two_cameras, with_campus, with_two_cameras }
 
 with scenarios
 
@@ -211,7 +212,7 @@ fn PlainRoom.check(self) {
 
 // Three cameras are installed by a first plan, which then gets these `ports`. A fourth is spare.
 fn compare_with_model(ports: [Port; 4], actions: [Action]) {
-  campus.with_campus(() => {
+  with_campus(() => {
     cameras = List.filled_by(4, port => Camera { port, at: none })
     var room = PlainRoom { ports: [0, 1, 2, 3], cameras }
     room.save()

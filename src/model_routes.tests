@@ -1,5 +1,6 @@
 import server/scenarios { anonymous, kill, start }
-import ./campus { fine_camera, technician, unit, with_campus, with_server }
+import ./calls { technician, unit, with_server }
+import ./campus { fine_camera, with_campus }
 
 with scenarios
 

@@ -1,8 +1,8 @@
 // Check-ins whose neighbors have names that couldn't be serials.
 import json
 import server/scenarios { Reply }
-import ./campus { fleet, technician, unit }
-import ./chain { on_b, round, told, with_chain }
+import ./calls { fleet, is_reachable, round, technician, told, unit }
+import ./chain { on_b, with_chain }
 
 with scenarios
 
@@ -59,7 +59,7 @@ fn expect_harmless(neighbors: [Text]) {
     before = report(`["N", "F"]`).body
     expect report(json.encode(neighbors)).body == before
     kept = json.decode<List<Text>>(shown())
-    expect kept == neighbors.filter(it => campus.is_reachable(it))
+    expect kept == neighbors.filter(it => is_reachable(it))
   })
 }
 

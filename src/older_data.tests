@@ -5,11 +5,11 @@ import server/saved_state
 import server/scenarios { kill, start }
 import server/verbs { Verbs }
 import ./access { Technician }
-import ./campus { technician }
-import ./main
-import ./microphones {
-  basic, for_low_cut, for_pattern, in_review, intend, mic, save_stand_ins, usual, usual_losses,
+import ./calls {
+  in_review, put_stand_ins, save_stand_ins, sent_to, technician, token_settings, unit,
 }
+import ./main
+import ./microphones { basic, for_low_cut, for_pattern, intend, mic, set_up, usual, usual_losses }
 import ./plan { Plan }
 import ./state { database }
 import ./translation { Translation }
@@ -75,8 +75,8 @@ fn either_build() -> u8 {
 }
 
 fn with_older_acceptance(has_losses: Bool = false, scene: fn()) {
-  scenarios.run(either_build, settings: campus.tokens, () => {
-    microphones.set_up()
+  scenarios.run(either_build, settings: token_settings, () => {
+    set_up()
     kill()
     start(["BUILD=older"])
     expect technician().post("/accept/{older_ids[each(0, 1)]}", "").status() == 204
@@ -141,8 +141,8 @@ test "an older acceptance doesn't cover a step that a new tolerance makes too co
 
 test "whatever fails while stand-ins are saved, an older acceptance is kept" {
   with_older_acceptance(() => {
-    reply = simulate(() => microphones.put_stand_ins([for_pattern]))
-    if reply.end is :status(200) { expect microphones.sent_to(mic("A")).contains("SC") }
+    reply = simulate(() => put_stand_ins([for_pattern]))
+    if reply.end is :status(200) { expect sent_to(mic("A")).contains("SC") }
     expect in_review().is_empty()
   })
 }
@@ -160,15 +160,15 @@ test "an older acceptance passes on to the same model once its losses are saved"
 test "a saved position that can't be reached works for devices, until its plan is saved again" {
   name = each("..;", "\u{fffd}")
   plan = `{"positions": {"NAME": {"kind": "microphone", "wall_port": "elm/1"}}}`
-  scenarios.run(either_build, settings: campus.tokens, () => {
-    microphones.set_up()
+  scenarios.run(either_build, settings: token_settings, () => {
+    set_up()
     kill()
     start(["BUILD=older"])
     expect technician().put("/elm", plan.replace("NAME", name)).status() == 204
     kill()
     start(["BUILD=this"])
 
-    device = campus.unit("B", "basic", "elm/1")
+    device = unit("B", "basic", "elm/1")
     expect device.outcome() == name
     expect technician().put("/rooms/elm", plan.replace("NAME", name)).text_at("error") == "bad_name"
     expect technician().put("/rooms/elm", plan).status() == 200 and device.outcome() == "NAME"

@@ -1,6 +1,9 @@
 import tasks
 import server/scenarios { wait }
-import ./campus { Unit, assign, run_for, technician, unit, with_campus, with_two_cameras }
+import ./calls {
+  accept_review, assign, open_reviews, review_id, run_for, save_oak, technician, unit,
+}
+import ./campus { two_cameras, with_campus, with_two_cameras }
 
 with scenarios
 
@@ -46,18 +49,16 @@ test "a late occupant is still healthy, so it has to be named too" {
 
 test "repeating a placement changes nothing" {
   with_two_cameras(() => {
-    campus.save_oak(campus.two_cameras().replace(`"zoom": 2`, `"zoom": 2, "x_ray": "on"`))
+    save_oak(two_cameras().replace(`"zoom": 2`, `"zoom": 2, "x_ray": "on"`))
     _ = unit("C", "fine", "o/1").check_in()
     placed = assign("front", "C", "A")
-    id = technician().get("/reviews/settings").text_at("items.0.id")
-    acceptance = json.object().put("id", id).finish()
-    expect technician().post("/rooms/oak/positions/front/accept", acceptance).status() == 204
+    expect accept_review("front", review_id()).status() == 204
 
     wait(20s)
     repeated = assign("front", "C", "A")
     expect repeated.status() == 200 and repeated.text_at("occupant.replaced") == "A"
     expect repeated.body == placed.body
-    expect technician().get("/reviews/settings").int_at("items.size") == 0
+    expect open_reviews().int_at("items.size") == 0
   })
 }
 

@@ -1,14 +1,21 @@
 // Spares that are given the cables of another device, whose position may not be the vacant one.
 import server/scenarios { kill, start, wait }
-import ./campus { Unit, assign, save_oak, technician, unit, with_server }
-import ./chain { add_oak, chain, on_b, pair_plan, round, told, waiting_list, with_chain }
-import ./microphones { sent_to }
+import ./calls { Unit, assign, round, save_oak, sent_to, technician, told, unit, with_server }
+import ./chain { add_oak, chain, on_b, pair_plan, with_chain }
 
 with scenarios
 
 const settling: Str = "settling: near far"
 const ambiguous: Str = "ambiguous: near far"
 const ambiguous_json: Str = `{"reason":"ambiguous","positions":["near","far"]}`
+
+// The serial and `waiting` of each device in the review list.
+fn waiting_list() -> List<Text> {
+  reviews = technician().get("/reviews/swaps")
+  List.filled_by(reviews.int_at("items.size"), at => {
+    "{reviews.text_at("items.{at}.serial")} {reviews.json_at("items.{at}.waiting")}"
+  })
+}
 
 // N reports a fault, and S stands by at the chain's end for 40 s.
 fn with_spare_at_the_end(scene: fn()) {

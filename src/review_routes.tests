@@ -1,19 +1,12 @@
 import tasks
 import server/scenarios { Reply }
-import ./campus { oak, technician, unit, with_campus }
+import ./calls { accept_review, in_review, open_reviews, review_id, technician, unit }
+import ./campus { coarse_camera, oak, with_campus }
 import ./catalog
-import ./microphones {
-  accept_review, in_review, intend, review_id, usual, usual_losses, with_microphone,
-}
+import ./microphones { basic, intend, usual, usual_losses, with_microphone }
 import ./plan { Position }
 
 with scenarios
-
-fn reviews() -> Reply { technician().get("/reviews/settings") }
-
-fn accept_at_front(id: Str) -> Reply {
-  technician().post("/rooms/oak/positions/front/accept", json.object().put("id", id).finish())
-}
 
 test "a setting that couldn't carry over is up for review until it's accepted" {
   with_campus(() => {
@@ -21,39 +14,39 @@ test "a setting that couldn't carry over is up for review until it's accepted" {
     _ = unit("c2", "coarse", "oak/1").check_in()
 
     // The zoom was only rounded, which the room's positions show.
-    expect reviews().int_at("items.size") == 1
-    expect reviews().json_at("items.0.lost")
+    expect open_reviews().int_at("items.size") == 1
+    expect open_reviews().json_at("items.0.lost")
       == `[{"setting":"white_balance","intended":"daylight","outcome":"missing_option"}]`
     expect technician().get("/rooms/oak/positions").json_at("items.0.occupant.settings.0")
       == `{"setting":"zoom","intended":2.370,"outcome":"rounded","value":1}`
 
     plan = technician().get("/rooms/oak").body
-    expect accept_at_front(reviews().text_at("items.0.id")).status() == 204
+    expect accept_review("front", review_id()).status() == 204
     _ = unit("c2", "coarse", "oak/1").check_in()
-    expect reviews().int_at("items.size") == 0
+    expect open_reviews().int_at("items.size") == 0
     expect technician().get("/rooms/oak").body == plan
   })
 }
 
 test "an acceptance doesn't cover the next device of another model, or a new loss" {
   with_campus(() => {
-    expect technician().put("/models/twin", campus.coarse_camera).status() == 201
+    expect technician().put("/models/twin", coarse_camera).status() == 201
     camera = unit("c1", "coarse", "oak/1")
     _ = camera.check_in()
-    id = reviews().text_at("items.0.id")
-    expect accept_at_front(id).status() == 204
+    id = review_id()
+    expect accept_review("front", id).status() == 204
 
     if each(true, false) {
       camera.fail_now()
       _ = unit("c2", "twin", "oak/1").check_in()
     } else {
       _ = technician().put("/rooms/oak", oak.replace("2.37", "8"))
-      expect reviews().json_at("items.0.lost.0")
+      expect open_reviews().json_at("items.0.lost.0")
         == `{"setting":"zoom","intended":8.000,"outcome":"out_of_range","value":3}`
     }
 
-    expect accept_at_front(id).text_at("error") == "stale_review"
-    expect reviews().int_at("items.size") == 1
+    expect accept_review("front", id).text_at("error") == "stale_review"
+    expect open_reviews().int_at("items.size") == 1
   })
 }
 
@@ -61,21 +54,21 @@ test "a review closes when the plan asks only for what the model offers" {
   with_campus(() => {
     _ = unit("c1", "coarse", "oak/1").check_in()
     _ = technician().put("/rooms/oak", oak.replace("daylight", "auto"))
-    expect reviews().int_at("items.size") == 0
+    expect open_reviews().int_at("items.size") == 0
   })
 }
 
 test "an acceptance that races with a swap only covers the same model, and only if it came first" {
   with_campus(() => {
-    expect technician().put("/models/twin", campus.coarse_camera).status() == 201
+    expect technician().put("/models/twin", coarse_camera).status() == 201
     model = each("coarse", "twin")
     broken = unit("c1", "coarse", "oak/1")
     _ = broken.check_in()
     broken.fail_now()
-    id = reviews().text_at("items.0.id")
+    id = review_id()
     statuses = simulate(only: [], () => tasks.map_index(2, i => {
       if i == 0 {
-        accept_at_front(id).status()
+        accept_review("front", id).status()
       } else {
         unit("c2", model, "oak/1").check_in().status()
       }
@@ -83,9 +76,9 @@ test "an acceptance that races with a swap only covers the same model, and only 
 
     expect statuses[0] is 204 | 409 and statuses[1] == 200
     if model == "coarse" and statuses[0] == 204 {
-      expect reviews().int_at("items.size") == 0
+      expect open_reviews().int_at("items.size") == 0
     } else {
-      expect reviews().text_at("items.0.serial") == "c2"
+      expect open_reviews().text_at("items.0.serial") == "c2"
     }
   })
 }
@@ -103,14 +96,14 @@ test "a review stays accepted when the plan lists the same settings in another o
 
     save_front(first)
     _ = unit("c1", "coarse", "oak/1").check_in()
-    id = reviews().text_at("items.0.id")
-    expect accept_at_front(id).status() == 204
+    id = review_id()
+    expect accept_review("front", id).status() == 204
     save_front(second)
-    expect reviews().int_at("items.size") == 0
-    expect accept_at_front(id).status() == 204
+    expect open_reviews().int_at("items.size") == 0
+    expect accept_review("front", id).status() == 204
 
     save_front(`{"b": 1, "a": 2}`)
-    expect reviews().int_at("items.size") == 1
+    expect open_reviews().int_at("items.size") == 1
   })
 }
 
@@ -128,7 +121,7 @@ test "an acceptance that was saved when ids followed the plan's order still coun
 
 test "a review stays accepted when a loss goes or comes back, and lists them all when it opens" {
   with_microphone(() => {
-    expect accept_review(review_id()).status() == 204
+    expect accept_review("mic", review_id()).status() == 204
     intend(`{"gain": 3, "pattern": "cardioid"}`)
     expect in_review().is_empty()
     intend(usual)
@@ -141,13 +134,13 @@ test "a review stays accepted when a loss goes or comes back, and lists them all
 test "an accepted loss opens its review again with another outcome or value" {
   with_microphone(() => {
     intend(`{"gain": 19}`, `{"gain": 0}`)
-    expect accept_review(review_id()).status() == 204
+    expect accept_review("mic", review_id()).status() == 204
     (was, now, loss) = each(
       (`"max": 20`, `"max": 18`, `"outcome":"out_of_range","value":4`),
       (`"device_max": 4`, `"device_max": 5`, `"outcome":"too_coarse","value":5`),
     )
 
-    expect technician().put("/models/basic", microphones.basic.replace(was, now)).status() == 200
-    expect reviews().json_at("items.0.lost").contains(loss)
+    expect technician().put("/models/basic", basic.replace(was, now)).status() == 200
+    expect open_reviews().json_at("items.0.lost").contains(loss)
   })
 }

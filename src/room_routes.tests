@@ -1,6 +1,7 @@
 import json
 import server/scenarios { Reply }
-import ./campus { oak, technician, unit, with_campus, with_server, with_two_cameras }
+import ./calls { assign, is_reachable, technician, unit, with_server }
+import ./campus { oak, two_cameras, with_campus, with_two_cameras }
 
 with scenarios
 
@@ -34,7 +35,7 @@ test "a position is only linked to the plan's other positions" {
 }
 
 fn rename_rear(name: Str) -> Reply {
-  technician().put("/rooms/oak", campus.two_cameras().replace(`"rear"`, json.quote(name)))
+  technician().put("/rooms/oak", two_cameras().replace(`"rear"`, json.quote(name)))
 }
 
 test "a position's name is refused if it can't be used in a path" {
@@ -54,7 +55,7 @@ test "a position with another odd name is saved, and reached by its path" {
   with_two_cameras(() => {
     name = each("a;b", `a\b`, "...", "%2e%2e", "..?", "a\u{fffd}")
     expect rename_rear(name).status() == 200
-    expect campus.assign(name.percent_encode(), "B").text_at("position") == name
+    expect assign(name.percent_encode(), "B").text_at("position") == name
   })
 }
 
@@ -65,12 +66,12 @@ type Spelling = List<Piece> where 1 <= it.size <= 6
 type Spellings = List<Spelling> where it.size <= 16
 
 fn expect_saved_if_usable(name: Str) {
-  if campus.is_reachable(name) {
+  if is_reachable(name) {
     expect rename_rear(name).status() == 200
 
     // If the name is B, that check-in has taken it to the bench.
     _ = unit("B", "fine", "o/2").check_in()
-    expect campus.assign(name.percent_encode(), "B").text_at("position") == name
+    expect assign(name.percent_encode(), "B").text_at("position") == name
   } else {
     expect rename_rear(name).status() == 400
   }

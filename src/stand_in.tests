@@ -1,8 +1,9 @@
 import server/scenarios { kill, start }
-import ./campus { technician }
+import ./calls {
+  accept_review, in_review, review_id, save_stand_ins, sent_to, shown_setting, technician,
+}
 import ./microphones {
-  accept_review, basic, for_low_cut, for_pattern, in_review, intend, mic, review_id, save_stand_ins,
-  sent_to, shown, usual, usual_losses, with_microphone,
+  basic, for_low_cut, for_pattern, intend, mic, usual, usual_losses, with_microphone,
 }
 
 with scenarios
@@ -18,7 +19,7 @@ test "stand-ins reach every occupant of their model, present or future, and no o
     kill()
     start([])
     expect mic("A").check_in().body == told.body and in_review().is_empty()
-    expect shown(1)
+    expect shown_setting(1)
       == `{"setting":"pattern","intended":"cardioid","outcome":"stand_in","use":"supercardioid","value":"SC"}`
 
     mic("A").fail_now()
@@ -41,7 +42,7 @@ test "a stand-in only applies to a loss with no tolerance, and a value's own ite
     if each(false, true) { items.reverse() }
     save_stand_ins(items)
     expect sent_to(mic("A")) == `{"gain":2,"low_cut":"ON"}` and in_review().is_empty()
-    expect shown(1) == `{"setting":"pattern","intended":"cardioid","outcome":"waived"}`
+    expect shown_setting(1) == `{"setting":"pattern","intended":"cardioid","outcome":"waived"}`
 
     settings = `{"gain": 25, "pattern": "cardioid", "low_cut": 100}`
     intend(settings)
@@ -58,7 +59,7 @@ test "a waived number still gets the nearer end of the range" {
     intend(`{"gain": 25}`)
     told = mic("A").check_in().body
     save_stand_ins([`{"setting": "gain", "use": 0}`, `{"setting": "gain", "intended": 25}`])
-    expect shown(0) == `{"setting":"gain","intended":25.000,"outcome":"waived","value":4}`
+    expect shown_setting(0) == `{"setting":"gain","intended":25.000,"outcome":"waived","value":4}`
     expect mic("A").check_in().body == told and in_review().is_empty()
   })
 }
@@ -70,13 +71,14 @@ test "a stand-in is kept but not used once its model offers what's intended" {
     expect technician().put("/models/basic", better).status() == 200
     expect technician().get("/models/basic/stand-ins").json_at("items") == "[{for_pattern}]"
     expect sent_to(mic("A")) == `{"gain":2,"pattern":"CA"}`
-    expect shown(1) == `{"setting":"pattern","intended":"cardioid","outcome":"exact","value":"CA"}`
+    expect shown_setting(1)
+      == `{"setting":"pattern","intended":"cardioid","outcome":"exact","value":"CA"}`
   })
 }
 
 test "saving or removing a stand-in for an accepted loss doesn't reopen its review" {
   with_microphone(() => {
-    expect accept_review(review_id()).status() == 204
+    expect accept_review("mic", review_id()).status() == 204
     save_stand_ins([for_pattern])
     expect in_review().is_empty()
     save_stand_ins([])
@@ -92,10 +94,10 @@ test "a stand-in changes a review's id, and its loss is unaccepted when it comes
   with_microphone(() => {
     id = review_id()
     save_stand_ins([for_pattern])
-    reply = accept_review(id)
+    reply = accept_review("mic", id)
     expect reply.status() == 409 and reply.text_at("error") == "stale_review"
     expect in_review() == ["low_cut wrong_type"]
-    expect accept_review(review_id()).status() == 204 and in_review().is_empty()
+    expect accept_review("mic", review_id()).status() == 204 and in_review().is_empty()
     save_stand_ins([])
     expect in_review() == usual_losses and review_id() == id
   })

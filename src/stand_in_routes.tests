@@ -1,9 +1,7 @@
 import tasks
 import server/scenarios { kill, start }
-import ./campus { technician }
-import ./microphones {
-  basic, for_low_cut, for_pattern, put_stand_ins, save_stand_ins, with_microphone,
-}
+import ./calls { put_stand_ins, save_stand_ins, technician }
+import ./microphones { basic, for_low_cut, for_pattern, with_microphone }
 
 with scenarios
 

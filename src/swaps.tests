@@ -2,7 +2,9 @@
 // devices and technicians are told with a plain model, which shares no code with the server.
 import json
 import server/scenarios { power_loss, start }
-import ./campus { Unit, technician, with_server }
+import ./calls {
+  Unit, accept_review, assign, open_reviews, review_id, technician, unit, with_server,
+}
 
 with scenarios
 
@@ -147,7 +149,7 @@ fn PlainCampus.save_stand_ins(self, make: Make) {
     == 200
 }
 
-fn Camera.unit(self, at: Int) -> Unit { campus.unit(@serial, @make.name, "{at}") }
+fn Camera.unit(self, at: Int) -> Unit { unit(@serial, @make.name, "{at}") }
 
 fn PlainCampus.apply(edit self, action: Action) {
   match action {
@@ -163,9 +165,7 @@ fn PlainCampus.apply(edit self, action: Action) {
       spare = Camera { serial: "c{@cameras_made}", make }
       expect spare.unit(at).check_in().status() == 200
       replaces = @spots[at].camera?.serial
-      body = json.object().put("serial", spare.serial).put("replaces", replaces).finish()
-      path = "/rooms/{places[at].0}/positions/{places[at].1}/device"
-      expect technician().put(path, body).status() == 200
+      expect assign(places[at].1, spare.serial, replaces, room: places[at].0).status() == 200
       @spots[at].take_over(spare)
     }
     :move_across(from) => if @spots[from].empty() is some(moved) {
@@ -204,9 +204,7 @@ fn PlainCampus.apply(edit self, action: Action) {
       @save_models()
     }
     :accept(at) => if @in_review().find(at) is some(item) {
-      id = technician().get("/reviews/settings").text_at("items.{item}.id")
-      path = "/rooms/{places[at].0}/positions/{places[at].1}/accept"
-      expect technician().post(path, json.object().put("id", id).finish()).status() == 204
+      expect accept_review(places[at].1, review_id(item), room: places[at].0).status() == 204
       camera = @spots[at].camera else panic("a review has a device")
       @spots[at].accepted = Accepted { serial: camera.serial, lost: @losses(at) }
     }
@@ -324,7 +322,7 @@ fn PlainCampus.check_configuration(edit self, at: Int) {
 }
 
 fn PlainCampus.check_reviews(self) {
-  reviews = technician().get("/reviews/settings")
+  reviews = open_reviews()
   expect reviews.int_at("items.size") == @in_review().size
   for item, at in @in_review() {
     expect reviews.text_at("items.{item}.room") == places[at].0

@@ -1,9 +1,7 @@
 import server/scenarios { kill, start }
-import ./campus { technician }
-import ./microphones {
-  accept_review, basic, in_review, intend, mic, put_plan, review_id, sent_to, shown, usual,
-  usual_losses, with_microphone,
-}
+import ./calls { accept_review, in_review, review_id, sent_to, shown_setting, technician }
+import ./campus { oak }
+import ./microphones { basic, intend, mic, put_plan, usual, usual_losses, with_microphone }
 
 with scenarios
 
@@ -13,11 +11,12 @@ test "a step that's further off than the tolerance is a loss, and is sent all th
     expect sent_to(mic("A")) == `{"gain":2}` and in_review() == usual_losses
 
     intend(usual, `{"gain": 3}`)
-    expect shown(0) == `{"setting":"gain","intended":3.000,"outcome":"rounded","value":2}`
+    expect shown_setting(0) == `{"setting":"gain","intended":3.000,"outcome":"rounded","value":2}`
     expect mic("A").check_in().body == told and in_review() == usual_losses
 
     intend(usual, `{"gain": 2.999}`)
-    expect shown(0) == `{"setting":"gain","intended":3.000,"outcome":"too_coarse","value":2}`
+    expect shown_setting(0)
+      == `{"setting":"gain","intended":3.000,"outcome":"too_coarse","value":2}`
     expect in_review() == ["gain too_coarse", "pattern missing_option", "low_cut wrong_type"]
     expect mic("A").check_in().body == told
   })
@@ -26,11 +25,12 @@ test "a step that's further off than the tolerance is a loss, and is sent all th
 test "a number outside the range carries over if the nearer end is within its tolerance" {
   with_microphone(() => {
     intend(`{"gain": 21}`, `{"gain": 1}`)
-    expect shown(0) == `{"setting":"gain","intended":21.000,"outcome":"rounded","value":4}`
+    expect shown_setting(0) == `{"setting":"gain","intended":21.000,"outcome":"rounded","value":4}`
     expect in_review().is_empty()
 
     intend(`{"gain": 21}`, `{"gain": 0.999}`)
-    expect shown(0) == `{"setting":"gain","intended":21.000,"outcome":"out_of_range","value":4}`
+    expect shown_setting(0)
+      == `{"setting":"gain","intended":21.000,"outcome":"out_of_range","value":4}`
     expect in_review() == ["gain out_of_range"]
   })
 }
@@ -40,18 +40,19 @@ test "a step isn't rounded to three places before it's compared" {
     thirds = basic.replace(`"min": -20, "max": 20`, `"min": 0, "max": 1`).replace("4", "3")
     expect technician().put("/models/basic", thirds).status() == 200
     intend(`{"gain": 0.333}`, `{"gain": 0.001}`)
-    expect shown(0) == `{"setting":"gain","intended":0.333,"outcome":"rounded","value":1}`
+    expect shown_setting(0) == `{"setting":"gain","intended":0.333,"outcome":"rounded","value":1}`
     intend(`{"gain": 0.333}`, `{"gain": 0}`)
-    expect shown(0) == `{"setting":"gain","intended":0.333,"outcome":"too_coarse","value":1}`
+    expect shown_setting(0)
+      == `{"setting":"gain","intended":0.333,"outcome":"too_coarse","value":1}`
   })
 }
 
 test "a step that's too coarse is up for review until it's accepted for that device" {
   with_microphone(() => {
-    expect accept_review(review_id()).status() == 204
+    expect accept_review("mic", review_id()).status() == 204
     intend(usual, `{"gain": 1}`)
     expect in_review().has("gain too_coarse")
-    expect accept_review(review_id()).status() == 204 and in_review().is_empty()
+    expect accept_review("mic", review_id()).status() == 204 and in_review().is_empty()
 
     mic("A").fail_now()
     expect mic("B").outcome() == "mic" and in_review().has("gain too_coarse")
@@ -66,7 +67,7 @@ test "tolerances are saved and shown with their plan" {
     saved = technician().get("/rooms/oak")
     expect saved.json_at("positions.mic.tolerances") == `{"low_cut":1000000.000,"gain":1.500}`
     expect technician().put("/rooms/oak", saved.body).body == saved.body
-    expect not technician().put("/rooms/oak", campus.oak).contains("tolerances")
+    expect not technician().put("/rooms/oak", oak).contains("tolerances")
   })
 }
 
