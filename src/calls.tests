@@ -40,23 +40,13 @@ pub fn Unit.check_in(self) -> Reply {
   fleet().post("/devices/{@serial}/check-in", report.finish())
 }
 
-// Checks in, and returns its position or why it waits.
+// Checks in, and returns its position, or why it waits, as in "faulty" or "settling: near far".
 pub fn Unit.outcome(self) -> Text {
   reply = @check_in()
-  reply.text_at(
-    if reply.contains(`"waiting"`) { "waiting.reason" } else { "configuration.position" }
-  )
-}
-
-// Checks in, and returns its position, or why it waits as in "settling: near far".
-pub fn told(device: Unit) -> Text {
-  reply = device.check_in()
   if not reply.contains(`"waiting"`) { return reply.text_at("configuration.position") }
-  positions = List.filled_by(reply.int_at("waiting.positions.size"), at => {
-    reply.text_at("waiting.positions.{at}")
-  })
-
-  "{reply.text_at("waiting.reason")}: {positions.join(" ")}"
+  reason = reply.text_at("waiting.reason")
+  positions = json.decode<List<Text>>(reply.json_at("waiting.positions"))
+  if positions.is_empty() { reason } else { "{reason}: {positions.join(" ")}" }
 }
 
 pub fn sent_to(device: Unit) -> Text { device.check_in().json_at("configuration.settings") }
@@ -81,7 +71,7 @@ pub fn run_for(seconds: Int, units: [Unit]) {
 
 // What each device is told as they check in in turn. Then 20 s pass.
 pub fn round(devices: [Unit]) -> List<Text> {
-  answers = devices.map(it => told(it))
+  answers = devices.map(it => it.outcome())
   wait(20s)
   answers
 }

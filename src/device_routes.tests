@@ -9,18 +9,18 @@ test "a spare replaces a faulty device at once, and an unplugged one after two m
   with_campus(() => {
     (first, second, third) =
       (unit("c1", "fine", "oak/1"), unit("c2", "fine", "oak/1"), unit("c3", "fine", "oak/1"))
-    expect first.outcome() == "front" and second.outcome() == "occupied"
+    expect first.outcome() == "front" and second.outcome() == "occupied: front"
     first.fail_now()
     expect second.outcome() == "front"
 
-    expect third.outcome() == "occupied"
+    expect third.outcome() == "occupied: front"
     run_for(80, [third])
-    expect third.outcome() == "settling"
+    expect third.outcome() == "settling: front"
     run_for(40, [third])
     expect third.outcome() == "front"
 
     // Those that were replaced don't get the position back by recovering.
-    expect first.outcome() == "occupied" and second.outcome() == "occupied"
+    expect first.outcome() == "occupied: front" and second.outcome() == "occupied: front"
   })
 }
 
@@ -33,7 +33,7 @@ test "an outage doesn't let a waiting spare displace a healthy occupant" {
     start([])
     _ = spare.check_in()
     run_for(40, [spare])
-    expect occupant.outcome() == "front" and spare.outcome() == "occupied"
+    expect occupant.outcome() == "front" and spare.outcome() == "occupied: front"
   })
 }
 
@@ -50,7 +50,7 @@ test "neighbors tell apart the positions on one wall port" {
 
     near.fail_now()
     far.fail_now()
-    expect unit("m3", "mic", "oak/3").outcome() == "ambiguous"
+    expect unit("m3", "mic", "oak/3").outcome() == "ambiguous: near far"
     expect Unit { ..far, serial: "m3" }.outcome() == "far"
   })
 }
@@ -67,7 +67,7 @@ test "two microphones that are swapped together don't get each other's positions
     wait(10s)
     new_near = Unit { ..near, serial: "m3", neighbors: ["p1", "m4"] }
     new_far = Unit { ..far, serial: "m4", neighbors: ["m3"] }
-    expect new_far.outcome() == "settling" and new_near.outcome() == "near"
+    expect new_far.outcome() == "settling: near far" and new_near.outcome() == "near"
     run_for(120, [panel, new_near, new_far])
     expect new_far.outcome() == "far"
   })
@@ -86,7 +86,7 @@ test "a spare beside a vacancy waits to see whether it has replaced the other oc
       expect spare.outcome() == "near"
     } else {
       run_for(120, [spare])
-      expect spare.outcome() == "ambiguous"
+      expect spare.outcome() == "ambiguous: near far"
     }
   })
 }
@@ -104,7 +104,8 @@ test "two matching neighbors count for more than one, and one that's listed twic
     expect technician().put("/rooms/oak", plan).status() == 200
     run_for(20, [unit("c1", "fine", "oak/1"), unit("p1", "panel", "oak/2")])
     spare = unit("m1", "mic", "oak/3")
-    expect Unit { ..spare, neighbors: ["p1", "p1", "m1", "stranger"] }.outcome() == "ambiguous"
+    expect Unit { ..spare, neighbors: ["p1", "p1", "m1", "stranger"] }.outcome()
+      == "ambiguous: near far"
     expect Unit { ..spare, neighbors: ["p1", "c1"] }.outcome() == "near"
   })
 }
@@ -147,7 +148,7 @@ test "another model can't check in under an occupant's serial" {
   with_campus(() => {
     expect unit("1", "fine", "oak/1").outcome() == "front"
     expect unit("1", "mic", "elm/3").check_in().text_at("error") == "serial_taken"
-    expect unit("2", "fine", "oak/1").outcome() == "occupied"
+    expect unit("2", "fine", "oak/1").outcome() == "occupied: front"
   })
 }
 
@@ -163,7 +164,7 @@ test "when several spares check in at once, one gets the vacancy" {
   with_campus(() => {
     outcomes =
       simulate(only: [], () => tasks.map_index(3, i => unit("c{i}", "fine", "oak/1").outcome()))
-    expect outcomes.sorted() == ["front", "occupied", "occupied"]
+    expect outcomes.sorted() == ["front", "occupied: front", "occupied: front"]
   })
 }
 
@@ -207,7 +208,7 @@ test "a spare that has missed check-ins isn't shown as ready to replace a silent
     run_for(160, [occupant, spare])
     run_for(80, [spare])
 
-    (gap, shown, outcome) = each((59s, "ready", "front"), (61s, "settling", "settling"))
+    (gap, shown, outcome) = each((59s, "ready", "front"), (61s, "settling", "settling: front"))
     wait(gap)
     expect technician().get("/reviews/swaps").text_at("items.0.waiting.reason") == shown
     expect spare.outcome() == outcome

@@ -61,7 +61,7 @@ test "an acceptance passes on at each swap for the same model, and the losses ar
 test "a device that a technician places inherits an acceptance if it's the same model" {
   with_acceptance(() => {
     model = each("basic", "twin")
-    expect mic("B", model).outcome() == "occupied"
+    expect mic("B", model).outcome() == "occupied: left"
     expect assign("left", "B", "A").status() == 200
     expect in_review() == if model == "basic" { [] } else { usual_losses }
   })
@@ -121,7 +121,7 @@ test "a device doesn't take an acceptance to another position, or leave it behin
     expect assign("right", "A", "D").status() == 200
 
     // A is now confirmed on left's wall port, so B waits until A is plugged in at right's.
-    expect mic("B").outcome() == "ambiguous"
+    expect mic("B").outcome() == "ambiguous: left right"
     expect unit("A", "basic", "oak/2").outcome() == "right"
     expect mic("B").outcome() == "left"
     reviews = open_reviews()

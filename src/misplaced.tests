@@ -69,7 +69,7 @@ test "a confirmation lasts until the wall port is no longer another position's" 
 test "an occupant on a spare port isn't misplaced, and nor is one that a technician has just placed" {
   with_two_cameras(() => {
     expect unit("B", "fine", "o/9").outcome() == "rear" and listed().is_empty()
-    expect unit("C", "fine", "o/2").outcome() == "occupied"
+    expect unit("C", "fine", "o/2").outcome() == "occupied: rear"
     expect assign("front", "C", "A").status() == 200
     expect listed() == ["A, waiting: occupied"]
   })

@@ -1,6 +1,6 @@
 import server/scenarios { anonymous, kill, start }
 import ./calls { technician, unit, with_server }
-import ./campus { fine_camera, with_campus }
+import ./campus { fine_camera, oak, with_campus }
 
 with scenarios
 
@@ -37,7 +37,7 @@ test "a model whose controls make no sense is refused" {
 test "a model can't be removed or change its kind while one of its devices holds a position" {
   with_campus(() => {
     expect unit("c1", "fine", "oak/1").outcome() == "front"
-    expect unit("c2", "coarse", "oak/1").outcome() == "occupied"
+    expect unit("c2", "coarse", "oak/1").outcome() == "occupied: front"
     as_panel = fine_camera.replace("camera", "panel")
     expect technician().put("/models/fine", as_panel).text_at("error") == "model_in_use"
     expect technician().delete("/models/fine").text_at("error") == "model_in_use"

@@ -1,7 +1,7 @@
 // Check-ins whose neighbors have names that couldn't be serials.
 import json
 import server/scenarios { Reply }
-import ./calls { fleet, is_reachable, round, technician, told, unit }
+import ./calls { fleet, is_reachable, round, technician, unit }
 import ./chain { on_b, with_chain }
 
 with scenarios
@@ -34,9 +34,9 @@ test "an occupant whose neighbor has an odd serial keeps its position" {
 test "a neighbor that's left out is no change of neighbors" {
   with_chain(() => {
     on_b("N", ["M"]).fail_now()
-    expect told(on_b("S", ["M", "Z"])) == "settling: near far"
-    expect told(on_b("F", ["M"])) == "far"
-    expect told(on_b("S", ["Z", "AB/123", "M"])) == "near"
+    expect on_b("S", ["M", "Z"]).outcome() == "settling: near far"
+    expect on_b("F", ["M"]).outcome() == "far"
+    expect on_b("S", ["Z", "AB/123", "M"]).outcome() == "near"
   })
 }
 

@@ -3,7 +3,7 @@ import server/scenarios { wait }
 import ./calls {
   accept_review, assign, open_reviews, review_id, run_for, save_oak, technician, unit,
 }
-import ./campus { two_cameras, with_campus, with_two_cameras }
+import ./campus { oak, two_cameras, with_campus, with_two_cameras }
 
 with scenarios
 
@@ -11,7 +11,7 @@ test "a device that fits two vacancies waits until a technician chooses" {
   with_campus(() => {
     (first, second) = (unit("m1", "mic", "oak/3"), unit("m2", "mic", "oak/3"))
     run_for(600, [first, second])
-    expect first.outcome() == "ambiguous" and second.outcome() == "ambiguous"
+    expect first.outcome() == "ambiguous: near far" and second.outcome() == "ambiguous: near far"
     expect assign("far", "m1").text_at("occupant.placed_by") == "tess"
     expect first.outcome() == "far"
 
@@ -30,7 +30,7 @@ test "a technician has to name a healthy occupant to displace it" {
 
     // The choice stands, though the other is on the position's own wall port.
     run_for(200, [occupant, spare])
-    expect spare.outcome() == "front" and occupant.outcome() == "occupied"
+    expect spare.outcome() == "front" and occupant.outcome() == "occupied: front"
   })
 }
 

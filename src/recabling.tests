@@ -1,6 +1,6 @@
 // Spares that are given the cables of another device, whose position may not be the vacant one.
 import server/scenarios { kill, start, wait }
-import ./calls { Unit, assign, round, save_oak, sent_to, technician, told, unit, with_server }
+import ./calls { Unit, assign, round, save_oak, sent_to, technician, unit, with_server }
 import ./chain { add_oak, chain, on_b, pair_plan, with_chain }
 
 with scenarios
@@ -47,7 +47,7 @@ test "a waiting spare that's given a healthy occupant's cable doesn't take the f
 test "a waiting spare that's given the faulty one's cable is placed once the other end is heard" {
   with_spare_at_the_end(() => {
     expect round(chain("SMF")) == [settling, "mid", "far"]
-    expect told(on_b("S", ["M"])) == "near"
+    expect on_b("S", ["M"]).outcome() == "near"
     expect sent_to(on_b("S", ["M"])) == `{"gain":0}`
   })
 }
@@ -55,18 +55,19 @@ test "a waiting spare that's given the faulty one's cable is placed once the oth
 test "the order of a spare's neighbors, and repeats, are no change" {
   with_chain(() => {
     on_b("N", ["M"]).fail_now()
-    expect told(on_b("S", ["M", "Z"])) == settling
-    expect told(on_b("F", ["M"])) == "far"
-    expect told(on_b("S", if each(true, false) { ["Z", "M"] } else { ["M", "Z", "M"] })) == "near"
+    expect on_b("S", ["M", "Z"]).outcome() == settling
+    expect on_b("F", ["M"]).outcome() == "far"
+    expect on_b("S", if each(true, false) { ["Z", "M"] } else { ["M", "Z", "M"] }).outcome()
+      == "near"
   })
 }
 
 test "a spare that has the cable of an occupant on the spare port waits for a technician" {
   with_chain(() => {
     expect round(chain("NMS", faulty: "N")) == ["near", "mid", settling]
-    expect told(unit("F", "basic", "s")) == "far"
+    expect unit("F", "basic", "s").outcome() == "far"
     expect waiting_list() == ["S {ambiguous_json}"]
-    expect told(on_b("S", ["M"])) == ambiguous
+    expect on_b("S", ["M"]).outcome() == ambiguous
     expect waiting_list() == ["S {ambiguous_json}"]
 
     expect assign("far", "S", "F").status() == 200
@@ -76,13 +77,13 @@ test "a spare that has the cable of an occupant on the spare port waits for a te
 
 test "a spare is placed once the occupant that was on the spare port is back" {
   with_chain(() => {
-    expect told(on_b("S", ["M"])) == "occupied: near far"
-    expect told(unit("F", "basic", "s")) == "far"
-    expect told(on_b("S", ["M"])) == "occupied: near far"
+    expect on_b("S", ["M"]).outcome() == "occupied: near far"
+    expect unit("F", "basic", "s").outcome() == "far"
+    expect on_b("S", ["M"]).outcome() == "occupied: near far"
     on_b("N", ["M"]).fail_now()
-    expect told(on_b("S", ["M"])) == ambiguous
-    expect told(on_b("F", ["M"])) == "far"
-    expect told(on_b("S", ["M"])) == "near"
+    expect on_b("S", ["M"]).outcome() == ambiguous
+    expect on_b("F", ["M"]).outcome() == "far"
+    expect on_b("S", ["M"]).outcome() == "near"
   })
 }
 
@@ -90,10 +91,10 @@ test "an occupant on the spare port doesn't hold back a spare that can't have it
   with_chain(() => {
     // One spare fits mid worse than near, and the other isn't on mid's wall port.
     spare = each(on_b("S", ["M"]), unit("S", "basic", "s"))
-    expect told(spare).starts_with("occupied")
+    expect spare.outcome().starts_with("occupied")
     on_b("N", []).fail_now()
-    expect told(unit("M", "basic", "s")) == "mid" and told(on_b("F", [])) == "far"
-    expect told(spare) == "near"
+    expect unit("M", "basic", "s").outcome() == "mid" and on_b("F", []).outcome() == "far"
+    expect spare.outcome() == "near"
   })
 }
 
@@ -103,15 +104,15 @@ fn on(serial: Str, wall_port: Str) -> Unit { unit(serial, "basic", wall_port) }
 fn with_confirmed(scene: fn()) {
   with_server(() => {
     add_oak(pair_plan)
-    expect told(on("A", "r")) == "right" and assign("left", "A").status() == 200
+    expect on("A", "r").outcome() == "right" and assign("left", "A").status() == 200
     scene()
   })
 }
 
 test "spares for confirmed occupants don't get each other's positions" {
   with_confirmed(() => {
-    expect told(on("B", "l")) == "occupied: left" and assign("right", "B").status() == 200
-    expect told(on("S", "r")) == "occupied: right"
+    expect on("B", "l").outcome() == "occupied: left" and assign("right", "B").status() == 200
+    expect on("S", "r").outcome() == "occupied: right"
     on("A", "r").fail_now()
     on("B", "l").fail_now()
     expect waiting_list() == [`S {"reason":"ambiguous","positions":["left","right"]}`]
@@ -119,16 +120,16 @@ test "spares for confirmed occupants don't get each other's positions" {
 
     expect assign("left", "S").status() == 200
     expect sent_to(on("S", "r")) == `{"gain":0}`
-    expect told(on("T", "l")) == "occupied: left"
+    expect on("T", "l").outcome() == "occupied: left"
   })
 }
 
 test "a spare on a confirmed occupant's wall port waits whatever that one's health" {
   with_confirmed(() => {
     wait(each(0s, 1m, 2m))
-    expect told(on("S", "r")) == "ambiguous: left right"
+    expect on("S", "r").outcome() == "ambiguous: left right"
     expect technician().delete("/devices/A").status() == 204
-    expect told(on("S", "r")) == "right"
+    expect on("S", "r").outcome() == "right"
   })
 }
 
@@ -136,17 +137,17 @@ test "a confirmed occupant holds back no spare of another kind, or on another wa
   with_confirmed(() => {
     save_oak(pair_plan.replace(`"left"`, `"door": {"kind": "panel", "wall_port": "r"}, "left"`))
     expect technician().put("/models/tap", `{"kind": "panel", "controls": {}}`).status() == 201
-    expect told(unit("P", "tap", "r")) == "door"
+    expect unit("P", "tap", "r").outcome() == "door"
     on("A", "r").fail_now()
-    expect told(on("T", "l")) == "left"
+    expect on("T", "l").outcome() == "left"
   })
 }
 
 test "a misplaced occupant that nobody has confirmed doesn't hold back a spare" {
   with_server(() => {
     add_oak(pair_plan.replace(`"l"`, `"x"`).replace(`"r"`, `"l"`).replace(`"x"`, `"r"`))
-    expect told(on("A", "r")) == "left"
+    expect on("A", "r").outcome() == "left"
     save_oak(pair_plan)
-    expect told(on("S", "r")) == "right" and sent_to(on("S", "r")) == `{"gain":4}`
+    expect on("S", "r").outcome() == "right" and sent_to(on("S", "r")) == `{"gain":4}`
   })
 }

@@ -133,7 +133,7 @@ test "a new plan releases just the occupants that no longer suit their positions
     )
 
     expect technician().put("/rooms/oak", oak.replace(was, now)).status() == 200
-    expect unit("p2", "panel", "oak/2").outcome() == "occupied"
+    expect unit("p2", "panel", "oak/2").outcome() == "occupied: door"
     expect panel.check_in().json_at("configuration.pair_with") == "[]"
     expect camera.outcome() == outcome
   })
