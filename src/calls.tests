@@ -76,7 +76,9 @@ pub fn round(devices: [Unit]) -> List<Text> {
   answers
 }
 
-pub fn save_oak(plan: Str) { expect technician().put("/rooms/oak", plan).status() == 200 }
+pub fn put_oak(plan: Str) -> Reply { technician().put("/rooms/oak", plan) }
+
+pub fn save_oak(plan: Str) { expect put_oak(plan).status() == 200 }
 
 pub fn put_stand_ins(items: [Str], model: Str = "basic") -> Reply {
   technician()

@@ -1,5 +1,5 @@
 import server/scenarios
-import ./calls { run_for, save_oak, technician, unit }
+import ./calls { put_oak, run_for, save_oak, technician, unit }
 import ./campus { fine_camera, oak, with_campus }
 
 with scenarios
@@ -43,7 +43,7 @@ test "a change to the plan or the model reaches the occupant" {
   with_campus(() => {
     camera = unit("c1", "fine", "oak/1")
     _ = camera.check_in()
-    _ = technician().put("/rooms/oak", oak.replace("2.37", "3"))
+    _ = put_oak(oak.replace("2.37", "3"))
     expect camera.check_in().int_at("configuration.settings.zoom") == 200
     _ = technician().put("/models/fine", fine_camera.replace("1100", "11"))
     expect camera.check_in().int_at("configuration.settings.zoom") == 2

@@ -1,6 +1,6 @@
 import tasks
 import server/scenarios { kill, start, wait }
-import ./calls { Unit, assign, fleet, run_for, technician, unit }
+import ./calls { Unit, assign, fleet, run_for, save_oak, technician, unit }
 import ./campus { oak, with_campus, with_two_cameras }
 
 with scenarios
@@ -101,7 +101,7 @@ test "two matching neighbors count for more than one, and one that's listed twic
         "far": {"kind": "microphone", "wall_port": "oak/3", "neighbors": ["door", "door"]}}}
       `
 
-    expect technician().put("/rooms/oak", plan).status() == 200
+    save_oak(plan)
     run_for(20, [unit("c1", "fine", "oak/1"), unit("p1", "panel", "oak/2")])
     spare = unit("m1", "mic", "oak/3")
     expect Unit { ..spare, neighbors: ["p1", "p1", "m1", "stranger"] }.outcome()
@@ -113,7 +113,7 @@ test "two matching neighbors count for more than one, and one that's listed twic
 test "an occupant keeps its position on a spare port, and gives it up by moving" {
   with_campus(() => {
     two_cameras = oak.replace(`"panel"`, `"camera"`)
-    expect technician().put("/rooms/oak", two_cameras).status() == 200
+    save_oak(two_cameras)
     expect unit("c1", "fine", "oak/1").outcome() == "front"
     expect unit("c1", "fine", "oak/4").outcome() == "front"
 

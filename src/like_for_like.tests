@@ -2,18 +2,11 @@
 import server/scenarios { Reply, kill, start }
 import ./calls {
   Unit, accept_review, assign, in_review, open_reviews, review_id, save_oak, sent_to, technician,
-  unit, with_server,
+  with_server,
 }
-import ./microphones { mic, usual, usual_losses }
+import ./campus { add_microphone_room, basic, mic, oak, usual, usual_losses }
 
 with scenarios
-
-const basic: Str = `
-  {"kind": "microphone", "controls": {
-    "gain": {"range": {"min": -20, "max": 20, "device_min": 0, "device_max": 4}},
-    "pattern": {"options": {"omni": "O"}},
-    "low_cut": {"options": {"off": "OFF", "on": "ON"}}}}
-  `
 
 fn oak_with(left: Str, tolerances: Str = "\{}") -> Text {
   plan = `
@@ -28,9 +21,8 @@ fn oak_with(left: Str, tolerances: Str = "\{}") -> Text {
 // A holds left, and its review of the usual losses is accepted. Right is empty.
 fn with_acceptance(scene: fn()) {
   with_server(() => {
-    expect technician().put("/models/basic", basic).status() == 201
+    add_microphone_room(oak_with(usual))
     expect technician().put("/models/twin", basic).status() == 201
-    expect technician().put("/rooms/oak", oak_with(usual)).status() == 201
     expect mic("A").outcome() == "left" and in_review() == usual_losses
     expect accept_review("left", review_id()).status() == 204 and in_review().is_empty()
     scene()
@@ -61,7 +53,7 @@ test "an acceptance passes on at each swap for the same model, and the losses ar
 test "a device that a technician places inherits an acceptance if it's the same model" {
   with_acceptance(() => {
     model = each("basic", "twin")
-    expect mic("B", model).outcome() == "occupied: left"
+    expect mic("B", model: model).outcome() == "occupied: left"
     expect assign("left", "B", "A").status() == 200
     expect in_review() == if model == "basic" { [] } else { usual_losses }
   })
@@ -69,9 +61,9 @@ test "a device that a technician places inherits an acceptance if it's the same 
 
 test "another model inherits nothing, and ends the acceptance" {
   with_acceptance(() => {
-    swap_left(mic("A"), mic("T", "twin"))
+    swap_left(mic("A"), mic("T", model: "twin"))
     expect in_review() == usual_losses
-    swap_left(mic("T", "twin"), mic("B"))
+    swap_left(mic("T", model: "twin"), mic("B"))
     expect in_review() == usual_losses
   })
 }
@@ -104,7 +96,7 @@ test "an acceptance ends when its occupant is deleted or moves away, or the plan
   with_acceptance(() => {
     match each(0..3) {
       0 => expect technician().delete("/devices/A").status() == 204
-      1 => expect unit("A", "basic", "bench").outcome() == "unknown_port"
+      1 => expect mic("A", "bench").outcome() == "unknown_port"
       else => {
         save_oak(`{"positions": {}}`)
         save_oak(oak_with(usual))
@@ -117,12 +109,12 @@ test "an acceptance ends when its occupant is deleted or moves away, or the plan
 
 test "a device doesn't take an acceptance to another position, or leave it behind" {
   with_acceptance(() => {
-    expect unit("D", "basic", "oak/2").outcome() == "right" and in_review() == usual_losses
+    expect mic("D", "oak/2").outcome() == "right" and in_review() == usual_losses
     expect assign("right", "A", "D").status() == 200
 
     // A is now confirmed on left's wall port, so B waits until A is plugged in at right's.
     expect mic("B").outcome() == "ambiguous: left right"
-    expect unit("A", "basic", "oak/2").outcome() == "right"
+    expect mic("A", "oak/2").outcome() == "right"
     expect mic("B").outcome() == "left"
     reviews = open_reviews()
     expect reviews.text_at("items.0.serial") == "B" and reviews.text_at("items.1.serial") == "A"
@@ -134,11 +126,11 @@ test "a device that moves inherits the acceptance of the position that it takes 
   with_acceptance(() => {
     save_oak(oak_with(usual.replace("80", "90")))
     expect accept_review("left", review_id()).status() == 204
-    right = unit("D", "basic", "oak/2")
+    right = mic("D", "oak/2")
     expect right.outcome() == "right" and accept_review("right", review_id()).status() == 204
     right.fail_now()
     if each(true, false) {
-      expect unit("A", "basic", "oak/2").outcome() == "right"
+      expect mic("A", "oak/2").outcome() == "right"
     } else {
       expect assign("right", "A").status() == 200
     }

@@ -1,8 +1,8 @@
 // Check-ins whose neighbors have names that couldn't be serials.
 import json
 import server/scenarios { Reply }
-import ./calls { fleet, is_reachable, round, technician, unit }
-import ./chain { on_b, with_chain }
+import ./calls { fleet, is_reachable, round, technician }
+import ./campus { mic, with_chain }
 
 with scenarios
 
@@ -17,10 +17,10 @@ fn shown() -> Text { technician().get("/devices/M").json_at("report.neighbors") 
 test "an occupant whose neighbor has an odd serial keeps its position" {
   with_chain(() => {
     devices = [
-      on_b("N", ["M"]),
-      on_b("M", ["N", "AB/123", "", "F"]),
-      on_b("F", ["M"]),
-      unit("X", "basic", "s"),
+      mic("N", "b", ["M"]),
+      mic("M", "b", ["N", "AB/123", "", "F"]),
+      mic("F", "b", ["M"]),
+      mic("X", "s"),
     ]
 
     for _ in 0..=9 {
@@ -33,10 +33,10 @@ test "an occupant whose neighbor has an odd serial keeps its position" {
 
 test "a neighbor that's left out is no change of neighbors" {
   with_chain(() => {
-    on_b("N", ["M"]).fail_now()
-    expect on_b("S", ["M", "Z"]).outcome() == "settling: near far"
-    expect on_b("F", ["M"]).outcome() == "far"
-    expect on_b("S", ["Z", "AB/123", "M"]).outcome() == "near"
+    mic("N", "b", ["M"]).fail_now()
+    expect mic("S", "b", ["M", "Z"]).outcome() == "settling: near far"
+    expect mic("F", "b", ["M"]).outcome() == "far"
+    expect mic("S", "b", ["Z", "AB/123", "M"]).outcome() == "near"
   })
 }
 

@@ -5,11 +5,11 @@ import server/saved_state
 import server/scenarios { kill, start }
 import server/verbs { Verbs }
 import ./access { Technician }
-import ./calls {
-  in_review, put_stand_ins, save_stand_ins, sent_to, technician, token_settings, unit,
+import ./calls { in_review, put_stand_ins, save_stand_ins, sent_to, technician, token_settings }
+import ./campus {
+  basic, for_low_cut, for_pattern, install_microphone, intend, mic, oak, usual, usual_losses,
 }
 import ./main
-import ./microphones { basic, for_low_cut, for_pattern, intend, mic, set_up, usual, usual_losses }
 import ./plan { Plan }
 import ./state { database }
 import ./translation { Translation }
@@ -76,7 +76,7 @@ fn either_build() -> u8 {
 
 fn with_older_acceptance(has_losses: Bool = false, scene: fn()) {
   scenarios.run(either_build, settings: token_settings, () => {
-    set_up()
+    install_microphone()
     kill()
     start(["BUILD=older"])
     expect technician().post("/accept/{older_ids[each(0, 1)]}", "").status() == 204
@@ -161,14 +161,14 @@ test "a saved position that can't be reached works for devices, until its plan i
   name = each("..;", "\u{fffd}")
   plan = `{"positions": {"NAME": {"kind": "microphone", "wall_port": "elm/1"}}}`
   scenarios.run(either_build, settings: token_settings, () => {
-    set_up()
+    install_microphone()
     kill()
     start(["BUILD=older"])
     expect technician().put("/elm", plan.replace("NAME", name)).status() == 204
     kill()
     start(["BUILD=this"])
 
-    device = unit("B", "basic", "elm/1")
+    device = mic("B", "elm/1")
     expect device.outcome() == name
     expect technician().put("/rooms/elm", plan.replace("NAME", name)).text_at("error") == "bad_name"
     expect technician().put("/rooms/elm", plan).status() == 200 and device.outcome() == "NAME"

@@ -1,9 +1,12 @@
 import tasks
 import server/scenarios { Reply }
-import ./calls { accept_review, in_review, open_reviews, review_id, technician, unit }
-import ./campus { coarse_camera, oak, with_campus }
+import ./calls {
+  accept_review, in_review, open_reviews, put_oak, review_id, save_oak, technician, unit,
+}
+import ./campus {
+  basic, coarse_camera, intend, oak, usual, usual_losses, with_campus, with_microphone,
+}
 import ./catalog
-import ./microphones { basic, intend, usual, usual_losses, with_microphone }
 import ./plan { Position }
 
 with scenarios
@@ -40,7 +43,7 @@ test "an acceptance doesn't cover the next device of another model, or a new los
       camera.fail_now()
       _ = unit("c2", "twin", "oak/1").check_in()
     } else {
-      _ = technician().put("/rooms/oak", oak.replace("2.37", "8"))
+      _ = put_oak(oak.replace("2.37", "8"))
       expect open_reviews().json_at("items.0.lost.0")
         == `{"setting":"zoom","intended":8.000,"outcome":"out_of_range","value":3}`
     }
@@ -53,7 +56,7 @@ test "an acceptance doesn't cover the next device of another model, or a new los
 test "a review closes when the plan asks only for what the model offers" {
   with_campus(() => {
     _ = unit("c1", "coarse", "oak/1").check_in()
-    _ = technician().put("/rooms/oak", oak.replace("daylight", "auto"))
+    _ = put_oak(oak.replace("daylight", "auto"))
     expect open_reviews().int_at("items.size") == 0
   })
 }
@@ -86,7 +89,7 @@ test "an acceptance that races with a swap only covers the same model, and only 
 // Saves a room whose one position has these settings, none of which the campus's models take.
 fn save_front(settings: Str) {
   plan = `{"positions": {"front": {"kind": "camera", "wall_port": "oak/1", "settings": SETTINGS}}}`
-  expect technician().put("/rooms/oak", plan.replace("SETTINGS", settings)).status() == 200
+  save_oak(plan.replace("SETTINGS", settings))
 }
 
 test "a review stays accepted when the plan lists the same settings in another order" {

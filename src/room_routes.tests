@@ -1,17 +1,17 @@
 import json
 import server/scenarios { Reply }
-import ./calls { assign, is_reachable, technician, unit, with_server }
+import ./calls { assign, is_reachable, put_oak, save_oak, technician, unit, with_server }
 import ./campus { oak, two_cameras, with_campus, with_two_cameras }
 
 with scenarios
 
 test "a plan reads back as it was saved, and rooms are listed a page at a time" {
   with_server(() => {
-    expect technician().put("/rooms/oak", oak).status() == 201
+    expect put_oak(oak).status() == 201
     expect technician().put("/rooms/elm", oak.replace("oak", "elm")).status() == 201
     saved = technician().get("/rooms/oak")
     expect saved.json_at("positions.front.settings") == `{"zoom":2.370,"white_balance":"daylight"}`
-    expect technician().put("/rooms/oak", saved.body).status() == 200
+    save_oak(saved.body)
 
     first = technician().get("/rooms?limit=1")
     expect first.json_at("items") == `["elm"]`
@@ -21,7 +21,7 @@ test "a plan reads back as it was saved, and rooms are listed a page at a time" 
 
 test "a wall port is in only one room" {
   with_server(() => {
-    _ = technician().put("/rooms/oak", oak)
+    _ = put_oak(oak)
     elm = oak.replace("oak", "elm").replace(each("elm/1", "elm/4"), "oak/4")
     expect technician().put("/rooms/elm", elm).text_at("error") == "port_taken"
   })
@@ -29,14 +29,12 @@ test "a wall port is in only one room" {
 
 test "a position is only linked to the plan's other positions" {
   with_server(() => {
-    reply = technician().put("/rooms/oak", oak.replace(`["front"]`, each(`["door"]`, `["back"]`)))
+    reply = put_oak(oak.replace(`["front"]`, each(`["door"]`, `["back"]`)))
     expect reply.status() == 400 and reply.text_at("field") == "positions.door"
   })
 }
 
-fn rename_rear(name: Str) -> Reply {
-  technician().put("/rooms/oak", two_cameras().replace(`"rear"`, json.quote(name)))
-}
+fn rename_rear(name: Str) -> Reply { put_oak(two_cameras().replace(`"rear"`, json.quote(name))) }
 
 test "a position's name is refused if it can't be used in a path" {
   with_two_cameras(() => {
@@ -132,7 +130,7 @@ test "a new plan releases just the occupants that no longer suit their positions
       ("oak/1", "oak/9", "unknown_port"),
     )
 
-    expect technician().put("/rooms/oak", oak.replace(was, now)).status() == 200
+    save_oak(oak.replace(was, now))
     expect unit("p2", "panel", "oak/2").outcome() == "occupied: door"
     expect panel.check_in().json_at("configuration.pair_with") == "[]"
     expect camera.outcome() == outcome

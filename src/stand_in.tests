@@ -2,7 +2,7 @@ import server/scenarios { kill, start }
 import ./calls {
   accept_review, in_review, review_id, save_stand_ins, sent_to, shown_setting, technician,
 }
-import ./microphones {
+import ./campus {
   basic, for_low_cut, for_pattern, intend, mic, usual, usual_losses, with_microphone,
 }
 
@@ -25,7 +25,7 @@ test "stand-ins reach every occupant of their model, present or future, and no o
     mic("A").fail_now()
     expect sent_to(mic("B")) == settings and in_review().is_empty()
     mic("B").fail_now()
-    expect sent_to(mic("C", "fine")) == `{"gain":33,"pattern":"C","low_cut":80}`
+    expect sent_to(mic("C", model: "studio")) == `{"gain":33,"pattern":"C","low_cut":80}`
     expect technician().get("/rooms/oak").body == plan
   })
 }

@@ -1,7 +1,7 @@
 import tasks
 import server/scenarios { kill, start }
 import ./calls { put_stand_ins, save_stand_ins, technician }
-import ./microphones { basic, for_low_cut, for_pattern, with_microphone }
+import ./campus { basic, for_low_cut, for_pattern, with_microphone }
 
 with scenarios
 
@@ -16,7 +16,7 @@ test "a model starts with no stand-ins, and each list replaces the last" {
     expect put_stand_ins(items).body == "\{\"items\":[{items.join(",")}]}"
     kill()
     start([])
-    expect saved() == "[{items.join(",")}]" and saved("fine") == "[]"
+    expect saved() == "[{items.join(",")}]" and saved("studio") == "[]"
 
     save_stand_ins([`{"setting": "echo"}`])
     expect saved() == `[{"setting":"echo"}]`

@@ -1,7 +1,6 @@
 import server/scenarios { kill, start }
-import ./calls { accept_review, in_review, review_id, sent_to, shown_setting, technician }
-import ./campus { oak }
-import ./microphones { basic, intend, mic, put_plan, usual, usual_losses, with_microphone }
+import ./calls { accept_review, in_review, put_oak, review_id, sent_to, shown_setting, technician }
+import ./campus { basic, intend, mic, oak, one_microphone, usual, usual_losses, with_microphone }
 
 with scenarios
 
@@ -66,8 +65,8 @@ test "tolerances are saved and shown with their plan" {
     start([])
     saved = technician().get("/rooms/oak")
     expect saved.json_at("positions.mic.tolerances") == `{"low_cut":1000000.000,"gain":1.500}`
-    expect technician().put("/rooms/oak", saved.body).body == saved.body
-    expect not technician().put("/rooms/oak", oak).contains("tolerances")
+    expect put_oak(saved.body).body == saved.body
+    expect not put_oak(oak).contains("tolerances")
   })
 }
 
@@ -85,10 +84,11 @@ test "a tolerance is a number from 0 to a million, for a setting that's intended
       `{"gain": 1, "echo": 1}`,
       "null",
     ] {
-      expect put_plan(usual.replace("80", "90"), tolerances).status() == 400
+      expect put_oak(one_microphone(usual.replace("80", "90"), tolerances)).status() == 400
       expect technician().get("/rooms/oak").body == plan
     }
 
-    expect put_plan(usual, `{"echo": 1}`).text_at("field") == "positions.mic.tolerances.echo"
+    expect put_oak(one_microphone(usual, `{"echo": 1}`)).text_at("field")
+      == "positions.mic.tolerances.echo"
   })
 }

@@ -1,7 +1,8 @@
-// Spares that are given the cables of another device, whose position may not be the vacant one.
+// Examples of spares that are given the cables of another device, whose position may not be the
+// vacant one.
 import server/scenarios { kill, start, wait }
-import ./calls { Unit, assign, round, save_oak, sent_to, technician, unit, with_server }
-import ./chain { add_oak, chain, on_b, pair_plan, with_chain }
+import ./calls { assign, round, save_oak, sent_to, technician, unit, with_server }
+import ./campus { add_microphone_room, chain, mic, pair_plan, with_chain }
 
 with scenarios
 
@@ -47,17 +48,17 @@ test "a waiting spare that's given a healthy occupant's cable doesn't take the f
 test "a waiting spare that's given the faulty one's cable is placed once the other end is heard" {
   with_spare_at_the_end(() => {
     expect round(chain("SMF")) == [settling, "mid", "far"]
-    expect on_b("S", ["M"]).outcome() == "near"
-    expect sent_to(on_b("S", ["M"])) == `{"gain":0}`
+    expect mic("S", "b", ["M"]).outcome() == "near"
+    expect sent_to(mic("S", "b", ["M"])) == `{"gain":0}`
   })
 }
 
 test "the order of a spare's neighbors, and repeats, are no change" {
   with_chain(() => {
-    on_b("N", ["M"]).fail_now()
-    expect on_b("S", ["M", "Z"]).outcome() == settling
-    expect on_b("F", ["M"]).outcome() == "far"
-    expect on_b("S", if each(true, false) { ["Z", "M"] } else { ["M", "Z", "M"] }).outcome()
+    mic("N", "b", ["M"]).fail_now()
+    expect mic("S", "b", ["M", "Z"]).outcome() == settling
+    expect mic("F", "b", ["M"]).outcome() == "far"
+    expect mic("S", "b", if each(true, false) { ["Z", "M"] } else { ["M", "Z", "M"] }).outcome()
       == "near"
   })
 }
@@ -65,71 +66,70 @@ test "the order of a spare's neighbors, and repeats, are no change" {
 test "a spare that has the cable of an occupant on the spare port waits for a technician" {
   with_chain(() => {
     expect round(chain("NMS", faulty: "N")) == ["near", "mid", settling]
-    expect unit("F", "basic", "s").outcome() == "far"
+    expect mic("F", "s").outcome() == "far"
     expect waiting_list() == ["S {ambiguous_json}"]
-    expect on_b("S", ["M"]).outcome() == ambiguous
+    expect mic("S", "b", ["M"]).outcome() == ambiguous
     expect waiting_list() == ["S {ambiguous_json}"]
 
     expect assign("far", "S", "F").status() == 200
-    expect sent_to(on_b("S", ["M"])) == `{"gain":4}`
+    expect sent_to(mic("S", "b", ["M"])) == `{"gain":4}`
   })
 }
 
 test "a spare is placed once the occupant that was on the spare port is back" {
   with_chain(() => {
-    expect on_b("S", ["M"]).outcome() == "occupied: near far"
-    expect unit("F", "basic", "s").outcome() == "far"
-    expect on_b("S", ["M"]).outcome() == "occupied: near far"
-    on_b("N", ["M"]).fail_now()
-    expect on_b("S", ["M"]).outcome() == ambiguous
-    expect on_b("F", ["M"]).outcome() == "far"
-    expect on_b("S", ["M"]).outcome() == "near"
+    expect mic("S", "b", ["M"]).outcome() == "occupied: near far"
+    expect mic("F", "s").outcome() == "far"
+    expect mic("S", "b", ["M"]).outcome() == "occupied: near far"
+    mic("N", "b", ["M"]).fail_now()
+    expect mic("S", "b", ["M"]).outcome() == ambiguous
+    expect mic("F", "b", ["M"]).outcome() == "far"
+    expect mic("S", "b", ["M"]).outcome() == "near"
   })
 }
 
 test "an occupant on the spare port doesn't hold back a spare that can't have its cable" {
   with_chain(() => {
     // One spare fits mid worse than near, and the other isn't on mid's wall port.
-    spare = each(on_b("S", ["M"]), unit("S", "basic", "s"))
+    spare = each(mic("S", "b", ["M"]), mic("S", "s"))
     expect spare.outcome().starts_with("occupied")
-    on_b("N", []).fail_now()
-    expect unit("M", "basic", "s").outcome() == "mid" and on_b("F", []).outcome() == "far"
+    mic("N", "b").fail_now()
+    expect mic("M", "s").outcome() == "mid" and mic("F", "b").outcome() == "far"
     expect spare.outcome() == "near"
   })
 }
 
-fn on(serial: Str, wall_port: Str) -> Unit { unit(serial, "basic", wall_port) }
-
 // A is confirmed in left while it's on r, and right is empty.
 fn with_confirmed(scene: fn()) {
   with_server(() => {
-    add_oak(pair_plan)
-    expect on("A", "r").outcome() == "right" and assign("left", "A").status() == 200
+    add_microphone_room(pair_plan)
+    expect mic("A", "r").outcome() == "right" and assign("left", "A").status() == 200
     scene()
   })
 }
 
 test "spares for confirmed occupants don't get each other's positions" {
   with_confirmed(() => {
-    expect on("B", "l").outcome() == "occupied: left" and assign("right", "B").status() == 200
-    expect on("S", "r").outcome() == "occupied: right"
-    on("A", "r").fail_now()
-    on("B", "l").fail_now()
+    expect mic("B", "l").outcome() == "occupied: left" and assign("right", "B").status() == 200
+    expect mic("S", "r").outcome() == "occupied: right"
+    mic("A", "r").fail_now()
+    mic("B", "l").fail_now()
     expect waiting_list() == [`S {"reason":"ambiguous","positions":["left","right"]}`]
-    expect round([on("S", "r"), on("T", "l")]) == ["ambiguous: left right", "ambiguous: left right"]
+    expect round([mic("S", "r"), mic("T", "l")])
+      == ["ambiguous: left right", "ambiguous: left right"]
 
     expect assign("left", "S").status() == 200
-    expect sent_to(on("S", "r")) == `{"gain":0}`
-    expect on("T", "l").outcome() == "occupied: left"
+    expect sent_to(mic("S", "r")) == `{"gain":0}`
+    expect mic("T", "l").outcome() == "occupied: left"
   })
 }
 
 test "a spare on a confirmed occupant's wall port waits whatever that one's health" {
   with_confirmed(() => {
     wait(each(0s, 1m, 2m))
-    expect on("S", "r").outcome() == "ambiguous: left right"
+    expect mic("S", "r").outcome() == "ambiguous: left right"
     expect technician().delete("/devices/A").status() == 204
-    expect on("S", "r").outcome() == "right"
+    expect mic("S", "r").outcome() == "right"
   })
 }
 
@@ -138,16 +138,16 @@ test "a confirmed occupant holds back no spare of another kind, or on another wa
     save_oak(pair_plan.replace(`"left"`, `"door": {"kind": "panel", "wall_port": "r"}, "left"`))
     expect technician().put("/models/tap", `{"kind": "panel", "controls": {}}`).status() == 201
     expect unit("P", "tap", "r").outcome() == "door"
-    on("A", "r").fail_now()
-    expect on("T", "l").outcome() == "left"
+    mic("A", "r").fail_now()
+    expect mic("T", "l").outcome() == "left"
   })
 }
 
 test "a misplaced occupant that nobody has confirmed doesn't hold back a spare" {
   with_server(() => {
-    add_oak(pair_plan.replace(`"l"`, `"x"`).replace(`"r"`, `"l"`).replace(`"x"`, `"r"`))
-    expect on("A", "r").outcome() == "left"
+    add_microphone_room(pair_plan.replace(`"l"`, `"x"`).replace(`"r"`, `"l"`).replace(`"x"`, `"r"`))
+    expect mic("A", "r").outcome() == "left"
     save_oak(pair_plan)
-    expect on("S", "r").outcome() == "right" and sent_to(on("S", "r")) == `{"gain":4}`
+    expect mic("S", "r").outcome() == "right" and sent_to(mic("S", "r")) == `{"gain":4}`
   })
 }

@@ -1,8 +1,8 @@
 // Moves devices among a room's cables, and expects each one that's placed to get the position
 // whose cables it really has. It knows nothing of the rules for matching.
 import json
+import ./campus { basic, chain_plan, oak, pair_plan }
 import ./catalog { Model }
-import ./chain { chain_plan, pair_plan }
 import ./device { Report }
 import ./names { Name }
 import ./plan { Plan }
