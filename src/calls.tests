@@ -19,6 +19,9 @@ pub fn technician() -> TestClient {
   as_user("tess").with_header("authorization", "Bearer [REDACTED]")
 }
 
+// A refusal's status and code, as in "409 occupied".
+pub fn error_of(reply: Reply) -> Text { "{reply.status()} {reply.text_at("error")}" }
+
 pub data Unit {
   serial: Text,
   model: Text,

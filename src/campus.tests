@@ -132,6 +132,21 @@ pub const pair_plan: Str = `
     "right": {"kind": "microphone", "wall_port": "r", "settings": {"gain": 20}}}}
   `
 
+// Oak is the pair, with the spare port s. A holds left, whose pattern is lost on it, and right is
+// empty.
+pub fn with_loss_on_the_left(scene: fn()) {
+  with_server(() => {
+    add_microphone_room(
+      pair_plan
+        .replace(`"positions"`, `"spare_ports": ["s"], "positions"`)
+        .replace(`"gain": -20`, `"gain": -20, "pattern": "cardioid"`)
+    )
+
+    expect mic("A", "l").outcome() == "left"
+    scene()
+  })
+}
+
 pub const chain_plan: Str = `
   {"spare_ports": ["s"], "positions": {
     "near": {"kind": "microphone", "wall_port": "b", "settings": {"gain": -20}},

@@ -1,7 +1,7 @@
 import tasks
 import server/scenarios { kill, start, wait }
 import ./calls { Unit, assign, fleet, run_for, save_oak, technician, unit }
-import ./campus { oak, with_campus, with_two_cameras }
+import ./campus { oak, with_campus, with_loss_on_the_left, with_two_cameras }
 
 with scenarios
 
@@ -144,11 +144,29 @@ test "a device that can't be placed is told why" {
   })
 }
 
+test "a device is told of an unknown port first, then of its fault, then of an unknown model" {
+  with_loss_on_the_left(() => {
+    expect Unit { ..unit("S", "novel", "bench"), faulty: true }.outcome() == "unknown_port"
+    expect Unit { ..unit("S", "novel", "r"), faulty: true }.outcome() == "faulty"
+    expect unit("S", "novel", "r").outcome() == "unknown_model"
+  })
+}
+
 test "another model can't check in under an occupant's serial" {
   with_campus(() => {
     expect unit("1", "fine", "oak/1").outcome() == "front"
     expect unit("1", "mic", "elm/3").check_in().text_at("error") == "serial_taken"
     expect unit("2", "fine", "oak/1").outcome() == "occupied: front"
+  })
+}
+
+test "a check-in may have 64 KiB, and no more" {
+  with_loss_on_the_left(() => {
+    (head, tail) = (`{"model": "basic", "wall_port": "l", "neighbors": ["`, `"]}`)
+    for (size, status) in [(65_536, 200), (65_537, 413)] {
+      name = "x".repeat(size - head.size - tail.size)
+      expect fleet().post("/devices/A/check-in", "{head}{name}{tail}").status() == status
+    }
   })
 }
 

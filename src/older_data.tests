@@ -5,7 +5,9 @@ import server/saved_state
 import server/scenarios { kill, start }
 import server/verbs { Verbs }
 import ./access { Technician }
-import ./calls { in_review, put_stand_ins, save_stand_ins, sent_to, technician, token_settings }
+import ./calls {
+  error_of, in_review, put_stand_ins, save_stand_ins, sent_to, technician, token_settings,
+}
 import ./campus {
   basic, for_low_cut, for_pattern, install_microphone, intend, mic, oak, usual, usual_losses,
 }
@@ -154,6 +156,19 @@ test "an older acceptance passes on to the same model once its losses are saved"
     mic("A").fail_now()
     expect mic("B").outcome() == "mic"
     expect in_review() == if has_losses or is_completed { [] } else { usual_losses }
+  })
+}
+
+test "even a list of stand-ins that's refused lets an older acceptance pass on" {
+  is_sent = each(true, false)
+  with_older_acceptance(() => {
+    if is_sent {
+      expect error_of(put_stand_ins([`{"setting": "gain", "use": 99}`])) == "400 bad_stand_in"
+    }
+
+    mic("A").fail_now()
+    expect mic("B").outcome() == "mic"
+    expect in_review() == if is_sent { [] } else { usual_losses }
   })
 }
 

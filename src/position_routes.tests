@@ -1,9 +1,10 @@
 import tasks
 import server/scenarios { wait }
 import ./calls {
-  accept_review, assign, open_reviews, review_id, run_for, save_oak, technician, unit,
+  Unit, accept_review, assign, error_of, open_reviews, review_id, run_for, save_oak, technician,
+  unit,
 }
-import ./campus { oak, two_cameras, with_campus, with_two_cameras }
+import ./campus { basic, oak, two_cameras, with_campus, with_loss_on_the_left, with_two_cameras }
 
 with scenarios
 
@@ -95,6 +96,20 @@ test "only a working device of the right kind, in the room, can be assigned" {
     expect assign("near", "c1").text_at("error") == "wrong_kind"
     expect assign("near", "nobody").text_at("error") == "unknown_device"
     expect assign("ceiling", "c1").status() == 404
+  })
+}
+
+test "a placement is refused for the room, then the kind, then the health, then the occupant" {
+  with_loss_on_the_left(() => {
+    for (model, wall_port, faulty, refusal) in [
+      ("novel", "bench", true, "409 wrong_room"),
+      ("novel", "l", true, "409 wrong_kind"),
+      ("basic", "l", true, "409 unhealthy_device"),
+      ("basic", "l", false, "409 occupied"),
+    ] {
+      expect Unit { ..unit("S", model, wall_port), faulty }.check_in().status() == 200
+      expect error_of(assign("left", "S")) == refusal
+    }
   })
 }
 

@@ -2,7 +2,7 @@
 // vacant one.
 import server/scenarios { kill, start, wait }
 import ./calls { assign, round, save_oak, sent_to, technician, unit, with_server }
-import ./campus { add_microphone_room, chain, mic, pair_plan, with_chain }
+import ./campus { add_microphone_room, chain, mic, pair_plan, with_chain, with_loss_on_the_left }
 
 with scenarios
 
@@ -130,6 +130,15 @@ test "a spare on a confirmed occupant's wall port waits whatever that one's heal
     expect mic("S", "r").outcome() == "ambiguous: left right"
     expect technician().delete("/devices/A").status() == 204
     expect mic("S", "r").outcome() == "right"
+  })
+}
+
+test "a spare goes by the plan once a confirmed occupant has moved to the spare port" {
+  with_loss_on_the_left(() => {
+    expect assign("right", "A").status() == 200
+    expect mic("S", "l").outcome() == "ambiguous: left right"
+    expect mic("A", "s").outcome() == "right" and sent_to(mic("A", "s")) == `{"gain":4}`
+    expect mic("S", "l").outcome() == "left" and sent_to(mic("S", "l")) == `{"gain":0}`
   })
 }
 

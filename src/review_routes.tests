@@ -1,10 +1,11 @@
 import tasks
 import server/scenarios { Reply }
 import ./calls {
-  accept_review, in_review, open_reviews, put_oak, review_id, save_oak, technician, unit,
+  accept_review, error_of, in_review, open_reviews, put_oak, review_id, save_oak, technician, unit,
 }
 import ./campus {
-  basic, coarse_camera, intend, oak, usual, usual_losses, with_campus, with_microphone,
+  basic, coarse_camera, intend, mic, oak, usual, usual_losses, with_campus, with_loss_on_the_left,
+  with_microphone,
 }
 import ./catalog
 import ./plan { Position }
@@ -50,6 +51,16 @@ test "an acceptance doesn't cover the next device of another model, or a new los
 
     expect accept_review("front", id).text_at("error") == "stale_review"
     expect open_reviews().int_at("items.size") == 1
+  })
+}
+
+test "a review's id accepts nothing at another position" {
+  with_loss_on_the_left(() => {
+    id = review_id()
+    expect accept_review("right", id).status() == 404
+    expect mic("B", "r").outcome() == "right"
+    expect error_of(accept_review("right", id)) == "409 stale_review"
+    expect review_id() == id
   })
 }
 

@@ -1,7 +1,7 @@
 import json
 import server/scenarios { Reply }
-import ./calls { assign, is_reachable, put_oak, save_oak, technician, unit, with_server }
-import ./campus { oak, two_cameras, with_campus, with_two_cameras }
+import ./calls { assign, error_of, is_reachable, put_oak, save_oak, technician, unit, with_server }
+import ./campus { oak, two_cameras, with_campus, with_loss_on_the_left, with_two_cameras }
 
 with scenarios
 
@@ -31,6 +31,24 @@ test "a position is only linked to the plan's other positions" {
   with_server(() => {
     reply = put_oak(oak.replace(`["front"]`, each(`["door"]`, `["back"]`)))
     expect reply.status() == 400 and reply.text_at("field") == "positions.door"
+  })
+}
+
+test "a plan is refused for its names, then its links, then its tolerances, then its ports" {
+  with_loss_on_the_left(() => {
+    (link, tolerance) = (`, "neighbors": ["nobody"]`, `, "tolerances": {"gain": 1}`)
+    plan = `{"positions": {"NAME": {"kind": "microphone", "wall_port": "l" REST}}}`
+    for (name, rest, refusal) in [
+      ("..;", "{link}{tolerance}", "400 bad_name"),
+      ("x", "{link}{tolerance}", "400 bad_link"),
+      ("x", "{tolerance}", "400 bad_tolerance"),
+      ("x", "", "409 port_taken"),
+    ] {
+      reply = technician().put("/rooms/elm", plan.replace("NAME", name).replace("REST", rest))
+      expect error_of(reply) == refusal
+    }
+
+    expect technician().get("/rooms/elm").status() == 404
   })
 }
 

@@ -1,7 +1,7 @@
 import tasks
 import server/scenarios { kill, start }
-import ./calls { put_stand_ins, save_stand_ins, technician }
-import ./campus { basic, for_low_cut, for_pattern, with_microphone }
+import ./calls { in_review, put_stand_ins, save_stand_ins, shown_setting, technician }
+import ./campus { basic, for_low_cut, for_pattern, with_loss_on_the_left, with_microphone }
 
 with scenarios
 
@@ -22,6 +22,15 @@ test "a model starts with no stand-ins, and each list replaces the last" {
     expect saved() == `[{"setting":"echo"}]`
     expect technician().get("/models/nope/stand-ins").status() == 404
     expect put_stand_ins([], "nope").status() == 404
+  })
+}
+
+test "an item's null counts as left out" {
+  with_loss_on_the_left(() => {
+    reply = put_stand_ins([`{"setting": "pattern", "intended": null, "use": null}`])
+    expect reply.status() == 200 and reply.body == `{"items":[{"setting":"pattern"}]}`
+    expect shown_setting(1) == `{"setting":"pattern","intended":"cardioid","outcome":"waived"}`
+    expect in_review().is_empty()
   })
 }
 
