@@ -1,20 +1,18 @@
 // Acceptances and plans that older builds saved. Before there were stand-ins, an acceptance had
 // only a review's id.
-import server/http
+import json
 import server/saved_state
 import server/scenarios { kill, start }
 import server/verbs { Verbs }
-import ./access { Technician }
 import ./calls {
   error_of, in_review, put_stand_ins, save_stand_ins, sent_to, technician, token_settings,
 }
 import ./campus {
   basic, for_low_cut, for_pattern, install_microphone, intend, mic, oak, usual, usual_losses,
 }
+import ./catalog
 import ./main
 import ./plan { Plan }
-import ./state { database }
-import ./translation { Translation }
 
 with scenarios
 
@@ -88,6 +86,18 @@ fn with_older_acceptance(has_losses: Bool = false, scene: fn()) {
     expect in_review().is_empty() and mic("A").check_in().text_at("revision") == older_revision
     scene()
   })
+}
+
+test "an acceptance that was saved when ids followed the plan's order still counts" {
+  settings = json.decode<translation.Intents>(`{"b": 2, "a": 1}`)
+  planned = Position { kind: :camera, wall_port: "oak/1", settings }
+  lost = translation.losses(planned, catalog.Model { kind: :camera, controls: Map() }, [])
+
+  review = Review { id: id_of("c1", lost), room: "oak", position: "front", serial: "c1", lost }
+  var seat = Seat { serial: "c1", replaced: none, placed_at: Moment.epoch() }
+  expect not review.is_accepted(State {}, seat)
+  seat.accepted = "700016c80563290645923e7a"
+  expect review.is_accepted(State {}, seat)
 }
 
 test "saving stand-ins doesn't reopen an older acceptance" {

@@ -7,8 +7,6 @@ import ./campus {
   basic, coarse_camera, intend, mic, oak, usual, usual_losses, with_campus, with_loss_on_the_left,
   with_microphone,
 }
-import ./catalog
-import ./plan { Position }
 
 with scenarios
 
@@ -119,18 +117,6 @@ test "a review stays accepted when the plan lists the same settings in another o
     save_front(`{"b": 1, "a": 2}`)
     expect open_reviews().int_at("items.size") == 1
   })
-}
-
-test "an acceptance that was saved when ids followed the plan's order still counts" {
-  settings = json.decode<translation.Intents>(`{"b": 2, "a": 1}`)
-  planned = Position { kind: :camera, wall_port: "oak/1", settings }
-  lost = translation.losses(planned, catalog.Model { kind: :camera, controls: Map() }, [])
-
-  review = Review { id: id_of("c1", lost), room: "oak", position: "front", serial: "c1", lost }
-  var seat = Seat { serial: "c1", replaced: none, placed_at: Moment.epoch() }
-  expect not review.is_accepted(State {}, seat)
-  seat.accepted = "700016c80563290645923e7a"
-  expect review.is_accepted(State {}, seat)
 }
 
 test "a review stays accepted when a loss goes or comes back, and lists them all when it opens" {

@@ -5,7 +5,7 @@ import server/http { Request, Response }
 import server/verbs { Verbs }
 import ./access { Technician }
 import ./names { Name }
-import ./review_routes
+import ./older_data
 import ./stand_in { StandIns }
 import ./state { database }
 
@@ -29,7 +29,7 @@ fn show(_: Technician, request: Request, name: Name) -> StandInList {
 }
 
 fn save(technician: Technician, request: Request, name: Name, list: StandInList) -> Response {
-  review_routes.complete_older_acceptances(technician, request, name)
+  older_data.complete_acceptances(technician, request, name)
   database.write(request, technician, (state, _) => {
     model = error.found(state.models.get(name))
     if stand_in.find_repeat(list.items) is some(at) {
