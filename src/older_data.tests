@@ -21,14 +21,20 @@ with scenarios
 const older_revision: Str = "d39bf63f0ad974cc2eba0bb8"
 const older_ids = ["96ecfa0ca589ead9997618cc", "a210d4e454902ee82447014b"]
 
+fn older_seat() -> SeatV1 {
+  SeatV1 { serial: "A", replaced: none, placed_at: Moment.epoch() }
+}
+
+fn save_seat(caller: Technician, seat: SeatV1) {
+  database.change(caller, (saved, _) => saved.seats.put(("oak", "mic"), seat.upgraded()))
+}
+
 fn accept_by_id(caller: Technician, id: Str) {
-  database.change(caller, (saved, _) => {
-    _ = saved.seats.update(("oak", "mic"), seat => { seat.accepted = id })
-  })
+  save_seat(caller, SeatV1 { ..older_seat(), accepted: id })
 }
 
 // The build that brought stand-ins also saved the losses, and nothing about whose they were.
-fn add_losses(caller: Technician) {
+fn accept_with_losses(caller: Technician, id: Str) {
   lost: List<Translation> = [
     Translation {
       setting: "pattern",
@@ -39,9 +45,7 @@ fn add_losses(caller: Technician) {
     Translation { setting: "low_cut", intended: :amount(80), outcome: :wrong_type, value: none },
   ]
 
-  database.change(caller, (saved, _) => {
-    _ = saved.seats.update(("oak", "mic"), seat => { seat.accepted_losses = Frozen.of(lost) })
-  })
+  save_seat(caller, SeatV1 { ..older_seat(), accepted: id, accepted_losses: Frozen.of(lost) })
 }
 
 fn save_any_plan(caller: Technician, plan: Plan) {
@@ -60,7 +64,7 @@ fn older_build() {
       http.coded_errors,
       router => {
         router.write("POST /accept/:id", accept_by_id)
-        router.write("POST /losses", add_losses)
+        router.write("POST /losses/:id", accept_with_losses)
         router.write("PUT /elm", save_any_plan)
       },
       store: database.upkeep(),
@@ -79,13 +83,39 @@ fn with_older_acceptance(has_losses: Bool = false, scene: fn()) {
     install_microphone()
     kill()
     start(["BUILD=older"])
-    expect technician().post("/accept/{older_ids[each(0, 1)]}", "").status() == 204
-    if has_losses { expect technician().post("/losses", "").status() == 204 }
+    route = if has_losses { "losses" } else { "accept" }
+    expect technician().post("/{route}/{older_ids[each(0, 1)]}", "").status() == 204
     kill()
     start(["BUILD=this"])
     expect in_review().is_empty() and mic("A").check_in().text_at("revision") == older_revision
     scene()
   })
+}
+
+test "an older seat keeps all that it had, and an inherited acceptance stays its predecessor's" {
+  (placed_at, losses) = (Moment.from_seconds(7), Frozen.of(List<Translation>()))
+  saved = SeatV1 {
+    serial: "C",
+    replaced: "B",
+    placed_at,
+    placed_by: "tess",
+    accepted_losses: losses,
+    accepted_for: "A",
+    is_confirmed: true,
+  }
+
+  expect saved.upgraded() == Seat {
+    serial: "C",
+    replaced: "B",
+    placed_at,
+    placed_by: "tess",
+    accepted: :in_full(Acceptance { serial: "A", losses }),
+    is_confirmed: true,
+  }
+
+  expect SeatV1 { ..saved, accepted: "an id", accepted_for: none }.upgraded().accepted
+    == :in_full(Acceptance { serial: "C", losses })
+  expect older_seat().upgraded().accepted is none
 }
 
 test "an acceptance that was saved when ids followed the plan's order still counts" {
@@ -96,7 +126,7 @@ test "an acceptance that was saved when ids followed the plan's order still coun
   review = Review { id: id_of("c1", lost), room: "oak", position: "front", serial: "c1", lost }
   var seat = Seat { serial: "c1", replaced: none, placed_at: Moment.epoch() }
   expect not review.is_accepted(State {}, seat)
-  seat.accepted = "700016c80563290645923e7a"
+  seat.accepted = :by_id("700016c80563290645923e7a")
   expect review.is_accepted(State {}, seat)
 }
 

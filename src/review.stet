@@ -2,6 +2,7 @@
 // technician accepts it.
 import error
 import json { Json }
+import ./acceptance { Acceptance }
 import ./configuration
 import ./names { Name }
 import ./older_data
@@ -60,19 +61,17 @@ pub fn fingerprint(serial: Name, lost: [Translation]) -> Text {
 
 // Returns none if there are no losses, or a technician has accepted them.
 pub fn open_review(state: State, room: Name, position: Name, seat: Seat) -> Review? {
-  claim if seat.accepted is none and seat.accepted_losses is none {
-    result == review_of(state, room, position, seat)
-  }
+  claim if seat.accepted is none { result == review_of(state, room, position, seat) }
 
   // Any loss that wasn't accepted opens the whole review. So does one that's sent though it has a
   // tolerance, if it was accepted for another device. Nothing else does.
-  claim if seat.accepted_losses is some(accepted)
+  claim if seat.accepted is some(:in_full(accepted))
       and review_of(state, room, position, seat) is some(whole) {
-    is_own = seat.accepted_for is none or seat.accepted_for == seat.serial
+    is_own = accepted.serial == seat.serial
     state.rooms.row(room) is some(plan)
       and plan.positions.get(position) is some(planned)
       and if (every it in whole.lost {
-        accepted.value.has(it)
+        accepted.losses.value.has(it)
           and (is_own or it.value is none or planned.tolerance(it.setting) is none)
       }) {
         result is none
@@ -82,8 +81,8 @@ pub fn open_review(state: State, room: Name, position: Name, seat: Seat) -> Revi
   }
 
   // Another device's acceptance never hides a number that's sent beyond its tolerance.
-  claim if seat.accepted_for is some(other)
-      and other != seat.serial
+  claim if seat.accepted is some(:in_full(accepted))
+      and accepted.serial != seat.serial
       and state.rooms.row(room) is some(plan)
       and plan.positions.get(position) is some(planned)
       and state.devices.row(seat.serial) is some(known)
@@ -121,24 +120,10 @@ pub fn open_review(state: State, room: Name, position: Name, seat: Seat) -> Revi
 }
 
 pub fn Review.is_accepted(self, state: State, seat: Seat) -> Bool {
-  losses = @last_accepted(state, seat) else return false
-  is_for_another = seat.accepted_for is some(serial) and serial != seat.serial
-  @lost.all(it => losses.value.has(it)) and not (is_for_another and @exceeds_a_tolerance(state))
-}
-
-// Whether a number is sent further off than its tolerance, which has to be accepted for each
-// device.
-fn Review.exceeds_a_tolerance(self, state: State) -> Bool {
-  state.rooms.read(@room, plan => {
-    planned = plan.positions[@position]
-    @lost.any(it => it.value is not none and planned.tolerance(it.setting) is not none)
-  }) else panic("a seat's room exists")
-}
-
-// The losses in the review that was last accepted at this one's position, if they can be told.
-pub fn Review.last_accepted(self, state: State, seat: Seat) -> Frozen<List<Translation>>? {
-  if seat.accepted_losses is some(losses) { return losses }
-  older_data.losses_behind(try seat.accepted, state, seat, self)
+  match seat.accepted else return false {
+    :in_full(accepted) => accepted.covers(self, state)
+    :by_id(id) => older_data.acceptance_behind(id, state, seat, self)?.covers(self, state) == true
+  }
 }
 
 // Accepts the position's review, if it still has this id. The plan keeps its intended settings, so
@@ -149,8 +134,6 @@ pub fn accept(edit state: State, room: Name, position: Name, id: Str) {
   review = review_of(state, room, position, seat) else fail stale
   if review.id != id { fail stale }
 
-  seat.accepted = review.id
-  seat.accepted_losses = Frozen.of(review.lost)
-  seat.accepted_for = none
+  seat.accepted = :in_full(Acceptance { serial: seat.serial, losses: Frozen.of(review.lost) })
   state.seats.put((room, position), seat)
 }

@@ -1,6 +1,7 @@
 // Which device holds which position, and how that changes.
 import error
 import json { Json }
+import ./acceptance { inherits_rightly }
 import ./arrival { Arrival }
 import ./catalog { Kind }
 import ./device { Device, Report }
@@ -161,32 +162,12 @@ pub fn check_in(edit state: State, serial: Name, report: Report, now: Moment) ->
   }
 }
 
-// The seat of a device that takes this position now. It inherits the last acceptance from an
-// occupant of the same model, unless that was saved as just an id.
+// The seat of a device that takes this position now.
 fn next_seat(state: State, place: Place, serial: Name, now: Moment) -> Seat {
-  var seat = Seat { serial, replaced: none, placed_at: now }
-  was = state.seats.get((place.room, place.position)) else return seat
-  seat.replaced = was.serial
-  if was.accepted_losses is not none and state.model_of(was.serial) == state.model_of(serial) {
-    seat.accepted_losses = was.accepted_losses
-    seat.accepted_for = was.accepted_for else was.serial
-  }
-
-  seat
-}
-
-// Whether this seat of a newcomer of `model` has the losses that were last accepted at its place
-// if it took over from the same model, and otherwise has no acceptance.
-spec fn inherits_rightly(before: State, place: (Name, Name), model: Name, seat: Seat) -> Bool {
-  seat.accepted is none
-    and if before.seats.row(place) is some(was)
-        and before.devices.row(was.serial)?.report.model == model
-        and was.accepted_losses is not none {
-          seat.accepted_losses == was.accepted_losses
-            and seat.accepted_for == (was.accepted_for else was.serial)
-        } else {
-          seat.accepted_losses is none and seat.accepted_for is none
-        }
+  was = state.seats.get((place.room, place.position))
+    else return Seat { serial, replaced: none, placed_at: now }
+  accepted = acceptance.inherited(state, was, serial)
+  Seat { serial, replaced: was.serial, placed_at: now, accepted }
 }
 
 // The device as it has just checked in, among the others as they were `before`.

@@ -1,29 +1,31 @@
 // The stored data, and the rules that every change to it has to follow.
 import server/saved_state { Tx }
 import server/store
+import ./acceptance { Accepted }
 import ./access
 import ./catalog { Kind, Model }
 import ./device { Device }
 import ./names { Label, Name }
+import ./older_data { SeatV1 }
 import ./plan { Plan }
 import ./stand_in { StandIns }
-import ./translation { Translation }
 
 // A device's hold on a position. `replaced` is the serial of the device that it took over from,
-// and `placed_by` is the technician who put it there, if one did. `accepted` is the id of the
-// review of its lost settings that a technician last accepted, and `accepted_losses` is what that
-// listed. Older data has only the id. An inherited acceptance has only the losses, and
-// `accepted_for` is the occupant whose review that was. `is_confirmed` is whether a technician has
-// said that it belongs here, though its wall port is planned for another position.
+// and `placed_by` is the technician who put it there, if one did. `accepted` is the position's last
+// acceptance. `is_confirmed` is whether a technician has said that the device belongs here, though
+// its wall port is planned for another position.
 pub data Seat {
   serial: Name,
   replaced: Name?,
   placed_at: Moment,
   placed_by: Text? = none,
-  accepted: Text? = none,
-  accepted_losses: Frozen<List<Translation>>? = none,  // Frozen, since check-ins copy many seats.
-  accepted_for: Name? = none,
+  accepted: Accepted? = none,
   is_confirmed: Bool = false,
+}
+
+pub Seat is store.Row {
+  version = 2
+  fn upgrade(take old: SeatV1) -> Seat { old.upgraded() }
 }
 
 pub type State {
@@ -123,19 +125,12 @@ pub State is saved_state.Stored {
 
     by_hand = seats.all_changes(before.seats, (_, old_seat, new_seat) => {
       seat = new_seat else return true
-      if seat.accepted is none and seat.accepted_losses is none { return true }
+      accepted = seat.accepted else return true
       was = old_seat else return false
-      if was.serial == seat.serial {
-        return by_technician
-          or was.accepted == seat.accepted
-            and was.accepted_losses == seat.accepted_losses
-            and was.accepted_for == seat.accepted_for
-      }
-
-      before.model_of(was.serial) == after.model_of(seat.serial)
-        and seat.accepted is none
-        and seat.accepted_losses == was.accepted_losses
-        and seat.accepted_for == (was.accepted_for else was.serial)
+      if was.serial == seat.serial { return by_technician or was.accepted == accepted }
+      accepted is :in_full(_)
+        and was.accepted == accepted
+        and before.model_of(was.serial) == after.model_of(seat.serial)
     })
 
     kept_reviews = tx.keeps_rule(

@@ -1,6 +1,8 @@
 // These break each rule in `State.rules` on purpose. The routes never do, so nothing else would
 // notice if a rule were weakened.
+import ./acceptance { Acceptance }
 import ./plan { Position }
+import ./translation { Translation }
 
 fn is_allowed(role: Int, now: Moment, before: State, make_edit: fn(edit State)) -> Bool {
   var after = copy before, tx = saved_state.fake_tx("someone", now, role)
@@ -168,7 +170,7 @@ test "a device's request only places that device, and doesn't edit a seat that s
   expect not device_may(accepted_room(), state => state.seats.put(front, seat_for("old")))
 }
 
-fn accepted_seat(serial: Name) -> Seat { Seat { ..seat_for(serial), accepted: "an id" } }
+fn accepted_seat(serial: Name) -> Seat { Seat { ..seat_for(serial), accepted: :by_id("an id") } }
 
 fn accepted_room() -> State {
   var state = one_room()
@@ -188,46 +190,36 @@ test "only a technician accepts a review, and its id doesn't pass to the next oc
   })
 }
 
-fn loss_of(setting: Name) -> Frozen<List<Translation>> {
+fn loss_accepted(setting: Name, serial: Name) -> Accepted {
   loss = Translation { setting, intended: :amount(2), outcome: :missing_control, value: none }
-  Frozen.of(List.filled(1, loss))
+  :in_full(Acceptance { serial, losses: Frozen.of(List.filled(1, loss)) })
 }
 
 test "only a technician changes the accepted losses, and a newcomer doesn't bring its own" {
-  seat = Seat { ..seat_for("old"), accepted_losses: loss_of("zoom") }
+  seat = Seat { ..seat_for("old"), accepted: loss_accepted("zoom", "old") }
+  newcomer = Seat { ..seat_for("new"), accepted: loss_accepted("zoom", "new") }
   expect technician_may(state => state.seats.put(front, seat))
-  expect not technician_may(state => state.seats.put(front, Seat { ..seat, serial: "new" }))
+  expect not technician_may(state => state.seats.put(front, newcomer))
   expect not device_may(one_room(), state => state.seats.put(front, seat))
-  expect not device_may(two_rooms(), state => {
-    state.seats.put(("oak", "back"), Seat { ..seat, serial: "new" })
-  })
+  expect not device_may(two_rooms(), state => { state.seats.put(("oak", "back"), newcomer) })
 }
 
 test "an acceptance only passes on unchanged, in its position and to the same model" {
-  (role, first) = (each(0, 1), each(none, some(Name("first"))))
+  (role, first) = (each(0, 1), Name(each("old", "first")))
   var before = two_rooms()
   before.models.put("twin", Model { kind: :camera, controls: Map() })
   before.hear("old", device.Report { ..camera, faulty: true })
-  before.seats.put(front, Seat {
-    ..accepted_seat("old"),
-    accepted_losses: loss_of("zoom"),
-    accepted_for: first,
-  })
+  accepted = loss_accepted("zoom", first)
+  before.seats.put(front, Seat { ..seat_for("old"), accepted })
 
-  heir = Seat {
-    ..seat_for("new"),
-    accepted_losses: loss_of("zoom"),
-    accepted_for: first else "old",
-  }
-
+  heir = Seat { ..seat_for("new"), accepted }
   expect may_seat(role, before, "front", "fine", heir)
   expect not may_seat(role, before, "front", "twin", heir)
   expect not may_seat(role, before, "back", "fine", heir)
   for altered in [
-    Seat { ..heir, accepted_losses: loss_of("focus") },
-    Seat { ..heir, accepted_for: "new" },
-    Seat { ..heir, accepted_for: none },
-    Seat { ..heir, accepted: "an id" },
+    Seat { ..heir, accepted: loss_accepted("focus", first) },
+    Seat { ..heir, accepted: loss_accepted("zoom", "new") },
+    Seat { ..heir, accepted: :by_id("an id") },
   ] {
     expect not may_seat(role, before, "front", "fine", altered)
   }
