@@ -1,7 +1,7 @@
 // A position's last acceptance: which losses it covers, and which device inherits it.
 import ./names { Name }
 import ./review { Review }
-import ./state { Seat, State }
+import ./state { Place, Seat, State }
 import ./translation { Translation }
 
 // A technician accepted these losses in a review of the device `serial`. That's the position's
@@ -38,7 +38,7 @@ pub fn inherited(state: State, seat: Seat, heir: Name) -> Accepted? {
 
 // Whether this seat of a newcomer of `model` has the last acceptance at its place if it took over
 // from the same model, and otherwise has none.
-pub spec fn inherits_rightly(before: State, place: (Name, Name), model: Name, seat: Seat) -> Bool {
+pub spec fn inherits_rightly(before: State, place: Place, model: Name, seat: Seat) -> Bool {
   if before.seats.row(place) is some(was)
       and before.devices.row(was.serial)?.report.model == model
       and was.accepted is some(:in_full(_)) {

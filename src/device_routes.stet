@@ -11,7 +11,7 @@ import ./matching { Waiting }
 import ./names { Name }
 import ./paging { Listing, Wanted }
 import ./seating
-import ./state { database, State }
+import ./state { database, Place, State }
 
 pub fn add_routes(edit router: http.Router<Text>) {
   router.read("GET /devices", list)
@@ -65,8 +65,7 @@ fn answer(edit state: State, serial: Name, report: Report, now: Moment) -> Check
         and result.revision == sent.revision()
         and result.waiting is none
     } else {
-      result.waiting is not none
-        and every place: (Name, Name) { state.seats.row(place)?.serial != serial }
+      result.waiting is not none and every place: Place { state.seats.row(place)?.serial != serial }
     }
   }
 
@@ -97,7 +96,7 @@ fn view(state: State, serial: Name, known: Device, now: Moment) -> DeviceView {
   claim (result.waiting is not none)
     == (now - known.last_seen < 2m and seating.place_of(state, serial) is none)
 
-  position = seating.place_of(state, serial)?.position
+  position = seating.place_of(state, serial).map(((_, held)) => copy held)
   is_waiting = position is none and not known.is_silent(now)
   DeviceView {
     serial,

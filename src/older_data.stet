@@ -7,7 +7,7 @@ import ./configuration
 import ./names { Name }
 import ./plan { Position }
 import ./review { Review, fingerprint, id_of, review_of }
-import ./state { database, Seat, State }
+import ./state { database, Place, Seat, State }
 import ./translation { Translation }
 
 // `accepted` is the id of the review that was last accepted, and `accepted_losses` is what that
@@ -77,16 +77,16 @@ pub fn complete_acceptances(technician: Technician, request: Request, model: Nam
   }
 }
 
-fn complete_batch(edit state: State, places: [(Name, Name)]) {
-  claim every at: (Name, Name) {
+fn complete_batch(edit state: State, places: [Place]) {
+  claim every at: Place {
     state.seats.row(at)?.serial == (old state).seats.row(at)?.serial
   }
 
-  for (room, position) in places {
-    var seat = state.seats.get((room, position)) else continue
+  for place in places {
+    var seat = state.seats.get(place) else continue
     some(:by_id(id)) = seat.accepted else continue
-    review = review_of(state, room, position, seat) else continue
+    review = review_of(state, place, seat) else continue
     seat.accepted = :in_full(acceptance_behind(id, state, seat, review) else continue)
-    state.seats.put((room, position), seat)
+    state.seats.put(place, seat)
   }
 }

@@ -8,7 +8,7 @@ import ./configuration { Companion }
 import ./device { Health }
 import ./names { Name }
 import ./plan { Plan }
-import ./seating { Assignment, Place }
+import ./seating { Assignment }
 import ./state { database, State }
 import ./translation { Translation }
 
@@ -73,7 +73,7 @@ fn put_device(
   database.write(request, technician, (state, tx) => {
     plan = error.found(state.rooms.get(room))
     kind = error.found(plan.positions.get(position)?.kind)
-    seating.assign(edit state, Place { room, position }, kind, assignment, tx.user_id, tx.now)
+    seating.assign(edit state, (room, position), kind, assignment, tx.user_id, tx.now)
     http.json_of(200, view(state, room, plan, position, tx.now))
   })
 }

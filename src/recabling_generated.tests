@@ -7,7 +7,7 @@ import ./device { Report }
 import ./names { Name }
 import ./plan { Plan }
 import ./seating
-import ./state { State }
+import ./state { Place, State }
 
 // In a crossed pair, each position is really cabled to the wall port that's planned for the other.
 type Layout = chain | crossed_pair
@@ -55,7 +55,7 @@ fn installed(layout: Layout) -> Room {
   for serial, socket in positions {
     report = room.report_of(room.microphones[serial], socket)
     room.state.devices.put("{serial}", device.after_check_in(none, report, room.now))
-    place = seating.Place { room: "oak", position: Name(socket.name) }
+    place: Place = ("oak", Name(socket.name))
     assignment = seating.Assignment { serial: "{serial}", replaces: none }
     seating.assign(edit room.state, place, :microphone, assignment, "tess", room.now)
   }
@@ -63,7 +63,10 @@ fn installed(layout: Layout) -> Room {
   room
 }
 
-fn Room.position_of(self, serial: Int) -> Name? { seating.place_of(@state, "{serial}")?.position }
+fn Room.position_of(self, serial: Int) -> Name? {
+  (_, position) = try seating.place_of(@state, "{serial}")
+  position
+}
 
 fn Room.report_of(self, microphone: Microphone, socket: Socket) -> Report {
   var report = Report { model: "basic", wall_port: socket.port, faulty: microphone.faulty }

@@ -6,7 +6,7 @@ import ./acceptance { Acceptance }
 import ./configuration
 import ./names { Name }
 import ./older_data
-import ./state { Seat, State }
+import ./state { Place, Seat, State }
 import ./translation { Translation }
 
 // `id` stands for this device and exactly these losses, so accepting it accepts nothing else.
@@ -19,9 +19,10 @@ pub data Review is Json {
 }
 
 // Returns none if there are no losses.
-pub fn review_of(state: State, room: Name, position: Name, seat: Seat) -> Review? {
+pub fn review_of(state: State, place: Place, seat: Seat) -> Review? {
   // It has exactly the position's own settings that are lost on its occupant's own model.
-  claim state.rooms.row(room) is some(plan)
+  claim place is (room, position)
+    and state.rooms.row(room) is some(plan)
     and plan.positions.get(position) is some(planned)
     and state.devices.row(seat.serial) is some(known)
     and state.models.row(known.report.model) is some(its_model)
@@ -37,9 +38,10 @@ pub fn review_of(state: State, room: Name, position: Name, seat: Seat) -> Review
     }
 
   claim if result is some(review) {
-    review.room == room and review.position == position and review.serial == seat.serial
+    (review.room, review.position) == place and review.serial == seat.serial
   }
 
+  (room, position) = place
   (model, stand_ins) = configuration.model_in(state, seat)
   lost = state.rooms.read(
     room,
@@ -60,15 +62,16 @@ pub fn fingerprint(serial: Name, lost: [Translation]) -> Text {
 }
 
 // Returns none if there are no losses, or a technician has accepted them.
-pub fn open_review(state: State, room: Name, position: Name, seat: Seat) -> Review? {
-  claim if seat.accepted is none { result == review_of(state, room, position, seat) }
+pub fn open_review(state: State, place: Place, seat: Seat) -> Review? {
+  claim if seat.accepted is none { result == review_of(state, place, seat) }
 
   // Any loss that wasn't accepted opens the whole review. So does one that's sent though it has a
   // tolerance, if it was accepted for another device. Nothing else does.
   claim if seat.accepted is some(:in_full(accepted))
-      and review_of(state, room, position, seat) is some(whole) {
+      and review_of(state, place, seat) is some(whole) {
     is_own = accepted.serial == seat.serial
-    state.rooms.row(room) is some(plan)
+    place is (room, position)
+      and state.rooms.row(room) is some(plan)
       and plan.positions.get(position) is some(planned)
       and if (every it in whole.lost {
         accepted.losses.value.has(it)
@@ -83,6 +86,7 @@ pub fn open_review(state: State, room: Name, position: Name, seat: Seat) -> Revi
   // Another device's acceptance never hides a number that's sent beyond its tolerance.
   claim if seat.accepted is some(:in_full(accepted))
       and accepted.serial != seat.serial
+      and place is (room, position)
       and state.rooms.row(room) is some(plan)
       and plan.positions.get(position) is some(planned)
       and state.devices.row(seat.serial) is some(known)
@@ -99,7 +103,8 @@ pub fn open_review(state: State, room: Name, position: Name, seat: Seat) -> Revi
     }
   }
 
-  proof if state.rooms.row(room) is some(plan)
+  proof if place is (room, position)
+      and state.rooms.row(room) is some(plan)
       and plan.positions.get(position) is some(planned)
       and state.devices.row(seat.serial) is some(known)
       and state.models.row(known.report.model) is some(its_model) {
@@ -115,7 +120,7 @@ pub fn open_review(state: State, room: Name, position: Name, seat: Seat) -> Revi
     }
   }
 
-  review = try review_of(state, room, position, seat)
+  review = try review_of(state, place, seat)
   if review.is_accepted(state, seat) { none } else { some(review) }
 }
 
@@ -128,12 +133,12 @@ pub fn Review.is_accepted(self, state: State, seat: Seat) -> Bool {
 
 // Accepts the position's review, if it still has this id. The plan keeps its intended settings, so
 // the next device gets another chance at them.
-pub fn accept(edit state: State, room: Name, position: Name, id: Str) {
-  var seat = error.found(state.seats.get((room, position)))
+pub fn accept(edit state: State, place: Place, id: Str) {
+  var seat = error.found(state.seats.get(place))
   stale = error.conflict("the position's device or its losses have changed", "stale_review")
-  review = review_of(state, room, position, seat) else fail stale
+  review = review_of(state, place, seat) else fail stale
   if review.id != id { fail stale }
 
   seat.accepted = :in_full(Acceptance { serial: seat.serial, losses: Frozen.of(review.lost) })
-  state.seats.put((room, position), seat)
+  state.seats.put(place, seat)
 }

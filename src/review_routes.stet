@@ -15,9 +15,8 @@ pub fn add_routes(edit router: http.Router<Text>) {
 
 fn list(_: Technician, request: Request, wanted: Wanted) -> Listing<Review> {
   database.read(request, state => {
-    page = state.seats.all().page(wanted.from, wanted.limit, ((room, position), seat) => {
-      review.open_review(state, room, position, seat)
-    })
+    page = state.seats.all()
+      .page(wanted.from, wanted.limit, (place, seat) => { review.open_review(state, place, seat) })
 
     paging.listing(page)
   })
@@ -33,7 +32,7 @@ fn accept(
   chosen: ChosenReview,
 ) -> Response {
   database.write(request, technician, (state, _) => {
-    review.accept(edit state, room, position, chosen.id)
+    review.accept(edit state, (room, position), chosen.id)
     http.empty(204)
   })
 }

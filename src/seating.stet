@@ -8,24 +8,20 @@ import ./device { Device, Report }
 import ./matching { Candidate, Fit, Verdict, Waiting }
 import ./names { Label, Name }
 import ./plan { Plan }
-import ./state { Seat, State, is_elsewhere }
+import ./state { Place, Seat, State, is_elsewhere }
 
 const max_devices = 100_000
 
-pub data Place { room: Name, position: Name }
-
 pub fn place_of(state: State, serial: Name) -> Place? {
-  claim if result is some(place) {
-    state.seats.row((place.room, place.position))?.serial == serial
-  }
+  claim if result is some(place) { state.seats.row(place)?.serial == serial }
 
   // It finds any position that the device holds.
-  claim every room: Name, position: Name {
-    if state.seats.row((room, position))?.serial == serial { result == Place { room, position } }
+  claim every place: Place {
+    if state.seats.row(place)?.serial == serial { result == place }
   }
 
-  ((room, position), _) = try state.seats.find(it => it.serial, serial)
-  Place { room, position }
+  (place, _) = try state.seats.find(it => it.serial, serial)
+  place
 }
 
 pub fn occupant_of(state: State, seat: Seat) -> Device {
@@ -73,7 +69,7 @@ pub fn check_in(edit state: State, serial: Name, report: Report, now: Moment) ->
 
   // A new occupant inherits its position's acceptance, if that was for the same model.
   claim if succeeds {
-    every place: (Name, Name) {
+    every place: Place {
       if state.seats.row(place) is some(seat)
           and (old state).seats.row(place)?.serial != seat.serial {
         inherits_rightly(old state, place, report.model, seat)
@@ -84,7 +80,7 @@ pub fn check_in(edit state: State, serial: Name, report: Report, now: Moment) ->
   // An occupant that stays keeps its seat as it was, with any review that was accepted. Only its
   // confirmation ends, if it has changed its wall port.
   claim if succeeds {
-    every place: (Name, Name) {
+    every place: Place {
       if state.seats.row(place) is some(seat) and (old state).seats.row(place) is some(was) {
         has_moved = was.serial == serial
           and (old state).devices.row(serial)?.report.wall_port != report.wall_port
@@ -110,7 +106,7 @@ pub fn check_in(edit state: State, serial: Name, report: Report, now: Moment) ->
 
   // It's told to wait exactly when it holds no position.
   claim if succeeds {
-    (result is none) == any place: (Name, Name) { state.seats.row(place)?.serial == serial }
+    (result is none) == any place: Place { state.seats.row(place)?.serial == serial }
   }
 
   // It only waits if the rules allow it no position in its wall port's room.
@@ -143,7 +139,7 @@ pub fn check_in(edit state: State, serial: Name, report: Report, now: Moment) ->
       return none
     }
 
-    state.seats.remove((held.room, held.position))
+    state.seats.remove(held)
   }
 
   room = state.room_at(report.wall_port) else return Waiting { reason: :unknown_port }
@@ -154,9 +150,11 @@ pub fn check_in(edit state: State, serial: Name, report: Report, now: Moment) ->
   match judge(state, room, device, now) {
     :wait(waiting) => waiting
     :place(position) => {
+      place = (room, position)
+
       // A device that has just left a position fits another better, so it doesn't take it back.
-      prove (old state).seats.row((room, position))?.serial != serial
-      state.seats.put((room, position), next_seat(state, Place { room, position }, serial, now))
+      prove (old state).seats.row(place)?.serial != serial
+      state.seats.put(place, next_seat(state, place, serial, now))
       none
     }
   }
@@ -164,8 +162,7 @@ pub fn check_in(edit state: State, serial: Name, report: Report, now: Moment) ->
 
 // The seat of a device that takes this position now.
 fn next_seat(state: State, place: Place, serial: Name, now: Moment) -> Seat {
-  was = state.seats.get((place.room, place.position))
-    else return Seat { serial, replaced: none, placed_at: now }
+  was = state.seats.get(place) else return Seat { serial, replaced: none, placed_at: now }
   accepted = acceptance.inherited(state, was, serial)
   Seat { serial, replaced: was.serial, placed_at: now, accepted }
 }
@@ -198,45 +195,49 @@ proof fn same_rules(one: Arrival, other: Arrival) {
 // Whether an occupant that's now on this wall port has left its position. One that only avoids a
 // dead port hasn't.
 fn has_left(state: State, held: Place, wall_port: Label) -> Bool {
-  claim if state.rooms.row(held.room) is some(plan) and plan.positions.has(held.position) {
-    result == is_elsewhere(plan, held.position, wall_port)
+  claim if held is (room, position)
+      and state.rooms.row(room) is some(plan)
+      and plan.positions.has(position) {
+    result == is_elsewhere(plan, position, wall_port)
   }
 
   // If it's still in the room, some other position of its kind fits it better than its own.
-  claim if result and state.room_at(wall_port) == held.room {
-    state.rooms.row(held.room) is some(plan)
-      and plan.positions.get(held.position) is some(own)
+  claim if result and held is (room, position) and state.room_at(wall_port) == room {
+    state.rooms.row(room) is some(plan)
+      and plan.positions.get(position) is some(own)
       and own.wall_port != wall_port
       and any name in plan.positions.keys() {
         plan.positions[name].kind == own.kind and plan.positions[name].wall_port == wall_port
       }
   }
 
-  (room, plan) = state.rooms.find(it => it.wall_port, wall_port) else return true
-  room != held.room or not plan.crossed_with(held.position, wall_port).is_empty()
+  (room, position) = held
+  (new_room, plan) = state.rooms.find(it => it.wall_port, wall_port) else return true
+  new_room != room or not plan.crossed_with(position, wall_port).is_empty()
 }
 
 // The positions that this device's wall port is planned for, if it holds another of their kind and
 // no technician has confirmed it there.
 pub fn misplaced(state: State, serial: Name, known: Device) -> List<Name>? {
-  claim if place_of(state, serial) is some(held)
-      and state.seats.row((held.room, held.position))?.is_confirmed == false {
+  claim if place_of(state, serial) is some((room, position))
+      and state.seats.row((room, position))?.is_confirmed == false {
     wall_port = known.report.wall_port
-    state.rooms.row(held.room) is some(plan)
-      and (result is not none) == plan.is_crossed(held.position, wall_port)
-      and if result is some(names) { names == plan.crossed_with(held.position, wall_port) }
+    state.rooms.row(room) is some(plan)
+      and (result is not none) == plan.is_crossed(position, wall_port)
+      and if result is some(names) { names == plan.crossed_with(position, wall_port) }
   } else {
     result is none
   }
 
-  ((room, position), seat) = try state.seats.find(it => it.serial, serial)
+  (place, seat) = try state.seats.find(it => it.serial, serial)
   if seat.is_confirmed { return none }
-  others = crossed_with(state, Place { room, position }, known)
+  others = crossed_with(state, place, known)
   if others.is_empty() { none } else { some(others) }
 }
 
 fn crossed_with(state: State, place: Place, occupant: Device) -> List<Name> {
-  state.rooms.read(place.room, plan => plan.crossed_with(place.position, occupant.report.wall_port))
+  (room, position) = place
+  state.rooms.read(room, plan => plan.crossed_with(position, occupant.report.wall_port))
     else panic("a seat's room exists")
 }
 
@@ -245,7 +246,7 @@ fn is_crossed(state: State, place: Place, occupant: Device) -> Bool {
 }
 
 fn set_confirmed(edit state: State, place: Place, is_confirmed: Bool) {
-  _ = state.seats.update((place.room, place.position), seat => { seat.is_confirmed = is_confirmed })
+  _ = state.seats.update(place, seat => { seat.is_confirmed = is_confirmed })
 }
 
 // `replaces` has to name the occupant if that's healthy, so that a technician who's looking at an
@@ -262,58 +263,58 @@ pub fn assign(
   technician: Str,
   now: Moment,
 ) {
-  spec key = (place.room, place.position)
-
   // The device gets the position, and is confirmed exactly if it's on another's wall port.
   claim if succeeds {
-    state.seats.row(key) is some(seat)
+    state.seats.row(place) is some(seat)
       and seat.serial == assignment.serial
-      and state.rooms.row(place.room) is some(plan)
+      and place is (room, position)
+      and state.rooms.row(room) is some(plan)
       and state.devices.row(seat.serial) is some(known)
-      and seat.is_confirmed == plan.is_crossed(place.position, known.report.wall_port)
+      and seat.is_confirmed == plan.is_crossed(position, known.report.wall_port)
   }
 
   // An occupant that was heard within two minutes, with no fault, is only displaced by name.
   claim if succeeds
-      and (old state).seats.row(key) is some(was)
+      and (old state).seats.row(place) is some(was)
       and was.serial != assignment.serial
       and (old state).devices.row(was.serial) is some(known) {
     assignment.replaces == was.serial or known.report.faulty or now - known.last_seen >= 2m
   }
 
   // A new occupant inherits its position's acceptance, if that was for the same model.
-  claim if succeeds and (old state).seats.row(key)?.serial != assignment.serial {
-    state.seats.row(key) is some(seat)
+  claim if succeeds and (old state).seats.row(place)?.serial != assignment.serial {
+    state.seats.row(place) is some(seat)
       and state.devices.row(seat.serial) is some(known)
-      and inherits_rightly(old state, key, known.report.model, seat)
+      and inherits_rightly(old state, place, known.report.model, seat)
   }
 
   // No other position changes, except one that this device leaves.
-  claim every other: (Name, Name) {
-    if other != key and state.seats.row(other) != (old state).seats.row(other) {
+  claim every other: Place {
+    if other != place and state.seats.row(other) != (old state).seats.row(other) {
       state.seats.row(other) is none and (old state).seats.row(other)?.serial == assignment.serial
     }
   }
 
   // Placing a device where it already is changes nothing but its confirmation.
-  claim if (old state).seats.row(key) is some(was)
+  claim if (old state).seats.row(place) is some(was)
       and was.serial == assignment.serial
       and (old state).devices.row(was.serial) is not none {
     succeeds
       and identical(state, State { ..old state, seats: state.seats })
-      and state.seats.differs_only_at(old state.seats, key)
-      and state.seats.row(key) is some(seat)
+      and state.seats.differs_only_at(old state.seats, place)
+      and state.seats.row(place) is some(seat)
       and seat == Seat { ..was, is_confirmed: seat.is_confirmed }
   }
 
+  (room, _) = place
   serial = assignment.serial
-  replaced = state.seats.get((place.room, place.position))?.serial
+  replaced = state.seats.get(place)?.serial
   newcomer = state.devices.get(serial)
     else fail error.conflict("no such device has checked in", "unknown_device")
   is_confirmed = is_crossed(state, place, newcomer)
   if replaced == serial { return set_confirmed(edit state, place, is_confirmed) }
 
-  if state.room_at(newcomer.report.wall_port) != place.room {
+  if state.room_at(newcomer.report.wall_port) != room {
     fail error.conflict("the device isn't plugged in in this room", "wrong_room")
   }
 
@@ -325,19 +326,18 @@ pub fn assign(
     fail error.conflict("the device is faulty or silent", "unhealthy_device")
   }
 
-  if occupant_at(state, place.room, place.position)?.health(now).is_healthy == true
-      and assignment.replaces != replaced {
+  if occupant_at(state, place)?.health(now).is_healthy == true and assignment.replaces != replaced {
     fail error.conflict("to displace a healthy occupant, give its serial as `replaces`", "occupied")
   }
 
   seat = Seat { ..next_seat(state, place, serial, now), placed_by: technician, is_confirmed }
   release(edit state, serial)
-  state.seats.put((place.room, place.position), seat)
+  state.seats.put(place, seat)
 }
 
 // Empties the position that this device holds, if there is one.
 pub fn release(edit state: State, serial: Name) {
-  if place_of(state, serial) is some(held) { state.seats.remove((held.room, held.position)) }
+  if place_of(state, serial) is some(held) { state.seats.remove(held) }
 }
 
 // Forgets each of these devices that's silent and holds no position, and returns how many those
@@ -379,7 +379,7 @@ pub fn forget_silent(edit state: State, serials: [Name], now: Moment) -> Int {
 spec fn has_gone(state: State, serial: Name, now: Moment) -> Bool {
   state.devices.row(serial) is some(known)
     and now - known.last_seen >= 2m
-    and every place: (Name, Name) { state.seats.row(place)?.serial != serial }
+    and every place: Place { state.seats.row(place)?.serial != serial }
 }
 
 // Now that the room's plan has changed, empties the positions whose occupants no longer suit them,
@@ -387,21 +387,20 @@ spec fn has_gone(state: State, serial: Name, now: Moment) -> Bool {
 pub fn follow_plan(edit state: State, room: Name) {
   // An occupant that suits its position keeps its seat, misplaced or not, and isn't newly
   // confirmed.
-  claim every at: (Name, Name) { is_kept_if_suited(old state, at, state.seats.row(at)) }
+  claim every at: Place { is_kept_if_suited(old state, at, state.seats.row(at)) }
 
-  for (key, seat) in state.seats.all().under(room).to_list() {
-    invariant every at: (Name, Name) { is_kept_if_suited(old state, at, state.seats.row(at)) }
+  for (place, seat) in state.seats.all().under(room).to_list() {
+    invariant every at: Place { is_kept_if_suited(old state, at, state.seats.row(at)) }
 
-    place = Place { room, position: key.1 }
     if not state.is_suited(seat.serial) {
-      state.seats.remove(key)
+      state.seats.remove(place)
     } else if seat.is_confirmed and not is_crossed(state, place, occupant_of(state, seat)) {
       set_confirmed(edit state, place, false)
     }
   }
 }
 
-spec fn is_kept_if_suited(before: State, at: (Name, Name), after: Seat?) -> Bool {
+spec fn is_kept_if_suited(before: State, at: Place, after: Seat?) -> Bool {
   was = before.seats.row(at) else return after is none
   kept = after else return not before.is_suited(was.serial)
   kept == was or kept == Seat { ..was, is_confirmed: false }
@@ -432,7 +431,7 @@ pub fn why_waiting(state: State, newcomer: Device, now: Moment) -> Waiting {
 
 // What should happen to a device that's plugged in at `room` and holds no position.
 fn judge(state: State, room: Name, newcomer: Device, now: Moment) -> Verdict {
-  claim if result is :place(position) { is_vacant(state, room, position, now) }
+  claim if result is :place(position) { is_vacant(state, (room, position), now) }
 
   // It's placed exactly when the rules allow, and never in one of two equal vacancies.
   claim if state.rooms.row(room) is some(plan) {
@@ -554,16 +553,16 @@ spec fn describes(candidate: Candidate, arrival: Arrival) -> Bool {
     and (candidate.is_confirmed and candidate.is_on_same_port)
       == arrival.is_confirmed_on_port(position)
     and if matching.is_vacancy(candidate) {
-      is_vacant(arrival.state, arrival.room, position, arrival.now)
+      is_vacant(arrival.state, (arrival.room, position), arrival.now)
     }
 }
 
 // Returns none if the position is empty.
-fn occupant_at(state: State, room: Name, position: Name) -> Device? {
-  occupant_of(state, try state.seats.get((room, position)))
+fn occupant_at(state: State, place: Place) -> Device? {
+  occupant_of(state, try state.seats.get(place))
 }
 
-spec fn is_vacant(state: State, room: Name, position: Name, now: Moment) -> Bool {
-  seat = state.seats.row((room, position)) else return true
+spec fn is_vacant(state: State, place: Place, now: Moment) -> Bool {
+  seat = state.seats.row(place) else return true
   state.devices.row(seat.serial) is some(occupant) and not occupant.health(now).is_healthy
 }

@@ -273,7 +273,9 @@ test "a device is only ever placed where it was really plugged in" (
     }
 
     _ = check_in(edit state, "{serial}", report, Moment.from_seconds(now))
-    if place_of(state, "{serial}") is some(held) { expect held.position == slots[visit.at].name }
+    if place_of(state, "{serial}") is some((_, position)) {
+      expect position == slots[visit.at].name
+    }
   }
 }
 

@@ -10,6 +10,9 @@ import ./older_data { SeatV1 }
 import ./plan { Plan }
 import ./stand_in { StandIns }
 
+// A room, and a position in it. It's a tuple so that a table can find all of one room's.
+pub type Place = (Name, Name)
+
 // A device's hold on a position. `replaced` is the serial of the device that it took over from,
 // and `placed_by` is the technician who put it there, if one did. `accepted` is the position's last
 // acceptance. `is_confirmed` is whether a technician has said that the device belongs here, though
@@ -37,7 +40,7 @@ pub type State {
   pub devices: store.Table<Name, Device, store.InMemory, DeviceIndexes> = store.Table(),
 
   // The key is a room and a position, so a position holds at most one device.
-  pub seats: store.Table<(Name, Name), Seat, store.InMemory, SeatIndexes> = store.Table(),
+  pub seats: store.Table<Place, Seat, store.InMemory, SeatIndexes> = store.Table(),
 }
 
 pub State is store.Tables
@@ -64,9 +67,9 @@ DeviceIndexes is store.Indexes<Name, Device> {
 
 pub data SeatIndexes { pub serial: store.Index<Name> }
 
-SeatIndexes is store.Indexes<(Name, Name), Seat> {
+SeatIndexes is store.Indexes<Place, Seat> {
   // A device holds at most one position.
-  fn add_keys(edit self, _place: (Name, Name), seat: Seat) { @serial.add_unique(seat.serial) }
+  fn add_keys(edit self, _place: Place, seat: Seat) { @serial.add_unique(seat.serial) }
 }
 
 pub State is saved_state.Stored {

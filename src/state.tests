@@ -39,7 +39,7 @@ test "a model offers what its stand-ins use" {
 }
 
 const camera = device.Report { model: "fine", wall_port: "oak/1" }
-const front: (Name, Name) = ("oak", "front")
+const front: Place = ("oak", "front")
 
 fn seat_for(serial: Name) -> Seat { Seat { serial, replaced: none, placed_at: Moment.epoch() } }
 
@@ -156,7 +156,7 @@ test "a device's request only records that device" {
 }
 
 test "a device's request only places that device, and doesn't edit a seat that stays" {
-  back: (Name, Name) = ("oak", "back")
+  back: Place = ("oak", "back")
   placed = each("third", "new")
   expect (placed == "third") == device_may(two_rooms(), state => {
     state.hear("third", camera)
