@@ -105,7 +105,7 @@ fn view(state: State, serial: Name, known: Device, now: Moment) -> DeviceView {
     health: known.health(now),
     room: state.room_at(known.report.wall_port),
     position,
-    waiting: if is_waiting { seating.why_waiting(state, known, now) } else { none },
+    waiting: if is_waiting { matching.why_waiting(state, known, now) } else { none },
     misplaced: seating.misplaced(state, serial, known),
   }
 }

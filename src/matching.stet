@@ -1,17 +1,22 @@
 // Decides which position, if any, a newcomer has filled.
 import json { Json }
-import ./device { Health }
+import ./arrival { Arrival }
+import ./catalog { Kind }
+import ./device { Device, Health }
 import ./names { Name }
+import ./plan { Plan }
+import ./seating { occupant_of }
+import ./state { Place, State }
 
 // How well a device fits a position. The wall port counts first, and then the number of its
 // neighbors that are where the plan expects them.
-pub data Fit { on_wall_port: Bool, neighbors: Size }
+data Fit { on_wall_port: Bool, neighbors: Size }
 
 // A position in the newcomer's room that takes its kind of device. `occupant` is none if it's
 // empty, and `is_heard_since` is whether that occupant has checked in since the newcomer got the
 // cables that it has. `is_on_same_port` is whether it last did so from the newcomer's wall port.
 // `is_confirmed` is whether a technician has said that it belongs here, on that wall port.
-pub data Candidate {
+data Candidate {
   position: Name,
   fit: Fit,
   occupant: Health?,
@@ -36,9 +41,139 @@ pub Waiting is Json
 
 pub type Verdict = place(Name) | wait(Waiting)
 
+// What should happen to a device that's plugged in at `room` and holds no position.
+pub fn judge(state: State, room: Name, newcomer: Device, now: Moment) -> Verdict {
+  claim if result is :place(position) { is_vacant(state, (room, position), now) }
+
+  // It's placed exactly when the rules allow, and never in one of two equal vacancies.
+  claim if state.rooms.row(room) is some(plan) {
+    arrival = Arrival { state, room, plan, newcomer, now, leaving: none }
+    if result is :place(position) {
+      arrival.may_take(position) and not arrival.is_tied(position)
+    } else {
+      every position in plan.positions.keys() { not arrival.may_take(position) }
+    }
+  }
+
+  report = newcomer.report
+  if report.faulty { return :wait(Waiting { reason: :faulty }) }
+  kind = state.kind_of(report.model) else return :wait(Waiting { reason: :unknown_model })
+  plan = state.rooms.get(room) else panic("the room exists")
+  candidates = candidates_for(state, room, plan, kind, newcomer, now)
+  spec arriving = Arrival { state, room, plan, newcomer, now, leaving: none }
+  prove every at, it in candidates {
+    arriving.may_take(it.position) == is_clear(candidates, at, newcomer.is_steady())
+  }
+
+  choose(candidates, newcomer.is_steady())
+}
+
+// What a device that holds no position would be told, if it sent its last report again now.
+pub fn why_waiting(state: State, newcomer: Device, now: Moment) -> Waiting {
+  // It's ready exactly when the rules would give it a position if it checked in again now.
+  claim if state.room_at(newcomer.report.wall_port) is some(room)
+      and state.rooms.row(room) is some(plan) {
+    again = device.after_check_in(newcomer, newcomer.report, now)
+    arrival = Arrival { state, room, plan, newcomer: again, now, leaving: none }
+    if result.reason is :ready {
+      result.positions is [position] and arrival.may_take(position)
+    } else {
+      every position in plan.positions.keys() { not arrival.may_take(position) }
+    }
+  } else {
+    result.reason is :unknown_port
+  }
+
+  room = state.room_at(newcomer.report.wall_port) else return Waiting { reason: :unknown_port }
+  match judge(state, room, device.after_check_in(newcomer, newcomer.report, now), now) {
+    :wait(waiting) => waiting
+    :place(position) => Waiting { reason: :ready, positions: [position] }
+  }
+}
+
+// The room's positions of this kind, and how well the newcomer fits each.
+fn candidates_for(
+  state: State,
+  room: Name,
+  plan: Plan,
+  kind: Kind,
+  newcomer: Device,
+  now: Moment,
+) -> List<Candidate> {
+  spec arrival = Arrival { state, room, plan, newcomer, now, leaving: none }
+  claim every it in result {
+    plan.positions.get(it.position)?.kind == kind and describes(it, arrival)
+  }
+
+  claim every name in plan.positions.keys() {
+    if plan.positions[name].kind == kind {
+      any it in result { it.position == name }
+    }
+  }
+
+  claim every at, it in result {
+    every other_at, other in result { at == other_at or it.position != other.position }
+  }
+
+  report = newcomer.report
+  names = plan.positions.keys()
+  attached = names.filter(name => {
+    state.seats.get((room, name)) is some(seat) and report.neighbors.has(seat.serial)
+  })
+
+  prove attached == names.filter(name => arrival.is_reported(name))
+  var candidates = List<Candidate>()
+  for done, name in names {
+    invariant every it in candidates {
+      names[..done].has(it.position)
+        and plan.positions.get(it.position)?.kind == kind
+        and describes(it, arrival)
+    }
+
+    invariant every earlier in names[..done] {
+      if plan.positions[earlier].kind == kind {
+        any it in candidates { it.position == earlier }
+      }
+    }
+
+    invariant every at, it in candidates {
+      every other_at, other in candidates { at == other_at or it.position != other.position }
+    }
+
+    position = plan.positions[name]
+    if position.kind != kind { continue }
+    fit = Fit {
+      on_wall_port: position.wall_port == report.wall_port,
+      neighbors: attached.count(other => plan.are_neighbors(name, other)),
+    }
+
+    prove fit.neighbors == arrival.neighbors(name) by {
+      count_same(
+        attached,
+        other => plan.are_neighbors(name, other),
+        other => arrival.is_cabled(name, other),
+      )
+      count_of_reported(arrival, name, attached)
+    }
+
+    seat = state.seats.get((room, name))
+    holder = seat.map(it => occupant_of(state, it))
+    candidates.push(Candidate {
+      position: name,
+      fit,
+      occupant: holder?.health(now),
+      is_heard_since: holder is some(known) and known.last_seen >= newcomer.cabled_since(),
+      is_on_same_port: holder is some(known) and known.report.wall_port == report.wall_port,
+      is_confirmed: seat?.is_confirmed == true,
+    })
+  }
+
+  candidates
+}
+
 // Occupied positions compete too. A spare that's on a healthy device's wall port is there to
 // replace that one, and mustn't be taken for the replacement of another.
-pub fn choose(candidates: [Candidate], is_steady: Bool) -> Verdict {
+fn choose(candidates: [Candidate], is_steady: Bool) -> Verdict {
   // A newcomer only takes a vacancy, and only if it fits that better than every other vacancy.
   claim if result is :place(position) {
     any chosen in candidates {
@@ -110,7 +245,9 @@ fn wait(reason: Reason, fitting: [Candidate]) -> Verdict {
   :wait(Waiting { reason, positions: fitting.map(it => it.position) })
 }
 
-pub spec fn is_vacancy(candidate: Candidate) -> Bool {
+// The rest is only for the claims above.
+
+spec fn is_vacancy(candidate: Candidate) -> Bool {
   candidate.occupant is none | some(:silent) | some(:faulty)
 }
 
@@ -118,7 +255,7 @@ pub spec fn is_vacancy(candidate: Candidate) -> Bool {
 // occupant that's checking in on time, and has done so since the newcomer got its cables. If
 // the newcomer is on that position's wall port, so is its occupant. No other position's occupant
 // is confirmed on the newcomer's wall port.
-pub spec fn is_clear(candidates: [Candidate], at: Int, is_steady: Bool) -> Bool {
+spec fn is_clear(candidates: [Candidate], at: Int, is_steady: Bool) -> Bool {
   candidates.get(at) is some(chosen)
     and is_vacancy(chosen)
     and (is_steady or chosen.occupant != :silent)
@@ -138,4 +275,30 @@ pub spec fn is_clear(candidates: [Candidate], at: Int, is_steady: Bool) -> Bool 
 spec fn fits_better(one: Candidate, other: Candidate) -> Bool {
   if one.fit.on_wall_port != other.fit.on_wall_port { return one.fit.on_wall_port }
   one.fit.neighbors > other.fit.neighbors
+}
+
+spec fn describes(candidate: Candidate, arrival: Arrival) -> Bool {
+  position = candidate.position
+  candidate.fit.on_wall_port == arrival.is_on_port(position)
+    and candidate.fit.neighbors == arrival.neighbors(position)
+    and is_vacancy(candidate) == arrival.is_vacant(position)
+    and (candidate.occupant == :silent) == arrival.is_only_silent(position)
+    and (candidate.occupant == :ok) == arrival.is_heard_within(position, 1m)
+    and candidate.is_heard_since == arrival.is_heard_since_cabling(position)
+    and candidate.is_on_same_port == arrival.is_on_same_port(position)
+    and (candidate.is_confirmed and candidate.is_on_same_port)
+      == arrival.is_confirmed_on_port(position)
+    and if is_vacancy(candidate) {
+      is_vacant(arrival.state, (arrival.room, position), arrival.now)
+    }
+}
+
+spec fn is_vacant(state: State, place: Place, now: Moment) -> Bool {
+  seat = state.seats.row(place) else return true
+  state.devices.row(seat.serial) is some(occupant) and not occupant.health(now).is_healthy
+}
+
+proof fn count_of_reported(arrival: Arrival, position: Name, attached: [Name]) {
+  require attached == arrival.plan.positions.keys().filter(name => arrival.is_reported(name))
+  claim attached.count(other => arrival.is_cabled(position, other)) == arrival.neighbors(position)
 }

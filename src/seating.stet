@@ -5,7 +5,7 @@ import ./acceptance { inherits_rightly }
 import ./arrival { Arrival }
 import ./catalog { Kind }
 import ./device { Device, Report }
-import ./matching { Candidate, Fit, Verdict, Waiting }
+import ./matching { Waiting }
 import ./names { Label, Name }
 import ./plan { Plan }
 import ./state { Place, Seat, State, is_elsewhere }
@@ -147,7 +147,7 @@ pub fn check_in(edit state: State, serial: Name, report: Report, now: Moment) ->
     same_rules(arrival, Arrival { ..arrival, state, leaving: none })
   }
 
-  match judge(state, room, device, now) {
+  match matching.judge(state, room, device, now) {
     :wait(waiting) => waiting
     :place(position) => {
       place = (room, position)
@@ -406,163 +406,7 @@ spec fn is_kept_if_suited(before: State, at: Place, after: Seat?) -> Bool {
   kept == was or kept == Seat { ..was, is_confirmed: false }
 }
 
-// What a device that holds no position would be told, if it sent its last report again now.
-pub fn why_waiting(state: State, newcomer: Device, now: Moment) -> Waiting {
-  // It's ready exactly when the rules would give it a position if it checked in again now.
-  claim if state.room_at(newcomer.report.wall_port) is some(room)
-      and state.rooms.row(room) is some(plan) {
-    again = device.after_check_in(newcomer, newcomer.report, now)
-    arrival = Arrival { state, room, plan, newcomer: again, now, leaving: none }
-    if result.reason is :ready {
-      result.positions is [position] and arrival.may_take(position)
-    } else {
-      every position in plan.positions.keys() { not arrival.may_take(position) }
-    }
-  } else {
-    result.reason is :unknown_port
-  }
-
-  room = state.room_at(newcomer.report.wall_port) else return Waiting { reason: :unknown_port }
-  match judge(state, room, device.after_check_in(newcomer, newcomer.report, now), now) {
-    :wait(waiting) => waiting
-    :place(position) => Waiting { reason: :ready, positions: [position] }
-  }
-}
-
-// What should happen to a device that's plugged in at `room` and holds no position.
-fn judge(state: State, room: Name, newcomer: Device, now: Moment) -> Verdict {
-  claim if result is :place(position) { is_vacant(state, (room, position), now) }
-
-  // It's placed exactly when the rules allow, and never in one of two equal vacancies.
-  claim if state.rooms.row(room) is some(plan) {
-    arrival = Arrival { state, room, plan, newcomer, now, leaving: none }
-    if result is :place(position) {
-      arrival.may_take(position) and not arrival.is_tied(position)
-    } else {
-      every position in plan.positions.keys() { not arrival.may_take(position) }
-    }
-  }
-
-  report = newcomer.report
-  if report.faulty { return :wait(Waiting { reason: :faulty }) }
-  kind = state.kind_of(report.model) else return :wait(Waiting { reason: :unknown_model })
-  plan = state.rooms.get(room) else panic("the room exists")
-  candidates = candidates_for(state, room, plan, kind, newcomer, now)
-  spec arriving = Arrival { state, room, plan, newcomer, now, leaving: none }
-  prove every at, it in candidates {
-    arriving.may_take(it.position) == matching.is_clear(candidates, at, newcomer.is_steady())
-  }
-
-  matching.choose(candidates, newcomer.is_steady())
-}
-
-// The room's positions of this kind, and how well the newcomer fits each.
-fn candidates_for(
-  state: State,
-  room: Name,
-  plan: Plan,
-  kind: Kind,
-  newcomer: Device,
-  now: Moment,
-) -> List<Candidate> {
-  spec arrival = Arrival { state, room, plan, newcomer, now, leaving: none }
-  claim every it in result {
-    plan.positions.get(it.position)?.kind == kind and describes(it, arrival)
-  }
-
-  claim every name in plan.positions.keys() {
-    if plan.positions[name].kind == kind {
-      any it in result { it.position == name }
-    }
-  }
-
-  claim every at, it in result {
-    every other_at, other in result { at == other_at or it.position != other.position }
-  }
-
-  report = newcomer.report
-  names = plan.positions.keys()
-  attached = names.filter(name => {
-    state.seats.get((room, name)) is some(seat) and report.neighbors.has(seat.serial)
-  })
-
-  prove attached == names.filter(name => arrival.is_reported(name))
-  var candidates = List<Candidate>()
-  for done, name in names {
-    invariant every it in candidates {
-      names[..done].has(it.position)
-        and plan.positions.get(it.position)?.kind == kind
-        and describes(it, arrival)
-    }
-
-    invariant every earlier in names[..done] {
-      if plan.positions[earlier].kind == kind {
-        any it in candidates { it.position == earlier }
-      }
-    }
-
-    invariant every at, it in candidates {
-      every other_at, other in candidates { at == other_at or it.position != other.position }
-    }
-
-    position = plan.positions[name]
-    if position.kind != kind { continue }
-    fit = Fit {
-      on_wall_port: position.wall_port == report.wall_port,
-      neighbors: attached.count(other => plan.are_neighbors(name, other)),
-    }
-
-    prove fit.neighbors == arrival.neighbors(name) by {
-      count_same(
-        attached,
-        other => plan.are_neighbors(name, other),
-        other => arrival.is_cabled(name, other),
-      )
-      count_of_reported(arrival, name, attached)
-    }
-
-    seat = state.seats.get((room, name))
-    holder = seat.map(it => occupant_of(state, it))
-    candidates.push(Candidate {
-      position: name,
-      fit,
-      occupant: holder?.health(now),
-      is_heard_since: holder is some(known) and known.last_seen >= newcomer.cabled_since(),
-      is_on_same_port: holder is some(known) and known.report.wall_port == report.wall_port,
-      is_confirmed: seat?.is_confirmed == true,
-    })
-  }
-
-  candidates
-}
-
-proof fn count_of_reported(arrival: Arrival, position: Name, attached: [Name]) {
-  require attached == arrival.plan.positions.keys().filter(name => arrival.is_reported(name))
-  claim attached.count(other => arrival.is_cabled(position, other)) == arrival.neighbors(position)
-}
-
-spec fn describes(candidate: Candidate, arrival: Arrival) -> Bool {
-  position = candidate.position
-  candidate.fit.on_wall_port == arrival.is_on_port(position)
-    and candidate.fit.neighbors == arrival.neighbors(position)
-    and matching.is_vacancy(candidate) == arrival.is_vacant(position)
-    and (candidate.occupant == :silent) == arrival.is_only_silent(position)
-    and (candidate.occupant == :ok) == arrival.is_heard_within(position, 1m)
-    and candidate.is_heard_since == arrival.is_heard_since_cabling(position)
-    and candidate.is_on_same_port == arrival.is_on_same_port(position)
-    and (candidate.is_confirmed and candidate.is_on_same_port)
-      == arrival.is_confirmed_on_port(position)
-    and if matching.is_vacancy(candidate) {
-      is_vacant(arrival.state, (arrival.room, position), arrival.now)
-    }
-}
-
 // Returns none if the position is empty.
 fn occupant_at(state: State, place: Place) -> Device? {
   occupant_of(state, try state.seats.get(place))
-}
-
-spec fn is_vacant(state: State, place: Place, now: Moment) -> Bool {
-  seat = state.seats.row(place) else return true
-  state.devices.row(seat.serial) is some(occupant) and not occupant.health(now).is_healthy
 }
