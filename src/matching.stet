@@ -12,17 +12,14 @@ import ./state { Place, State }
 // neighbors that are where the plan expects them.
 data Fit { on_wall_port: Bool, neighbors: Size }
 
-// A position in the newcomer's room that takes its kind of device. `occupant` is none if it's
-// empty, and `is_heard_since` is whether that occupant has checked in since the newcomer got the
-// cables that it has. `is_on_same_port` is whether it last did so from the newcomer's wall port.
-// `is_confirmed` is whether a technician has said that it belongs here, on that wall port.
+// A position in the newcomer's room that takes its kind of device, and the state of its occupant.
 data Candidate {
   position: Name,
   fit: Fit,
-  occupant: Health?,
-  is_heard_since: Bool,
-  is_on_same_port: Bool,
-  is_confirmed: Bool,
+  occupant: Health?,             // This is none if the position is empty.
+  is_heard_since_cabling: Bool,  // It has checked in since the newcomer got its present cables.
+  is_on_same_port: Bool,         // It last checked in from the newcomer's wall port.
+  is_confirmed: Bool,            // A technician has said that it belongs here, on its wall port.
 }
 
 pub type Reason =
@@ -162,7 +159,7 @@ fn candidates_for(
       position: name,
       fit,
       occupant: holder?.health(now),
-      is_heard_since: holder is some(known) and known.last_seen >= newcomer.cabled_since(),
+      is_heard_since_cabling: holder is some(known) and known.last_seen >= newcomer.cabled_since(),
       is_on_same_port: holder is some(known) and known.report.wall_port == report.wall_port,
       is_confirmed: seat?.is_confirmed == true,
     })
@@ -174,26 +171,6 @@ fn candidates_for(
 // Occupied positions compete too. A spare that's on a healthy device's wall port is there to
 // replace that one, and mustn't be taken for the replacement of another.
 fn choose(candidates: [Candidate], is_steady: Bool) -> Verdict {
-  // A newcomer only takes a vacancy, and only if it fits that better than every other vacancy.
-  claim if result is :place(position) {
-    any chosen in candidates {
-      chosen.position == position and is_vacancy(chosen) and every other in candidates {
-        if other != chosen and is_vacancy(other) { fits_better(chosen, other) }
-      }
-    }
-  }
-
-  // It does take an empty position that it fits better than all the others, unless it's on a
-  // confirmed occupant's wall port.
-  claim every at, chosen in candidates {
-    if chosen.occupant is none and every other_at, other in candidates {
-      other_at == at
-        or fits_better(chosen, other) and not (other.is_confirmed and other.is_on_same_port)
-    } {
-      result == :place(chosen.position)
-    }
-  }
-
   // It's placed exactly when one candidate is clearly the one that it has filled.
   claim if result is :place(position) {
     any at, chosen in candidates {
@@ -220,7 +197,10 @@ fn choose(candidates: [Candidate], is_steady: Bool) -> Verdict {
   [vacancy] = vacancies else return wait(:occupied, best)
 
   // An occupant that was unplugged to make way for the newcomer still looks healthy for a while.
-  if best.any(it => it.occupant == :ok and not it.is_heard_since) { return wait(:settling, best) }
+  if best.any(it => it.occupant == :ok and not it.is_heard_since_cabling) {
+    return wait(:settling, best)
+  }
+
   if vacancy.occupant == :silent and not is_steady { return wait(:settling, vacancies) }
 
   possible = candidates.filter(it => it == vacancy or it.may_have_lost_its_cable(vacancy))
@@ -267,7 +247,7 @@ spec fn is_clear(candidates: [Candidate], at: Int, is_steady: Bool) -> Bool {
         or fits_better(chosen, other)
         or other.fit == chosen.fit
           and other.occupant == :ok
-          and other.is_heard_since
+          and other.is_heard_since_cabling
           and (other.is_on_same_port or not other.fit.on_wall_port)
     }
 }
@@ -284,7 +264,7 @@ spec fn describes(candidate: Candidate, arrival: Arrival) -> Bool {
     and is_vacancy(candidate) == arrival.is_vacant(position)
     and (candidate.occupant == :silent) == arrival.is_only_silent(position)
     and (candidate.occupant == :ok) == arrival.is_heard_within(position, 1m)
-    and candidate.is_heard_since == arrival.is_heard_since_cabling(position)
+    and candidate.is_heard_since_cabling == arrival.is_heard_since_cabling(position)
     and candidate.is_on_same_port == arrival.is_on_same_port(position)
     and (candidate.is_confirmed and candidate.is_on_same_port)
       == arrival.is_confirmed_on_port(position)

@@ -3,7 +3,7 @@ fn candidate(position: Name, on_wall_port: Bool, neighbors: Size, occupant: Heal
     position,
     fit: Fit { on_wall_port, neighbors },
     occupant,
-    is_heard_since: true,
+    is_heard_since_cabling: true,
     is_on_same_port: on_wall_port and occupant is not none,
     is_confirmed: false,
   }
@@ -32,9 +32,10 @@ test "a newcomer waits to see whether an equal position's late occupant has gone
 test "a newcomer waits for an equal position's occupant to be heard, but not for a worse one's" {
   vacancy = candidate("left", true, 1, each(none, :faulty))
   (equal, worse) = (candidate("right", true, 1, :ok), candidate("right", true, 0, :ok))
-  expect choose([vacancy, Candidate { ..equal, is_heard_since: false }], true)
+  expect choose([vacancy, Candidate { ..equal, is_heard_since_cabling: false }], true)
     == waits(:settling, ["left", "right"])
-  expect choose([vacancy, Candidate { ..worse, is_heard_since: false }], true) == :place("left")
+  expect choose([vacancy, Candidate { ..worse, is_heard_since_cabling: false }], true)
+    == :place("left")
 }
 
 test "an equal position's occupant on another wall port only turns a placement into an ambiguity" {
