@@ -5,9 +5,12 @@ import server/http { Request, Response, SignedIn }
 import server/rules
 import server/verbs { Verbs }
 import ./access { Technician }
+import ./check_ins
 import ./configuration { Configuration }
 import ./device { Device, Health, Report, SentReport }
+import ./forgetting
 import ./matching { Waiting }
+import ./misplacement
 import ./names { Name }
 import ./paging { Listing, Wanted }
 import ./seating
@@ -53,7 +56,7 @@ fn check_in(caller: SignedIn<Text>, request: Request, serial: Name, sent: SentRe
 }
 
 fn answer(edit state: State, serial: Name, report: Report, now: Moment) -> CheckedIn {
-  claim before seating.check_in(_, checked_in, said, at) {
+  claim before check_ins.check_in(_, checked_in, said, at) {
     checked_in == serial and said == report and at == now
   }
 
@@ -69,7 +72,7 @@ fn answer(edit state: State, serial: Name, report: Report, now: Moment) -> Check
     }
   }
 
-  if seating.check_in(edit state, serial, report, now) is some(waiting) {
+  if check_ins.check_in(edit state, serial, report, now) is some(waiting) {
     return CheckedIn { waiting }
   }
 
@@ -106,7 +109,7 @@ fn view(state: State, serial: Name, known: Device, now: Moment) -> DeviceView {
     room: state.room_at(known.report.wall_port),
     position,
     waiting: if is_waiting { matching.why_waiting(state, known, now) } else { none },
-    misplaced: seating.misplaced(state, serial, known),
+    misplaced: misplacement.misplaced(state, serial, known),
   }
 }
 
@@ -159,7 +162,7 @@ fn forget_silent(technician: Technician) -> Forgotten {
   var forgotten = 0
   for batch in database.state().devices.split(:all, batch_size) {
     forgotten += database.change(technician, (state, tx) => {
-      seating.forget_silent(edit state, state.devices.keys_in(batch), tx.now)
+      forgetting.forget_silent(edit state, state.devices.keys_in(batch), tx.now)
     })
   }
 

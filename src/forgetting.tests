@@ -1,4 +1,3 @@
-// Forgetting the devices that hold no position and have gone silent.
 import json
 import tasks
 import server/scenarios { Reply, power_loss, start, wait }

@@ -7,8 +7,9 @@ import ./access { Technician }
 import ./configuration { Companion }
 import ./device { Health }
 import ./names { Name }
+import ./placement { Assignment }
 import ./plan { Plan }
-import ./seating { Assignment }
+import ./seating
 import ./state { database, State }
 import ./translation { Translation }
 
@@ -73,7 +74,7 @@ fn put_device(
   database.write(request, technician, (state, tx) => {
     plan = error.found(state.rooms.get(room))
     kind = error.found(plan.positions.get(position)?.kind)
-    seating.assign(edit state, (room, position), kind, assignment, tx.user_id, tx.now)
+    placement.assign(edit state, (room, position), kind, assignment, tx.user_id, tx.now)
     http.json_of(200, view(state, room, plan, position, tx.now))
   })
 }

@@ -3,8 +3,10 @@
 import json
 import ./campus { basic, chain_plan, oak, pair_plan }
 import ./catalog { Model }
+import ./check_ins
 import ./device { Report }
 import ./names { Name }
+import ./placement
 import ./plan { Plan }
 import ./seating
 import ./state { Place, State }
@@ -56,8 +58,8 @@ fn installed(layout: Layout) -> Room {
     report = room.report_of(room.microphones[serial], socket)
     room.state.devices.put("{serial}", device.after_check_in(none, report, room.now))
     place: Place = ("oak", Name(socket.name))
-    assignment = seating.Assignment { serial: "{serial}", replaces: none }
-    seating.assign(edit room.state, place, :microphone, assignment, "tess", room.now)
+    assignment = placement.Assignment { serial: "{serial}", replaces: none }
+    placement.assign(edit room.state, place, :microphone, assignment, "tess", room.now)
   }
 
   room
@@ -94,7 +96,7 @@ fn Room.check_in(edit self, serial: Int) {
   @microphones[serial].was_moved = false
   @now += 1s
   held = @position_of(serial)
-  _ = seating.check_in(edit @state, "{serial}", report, @now)
+  _ = check_ins.check_in(edit @state, "{serial}", report, @now)
   if @is_past_limits { return }
 
   // The first spare that may take a vacancy gets it, even one that's standing by.

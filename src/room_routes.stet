@@ -6,7 +6,7 @@ import ./access { Technician }
 import ./names { Name }
 import ./paging { Listing, Wanted }
 import ./plan { Plan }
-import ./seating
+import ./replanning
 import ./state { database }
 
 pub fn add_routes(edit router: http.Router<Text>) {
@@ -60,7 +60,7 @@ fn save(technician: Technician, request: Request, room: Name, plan: Plan) -> Res
 
     status: u16 = if state.rooms.has(room) { 200 } else { 201 }
     state.rooms.put(room, plan)
-    seating.follow_plan(edit state, room)
+    replanning.follow_plan(edit state, room)
     http.json_of(status, plan)
   })
 }
@@ -69,7 +69,7 @@ fn remove(technician: Technician, request: Request, room: Name) -> Response {
   database.write(request, technician, (state, _) => {
     if not state.rooms.has(room) { fail error.not_found() }
     state.rooms.remove(room)
-    seating.follow_plan(edit state, room)
+    replanning.follow_plan(edit state, room)
     http.empty(204)
   })
 }

@@ -1,5 +1,7 @@
 // Compares check-ins with a plain model of two rooms, which shares no code with them.
+import json
 import ./catalog { Model }
+import ./forgetting
 import ./plan { Plan }
 
 // In oak, a, b and c are a chain on port 1, with the panel p cabled to two of them. d and the panel
@@ -288,7 +290,7 @@ test "a new device is refused once 100,000 are known, and those can still check 
 
   // Forgetting them makes way for it.
   serials = state.devices.all().keys()
-  expect forget_silent(edit state, serials, now + 2m - 1ms) == 0
-  expect forget_silent(edit state, serials, now + 2m) == 100_000
+  expect forgetting.forget_silent(edit state, serials, now + 2m - 1ms) == 0
+  expect forgetting.forget_silent(edit state, serials, now + 2m) == 100_000
   expect check_in(edit state, "new", report, now + 2m)?.reason == :unknown_port
 }

@@ -1,4 +1,3 @@
-// Occupants whose wall ports are planned for other positions, and how a technician confirms them.
 import json { Json }
 import server/scenarios { kill, power_loss, start, wait }
 import ./calls { Unit, assign, save_oak, technician, unit }
@@ -97,7 +96,7 @@ test "a faulty or silent occupant is listed, and can be confirmed" {
 }
 
 // A plain model of who is misplaced, which shares no code with the server. It takes the server's
-// word for where a check-in leaves a device, since seating.tests has a model of that.
+// word for where a check-in leaves a device, since check_ins.tests has a model of that.
 
 // The last is a panel's position, and the others are cameras'. They're out of order on purpose.
 const positions = ["side", "rear", "front", "door"]
