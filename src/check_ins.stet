@@ -7,7 +7,8 @@ import ./matching { Waiting }
 import ./misplacement
 import ./names { Label, Name }
 import ./seating { place_of }
-import ./state { Place, Seat, State, is_elsewhere }
+import ./state { Place, Seat, State }
+import ./state_rules { is_elsewhere }
 
 const max_devices = 100_000
 
