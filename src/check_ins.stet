@@ -2,10 +2,11 @@
 import error
 import ./acceptance { inherits_rightly }
 import ./arrival { Arrival }
-import ./device { Report }
+import ./device
 import ./matching { Waiting }
 import ./misplacement
 import ./names { Label, Name }
+import ./report { Report }
 import ./seating { place_of }
 import ./state { Place, Seat, State }
 import ./state_rules { is_elsewhere }

@@ -1,7 +1,7 @@
 // What's known of a device from its check-ins, and whether it's healthy.
 import json { Json }
-import ./names { Label, Name }
-import ./plan { Names }
+import ./names { Name }
+import ./report { Report, have_same_serials }
 
 pub const check_in_interval = 20s
 
@@ -9,49 +9,6 @@ pub const check_in_interval = 20s
 // make an occupant silent.
 const late_after = 1m
 const silent_after = 2m
-
-// What a device says when it checks in. `neighbors` are the serials of the devices attached to it,
-// and `applied` is the revision of the configuration that it's running.
-pub data Report {
-  model: Name,
-  wall_port: Label,
-  neighbors: Names = [],
-  faulty: Bool = false,
-  applied: Label? = none,
-}
-
-pub Report is Json
-
-// It's kept as JSON, since reading it as a Text would refuse half of a surrogate pair.
-pub type SentName = json.RawJson where it.text().starts_with(`"`), "must be a string"
-pub type SentNames = List<SentName> where it.size <= 64, "must have at most 64 names"
-
-// A report as it's sent. A device can't help what its neighbors are called, so they may be any
-// text.
-pub data SentReport {
-  model: Name,
-  wall_port: Label,
-  neighbors: SentNames = [],
-  faulty: Bool = false,
-  applied: Label? = none,
-}
-
-pub SentReport is Json
-
-// Leaves out each neighbor that couldn't be a serial.
-pub fn SentReport.cleaned(self) -> Report {
-  claim (result.model, result.wall_port, result.faulty, result.applied)
-    == (@model, @wall_port, @faulty, @applied)
-
-  neighbors = @neighbors.filter_map(it => serial_in(it))
-  Report { model: @model, wall_port: @wall_port, neighbors, faulty: @faulty, applied: @applied }
-}
-
-fn serial_in(sent: SentName) -> Name? {
-  if json.has_lone_surrogate(sent.text()) { return none }
-  name = try Name.of(json.unquote(sent.text()) else panic("it's a JSON string"))
-  if names.fits_in_path(name) { some(name) } else { none }
-}
 
 // `online_since` is when its unbroken run of check-ins from this wall port began, and
 // `neighbors_changed_at` is the last check-in of that run to report other neighbors, if one has.
@@ -105,7 +62,7 @@ pub fn after_check_in(previous: Device?, take report: Report, now: Moment) -> De
       and was.report.wall_port == report.wall_port
       and was.last_seen <= now
       and now - was.last_seen < late_after {
-    neighbors_changed_at = if are_same(was.report.neighbors, report.neighbors) {
+    neighbors_changed_at = if have_same_serials(was.report.neighbors, report.neighbors) {
       was.neighbors_changed_at
     } else {
       some(now)
@@ -115,16 +72,6 @@ pub fn after_check_in(previous: Device?, take report: Report, now: Moment) -> De
   }
 
   Device { report, last_seen: now, online_since: now }
-}
-
-// The first test is only for speed, since a device seldom changes even their order.
-fn are_same(serials: [Name], others: [Name]) -> Bool {
-  serials == others or are_among(serials, others) and are_among(others, serials)
-}
-
-// An older record may have a neighbor that's now left out, which is no change.
-fn are_among(serials: [Name], others: [Name]) -> Bool {
-  serials.all(it => others.has(it) or not names.fits_in_path(it))
 }
 
 // When it was first heard with the cables that it has now, as far as its reports can tell.

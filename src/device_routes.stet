@@ -7,12 +7,13 @@ import server/verbs { Verbs }
 import ./access { Technician }
 import ./check_ins
 import ./configuration { Configuration }
-import ./device { Device, Health, Report, SentReport }
+import ./device { Device, Health }
 import ./forgetting
 import ./matching { Waiting }
 import ./misplacement
 import ./names { Name }
 import ./paging { Listing, Wanted }
+import ./report { Report, SentReport }
 import ./seating
 import ./state { database, Place, State }
 
@@ -44,14 +45,14 @@ fn check_in(caller: SignedIn<Text>, request: Request, serial: Name, sent: SentRe
   database.write(request, rules.caller(caller).ignore_idempotency_key(), (state, tx) => {
     // The device in the path is the one that checks in, and the reply is the answer to that.
     claim before answer(_, checked_in, said, at) {
-      checked_in == serial and said == sent.cleaned() and at == (old tx).now
+      checked_in == serial and said == report.cleaned(sent) and at == (old tx).now
     }
 
     claim before http.json_of<CheckedIn>(_, body) {
       last answer returned reply and identical(body, reply)
     }
 
-    http.json_of(200, answer(edit state, serial, sent.cleaned(), tx.now))
+    http.json_of(200, answer(edit state, serial, report.cleaned(sent), tx.now))
   })
 }
 

@@ -4,10 +4,11 @@ import json
 import ./campus { basic, chain_plan, oak, pair_plan }
 import ./catalog { Model }
 import ./check_ins
-import ./device { Report }
+import ./device
 import ./names { Name }
 import ./placement
 import ./plan { Plan }
+import ./report { Report }
 import ./seating
 import ./state { Place, State }
 

@@ -2,6 +2,7 @@
 // notice if a rule were weakened.
 import ./acceptance { Acceptance }
 import ./plan { Position }
+import ./report { Report }
 import ./translation { Translation }
 
 fn is_allowed(role: Int, now: Moment, before: State, make_edit: fn(edit State)) -> Bool {
@@ -38,12 +39,12 @@ test "a model offers what its stand-ins use" {
   expect not is_allowed(1, Moment.epoch(), before, state => state.models.remove("tap"))
 }
 
-const camera = device.Report { model: "fine", wall_port: "oak/1" }
+const camera = Report { model: "fine", wall_port: "oak/1" }
 const front: Place = ("oak", "front")
 
 fn seat_for(serial: Name) -> Seat { Seat { serial, replaced: none, placed_at: Moment.epoch() } }
 
-fn State.hear(edit self, serial: Name, report: device.Report) {
+fn State.hear(edit self, serial: Name, report: Report) {
   @devices.put(serial, device.after_check_in(none, report, Moment.epoch()))
 }
 
@@ -102,7 +103,7 @@ test "a move only costs an occupant its position if it's out of the room, or to 
   )
 
   expect has_left == device_may(two_rooms(), state => {
-    state.hear("old", device.Report { ..camera, wall_port })
+    state.hear("old", Report { ..camera, wall_port })
     state.seats.remove(front)
   })
 }
@@ -110,7 +111,7 @@ test "a move only costs an occupant its position if it's out of the room, or to 
 test "a move to the position's own wall port never costs it, though another position shares that" {
   var before = two_rooms()
   _ = before.rooms.update("oak", plan => { plan.positions["back"].wall_port = "oak/1" })
-  before.hear("old", device.Report { ..camera, wall_port: "oak/4" })
+  before.hear("old", Report { ..camera, wall_port: "oak/4" })
   expect not device_may(before, state => {
     state.hear("old", camera)
     state.seats.remove(front)
@@ -119,7 +120,7 @@ test "a move to the position's own wall port never costs it, though another posi
 
 test "an occupant on another position's wall port keeps its own while it stays there" {
   var before = two_rooms()
-  before.hear("old", device.Report { ..camera, wall_port: "oak/2" })
+  before.hear("old", Report { ..camera, wall_port: "oak/2" })
   expect not device_may(before, state => state.seats.remove(front))
 }
 
@@ -135,14 +136,11 @@ test "an occupant is of its position's kind, and plugged in in its room" {
   expect not technician_may(state => state.rooms.remove("oak"))
   expect not technician_may(state => state.models.remove("fine"))
   expect not technician_may(state => state.devices.remove("old"))
-  expect not technician_may(state => state.hear("old", device.Report {
-    ..camera,
-    wall_port: "bench",
-  }))
+  expect not technician_may(state => state.hear("old", Report { ..camera, wall_port: "bench" }))
 }
 
 test "a device's request only records that device" {
-  faulty = device.Report { ..camera, faulty: true }
+  faulty = Report { ..camera, faulty: true }
   expect device_may(one_room(), state => state.hear("new", faulty))
   expect device_may(one_room(), state => state.hear("third", camera))
   expect not device_may(one_room(), state => state.devices.remove("new"))
@@ -208,7 +206,7 @@ test "an acceptance only passes on unchanged, in its position and to the same mo
   (role, first) = (each(0, 1), Name(each("old", "first")))
   var before = two_rooms()
   before.models.put("twin", Model { kind: :camera, controls: Map() })
-  before.hear("old", device.Report { ..camera, faulty: true })
+  before.hear("old", Report { ..camera, faulty: true })
   accepted = loss_accepted("zoom", first)
   before.seats.put(front, Seat { ..seat_for("old"), accepted })
 
@@ -227,7 +225,7 @@ test "an acceptance only passes on unchanged, in its position and to the same mo
 
 fn may_seat(role: Int, before: State, position: Name, model: Name, seat: Seat) -> Bool {
   is_allowed(role, Moment.epoch(), before, state => {
-    state.hear(seat.serial, device.Report { ..camera, model })
+    state.hear(seat.serial, Report { ..camera, model })
     state.seats.put(("oak", position), seat)
   })
 }
@@ -247,7 +245,7 @@ test "a device's request can end its own confirmation, and no other's" {
   before.seats.put(front, confirmed_seat("old"))
   heard = each("old", "new")
   expect (heard == "old") == device_may(before, state => {
-    state.hear(Name(heard), device.Report { ..camera, wall_port: "oak/4" })
+    state.hear(Name(heard), Report { ..camera, wall_port: "oak/4" })
     state.seats.put(front, seat_for("old"))
   })
 }
