@@ -16,7 +16,7 @@ pub fn add_routes(edit router: http.Router<Text>) {
 fn list(_: Technician, request: Request, wanted: Wanted) -> Listing<Review> {
   database.read(request, state => {
     page = state.seats.all()
-      .page(wanted.from, wanted.limit, (place, seat) => { review.open_review(state, place, seat) })
+      .page(wanted.from, wanted.limit, (place, seat) => review.open_review(state, place, seat))
 
     paging.listing(page)
   })
