@@ -31,20 +31,19 @@ pub fn cleaned(sent: SentReport) -> Report {
   claim (result.model, result.wall_port, result.faulty, result.applied)
     == (sent.model, sent.wall_port, sent.faulty, sent.applied)
 
-  var neighbors = sent.neighbors.filter_map(it => name_in(it))
-  neighbors.retain(it => could_be_serial(it))
   Report {
     model: sent.model,
     wall_port: sent.wall_port,
-    neighbors,
+    neighbors: sent.neighbors.filter_map(it => serial_in(it)),
     faulty: sent.faulty,
     applied: sent.applied,
   }
 }
 
-fn name_in(sent: SentName) -> Name? {
+fn serial_in(sent: SentName) -> Name? {
   if json.has_lone_surrogate(sent.text()) { return none }
-  Name.of(json.unquote(sent.text()) else panic("it's a JSON string"))
+  name = try Name.of(json.unquote(sent.text()) else panic("it's a JSON string"))
+  if could_be_serial(name) { some(name) } else { none }
 }
 
 // A device checks in at a path that has its serial.
